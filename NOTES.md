@@ -1,0 +1,19 @@
+# Notes
+
+## Open questions
+SPEC.md is silent on these. Each has the answer that the service gives today.
+
+- **How many appearances are enough?** 3.1 for each game that the team has played, rounded to the nearest whole number, as in the major leagues. So 162 games take 502.
+- **Which team is a traded player's?** The one that they last batted for in that season. Their appearances for every team count.
+- **When has a game been played?** Once it has a play, even if it's still going on or was rained out.
+- **Which plays does a table learn from?** One season's, and a season is a calendar year. A winter league would need that changed. So would playoffs that are kept apart.
+- **Who gets the credit for a steal or a wild pitch?** Nobody, since the measure is of hitting. Such a play feeds the table and has a value, but isn't an appearance.
+- **What is a situation worth if no complete inning has had it yet?** That's unknown, and isn't taken to be zero. An appearance that starts or ends there is counted, adds no runs, and is reported as `unvalued`.
+
+## Rules that must always hold
+1. An inning that was cut short before the third out never feeds the expectation table.
+2. A play is worth the change that it made in expected runs, plus the runs that scored on it.
+3. A player's appearances across the categories of a split add up exactly to their total, and so do their runs.
+4. Only players with enough appearances for their team's games played get a rank, and a better total never gets a worse rank.
+5. A recorded inning hangs together: each play starts where the last one ended, no runner appears or vanishes, and no play is counted twice.
+6. Only scorers and staff change the record, and only those with an account read it.

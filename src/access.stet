@@ -59,4 +59,30 @@ pub Teams is row_ids.Table {
   fn column() -> row_ids.Column { Teams.whole().ids_in("id") }
 }
 
+pub fn teams() -> sql.Rows<Teams> { Teams.rows().read_only() }
 pub fn teams_for_staff(_: Staff<Text>) -> sql.Writable<Teams, sql.Everyone> { Teams.rows() }
+
+pub type Ballparks {}
+Ballparks is tables.Shared { name = "ballpark" }
+
+pub Ballparks is row_ids.Table {
+  Key = Int
+  fn column() -> row_ids.Column { Ballparks.whole().ids_in("id") }
+}
+
+pub fn ballparks() -> sql.Rows<Ballparks> { Ballparks.rows().read_only() }
+
+pub fn ballparks_for_staff(_: Staff<Text>) -> sql.Writable<Ballparks, sql.Everyone> {
+  Ballparks.rows()
+}
+
+pub type Players {}
+Players is tables.Shared { name = "player" }
+
+pub Players is row_ids.Table {
+  Key = Int
+  fn column() -> row_ids.Column { Players.whole().ids_in("id") }
+}
+
+pub fn players() -> sql.Rows<Players> { Players.rows().read_only() }
+pub fn players_for_staff(_: Staff<Text>) -> sql.Writable<Players, sql.Everyone> { Players.rows() }

@@ -27,5 +27,11 @@ pub Migrations is db.Schema {
       "create_team",
       "create table team (id bigserial primary key, name text not null unique)",
     ),
+    db.step(
+      "create_ballpark",
+      "create table ballpark (id bigserial primary key, name text not null unique)",
+    ),
+    // Two players can have the same name.
+    db.step("create_player", "create table player (id bigserial primary key, name text not null)"),
   ]
 }

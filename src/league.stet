@@ -2,27 +2,86 @@
 import json { Json }
 import sql { Row }
 import unicode
-import server/db { Tx }
-import server/http { Created, Staff }
+import server/db { Page, Tx }
+import server/http { Created, SignedIn, Staff }
+import server/owned
 import server/row
 import server/row_ids { Id }
 import server/verbs { Verbs }
-import ./access { Teams }
+import ./access { Ballparks, Players, Teams }
 
-pub fn add_routes(edit router: http.Router<Text>) { router.change("POST /teams", add_team) }
+pub fn add_routes(edit router: http.Router<Text>) {
+  router.read("GET /teams", list_teams)
+  router.change("POST /teams", add_team)
+  router.change("PUT /teams/:id", rename_team)
 
-type Name = Text
+  router.read("GET /ballparks", list_ballparks)
+  router.change("POST /ballparks", add_ballpark)
+  router.change("PUT /ballparks/:id", rename_ballpark)
+
+  router.read("GET /players", list_players)
+  router.change("POST /players", add_player)
+  router.change("PUT /players/:id", rename_player)
+}
+
+// Reads a list's `after` and `limit` from the query string.
+pub type Paging = owned.Wanted<200>
+
+pub type Name = Text
   where it.char_count() <= 100 and not unicode.trim(it).is_empty(), "must have 1 to 100 characters"
 
-data Named is Json, Row { name: Name }
+data Named is Json { name: Name }
+
+// ## Teams
+
 data Team is Json, Row { id: Id<Teams>, name: Text }
 
+fn list_teams(_: SignedIn<Text>, paging: Paging) -> Page<Team> {
+  db.page<Team>(access.teams(), "id", paging.page())
+}
+
 fn add_team(staff: Staff<Text>, edit tx: Tx, new: Named) -> Created<Team> {
-  Created(
-    row.required(
-      tx.execute_one<Team>(
-        "insert into {access.teams_for_staff(staff)} (name) values ({new.name}) returning *"
-      )
-    )
-  )
+  teams = access.teams_for_staff(staff)
+  added = tx.execute_one<Team>("insert into {teams} (name) values ({new.name}) returning *")
+  Created(row.required(added))
+}
+
+fn rename_team(staff: Staff<Text>, edit tx: Tx, id: Int, new: Named) {
+  tx.must_change("update {access.teams_for_staff(staff)} set name = {new.name} where id = {id}")
+}
+
+// ## Ballparks
+
+data Ballpark is Json, Row { id: Id<Ballparks>, name: Text }
+
+fn list_ballparks(_: SignedIn<Text>, paging: Paging) -> Page<Ballpark> {
+  db.page<Ballpark>(access.ballparks(), "id", paging.page())
+}
+
+fn add_ballpark(staff: Staff<Text>, edit tx: Tx, new: Named) -> Created<Ballpark> {
+  ballparks = access.ballparks_for_staff(staff)
+  added = tx.execute_one<Ballpark>("insert into {ballparks} (name) values ({new.name}) returning *")
+  Created(row.required(added))
+}
+
+fn rename_ballpark(staff: Staff<Text>, edit tx: Tx, id: Int, new: Named) {
+  tx.must_change("update {access.ballparks_for_staff(staff)} set name = {new.name} where id = {id}")
+}
+
+// ## Players
+
+data Player is Json, Row { id: Id<Players>, name: Text }
+
+fn list_players(_: SignedIn<Text>, paging: Paging) -> Page<Player> {
+  db.page<Player>(access.players(), "id", paging.page())
+}
+
+fn add_player(staff: Staff<Text>, edit tx: Tx, new: Named) -> Created<Player> {
+  players = access.players_for_staff(staff)
+  added = tx.execute_one<Player>("insert into {players} (name) values ({new.name}) returning *")
+  Created(row.required(added))
+}
+
+fn rename_player(staff: Staff<Text>, edit tx: Tx, id: Int, new: Named) {
+  tx.must_change("update {access.players_for_staff(staff)} set name = {new.name} where id = {id}")
 }

@@ -34,6 +34,8 @@ fn named(name: Str) -> Text { json.object().text("name", name).finish() }
 test "only staff hand out tokens, and a new token ends the last one" {
   with_server(() => {
     ann = add_account("ann", :scorer)
+    expect admin().get("/accounts").json_at("items.1") == `{"id":2,"name":"ann","role":"scorer"}`
+    expect ann.get("/accounts").status() == 403
     expect anonymous().post("/accounts/2/token", "").status() == 401
     expect ann.post("/accounts/2/token", "").status() == 403
     expect admin().post("/accounts/2/token", "").status() == 201
@@ -49,5 +51,25 @@ test "only staff add a team, and no two share a name" {
     expect admin().post("/teams", named("Owls")).body == `{"id":1,"name":"Owls"}`
     expect admin().post("/teams", named("Owls")).status() == 409
     expect admin().post("/teams", named(" ")).status() == 400
+  })
+}
+
+test "staff add and rename teams, ballparks and players, and a club lists them" {
+  with_server(() => {
+    club = add_account("club", :club)
+    for path in ["/teams", "/ballparks", "/players"] {
+      for name in ["One", "Twe"] { expect admin().post(path, named(name)).status() == 201 }
+      expect admin().put("{path}/2", named("Two")).status() == 204
+      expect admin().put("{path}/3", named("Three")).status() == 404
+      expect club.put("{path}/2", named("Mine")).status() == 403
+      expect anonymous().get(path).status() == 401
+
+      first = club.get("{path}?limit=1")
+      expect first.json_at("items") == `[{"id":1,"name":"One"}]`
+      expect club.get("{path}?after={first.text_at("next")}").text_at("items.0.name") == "Two"
+    }
+
+    expect admin().post("/ballparks", named("One")).status() == 409
+    expect admin().post("/players", named("One")).status() == 201
   })
 }

@@ -8,6 +8,7 @@ import server/auth
 import server/http { Staff }
 import server/row_ids
 import server/tables
+import server/verbs
 
 // ## Callers
 
@@ -16,6 +17,11 @@ import server/tables
 pub type Role = club | scorer | staff
 pub Role is Json
 pub Role is Row
+
+// A scorer, or a member of staff.
+pub type Scorer = verbs.HasRole<Text, scorer_rank>
+const scorer_rank = 1
+expect scorer_rank == Int(Role.scorer)
 
 // The first migration adds this account, which is staff.
 const admin_id: Str = "1"
@@ -86,3 +92,9 @@ pub Players is row_ids.Table {
 
 pub fn players() -> sql.Rows<Players> { Players.rows().read_only() }
 pub fn players_for_staff(_: Staff<Text>) -> sql.Writable<Players, sql.Everyone> { Players.rows() }
+
+pub type Games {}
+Games is tables.Shared { name = "game" }
+
+pub fn games() -> sql.Rows<Games> { Games.rows().read_only() }
+pub fn games_for_scorer(_: Scorer) -> sql.Writable<Games, sql.Everyone> { Games.rows() }

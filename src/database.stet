@@ -33,5 +33,22 @@ pub Migrations is db.Schema {
     ),
     // Two players can have the same name.
     db.step("create_player", "create table player (id bigserial primary key, name text not null)"),
+    db.step(
+      "create_game",
+      """
+        create table game (
+          id bigserial primary key,
+          date date not null,
+          season integer not null generated always as (extract(year from date)) stored,
+          number integer not null,
+          ballpark_id bigint not null references ballpark,
+          home_team_id bigint not null references team,
+          away_team_id bigint not null references team,
+          constraint two_teams check (home_team_id <> away_team_id));
+        create unique index game_entered_once on game (
+          date, number, least(home_team_id, away_team_id), greatest(home_team_id, away_team_id));
+        create index game_by_season on game (season)
+        """,
+    ),
   ]
 }

@@ -14,10 +14,12 @@ import ./access { Role }
 import ./accounts
 import ./database
 import ./league
+import ./games
 
 fn add_routes(edit router: http.Router<Text>) {
   accounts.add_routes(edit router)
   league.add_routes(edit router)
+  games.add_routes(edit router)
   router.health("/healthz", () => true)
 }
 

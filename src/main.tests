@@ -1,6 +1,7 @@
 // These tests run the real server beside an empty database, on a simulated network and clock.
 import json
 import keys { FakeKeys }
+import tasks
 import server/db { Schema }
 import server/scenarios { TestClient, anonymous, as_user }
 import server/test_db
@@ -71,5 +72,69 @@ test "staff add and rename teams, ballparks and players, and a club lists them" 
 
     expect admin().post("/ballparks", named("One")).status() == 409
     expect admin().post("/players", named("One")).status() == 201
+  })
+}
+
+// ## Games
+
+// Adds the teams 1 to 3, the ballparks 1 and 2, and the players 1 to 9. Returns a scorer.
+fn set_up_league() -> TestClient {
+  for name in ["Owls", "Elks", "Rams"] { _ = admin().post("/teams", named(name)) }
+  for name in ["North Field", "South Field"] { _ = admin().post("/ballparks", named(name)) }
+  for id in 1..=9 { _ = admin().post("/players", named("Player {id}")) }
+  add_account("scorer", :scorer)
+}
+
+fn game(date: Str, ballpark: Int = 1, home: Int = 1, away: Int = 2, number: Int = 1) -> Text {
+  json.object()
+    .text("date", date)
+    .int("number", number)
+    .int("ballpark_id", ballpark)
+    .int("home_team_id", home)
+    .int("away_team_id", away)
+    .finish()
+}
+
+test "a scorer adds, corrects and removes a game" {
+  with_server(() => {
+    scorer = set_up_league()
+    expect scorer.post("/games", game("2026-04-01")).int_at("season") == 2026
+    expect scorer.post("/games", game("2026-03-31", away: 3)).int_at("id") == 2
+    expect scorer.get("/games?season=2026").int_at("items.0.id") == 2
+    expect scorer.get("/games?team_id=2").int_at("items.size") == 1
+
+    expect scorer.put("/games/1", game("2025-09-01", ballpark: 2)).int_at("season") == 2025
+    expect scorer.get("/games/1").int_at("ballpark_id") == 2
+    expect scorer.get("/games?season=2026").int_at("items.size") == 1
+
+    expect scorer.delete("/games/1").status() == 204
+    expect scorer.get("/games/1").status() == 404
+    expect scorer.put("/games/1", game("2026-04-01")).status() == 404
+  })
+}
+
+test "a game is entered once, but a doubleheader has two" {
+  with_server(() => {
+    scorer = set_up_league()
+    statuses = tasks.map_index(3, _ => scorer.post("/games", game("2026-04-01")).status())
+    expect statuses.sorted() == [201, 409, 409]
+    expect scorer.post("/games", game("2026-04-01", home: 2, away: 1)).status() == 409
+    expect scorer.post("/games", game("2026-04-01", number: 2)).status() == 201
+  })
+}
+
+test "a game needs a real date, a ballpark and two teams" {
+  with_server(() => {
+    scorer = set_up_league()
+    expect scorer.post("/games", game("2026-04-01", away: 1)).text_at("code") == "same_team"
+    expect scorer.post("/games", game("2026-04-01", away: 4)).text_at("code") == "unknown_team"
+    expect scorer.post("/games", game("2026-04-01", 3)).text_at("code") == "unknown_ballpark"
+    for date in ["2026-02-30", "0000-01-01"] {
+      expect scorer.post("/games", game(date)).status() == 400
+    }
+
+    for date in ["0001-01-01", "9999-12-31"] {
+      expect scorer.post("/games", game(date)).text_at("date") == date
+    }
   })
 }

@@ -1,0 +1,101 @@
+// Games, which say when, where and between whom their plays were made.
+import error
+import json { Json }
+import sql { Row }
+import time { Date }
+import server/db { Page, Tx }
+import server/http { Created, SignedIn }
+import server/row
+import server/verbs { Verbs }
+import ./access { Scorer }
+import ./league { Paging }
+
+pub fn add_routes(edit router: http.Router<Text>) {
+  router.read("GET /games", list_games)
+  router.read("GET /games/:id", show_game)
+  router.change("POST /games", add_game)
+  router.change("PUT /games/:id", correct_game)
+  router.change("DELETE /games/:id", remove_game)
+}
+
+// A calendar year.
+pub type Season = Int where 1 <= it <= 9999
+
+// Postgres has no year 0.
+type GameDate = Date where it.year >= 1, "can't be in the year 0"
+
+// Tells apart the games of a doubleheader.
+type GameNumber = Int where 1 <= it <= 9
+
+data NewGame is Json, Row {
+  date: GameDate,
+  number: GameNumber = 1,
+  ballpark_id: Int,
+  home_team_id: Int,
+  away_team_id: Int,
+}
+
+data Game is Json, Row {
+  id: Int,
+  season: Int,
+  date: Date,
+  number: Int,
+  ballpark_id: Int,
+  home_team_id: Int,
+  away_team_id: Int,
+}
+
+data Filter is http.Query { season: Season? = none, team_id: Int? = none }
+
+fn list_games(_: SignedIn<Text>, filter: Filter, paging: Paging) -> Page<Game> {
+  var rows = access.games()
+  if filter.season is some(season) { rows = rows.where("season = {season}") }
+  if filter.team_id is some(id) { rows = rows.where("{id} in (home_team_id, away_team_id)") }
+  db.page<Game>(rows, "date, number, id", paging.page())
+}
+
+fn show_game(_: SignedIn<Text>, id: Int) -> Game { error.found(db.find<Game>(access.games(), id)) }
+
+fn add_game(scorer: Scorer, edit tx: Tx, new: NewGame) -> Created<Game> {
+  check_game(edit tx, new)
+  added = tx.execute_one<Game>("""
+    insert into {access.games_for_scorer(scorer)}
+      (date, number, ballpark_id, home_team_id, away_team_id)
+    values ({new.date}, {new.number}, {new.ballpark_id}, {new.home_team_id}, {new.away_team_id})
+    returning *
+    """)
+  Created(row.required(added))
+}
+
+fn correct_game(scorer: Scorer, edit tx: Tx, id: Int, new: NewGame) -> Game {
+  check_game(edit tx, new)
+  corrected = tx.execute_one<Game>("""
+    update {access.games_for_scorer(scorer)}
+    set date = {new.date}, number = {new.number}, ballpark_id = {new.ballpark_id},
+      home_team_id = {new.home_team_id}, away_team_id = {new.away_team_id}
+    where id = {id}
+    returning *
+    """)
+  error.found(corrected)
+}
+
+fn remove_game(scorer: Scorer, edit tx: Tx, id: Int) {
+  tx.must_change("delete from {access.games_for_scorer(scorer)} where id = {id}")
+}
+
+// The table's constraints would refuse these too, but wouldn't tell the scorer what's wrong.
+fn check_game(edit tx: Tx, new: NewGame) {
+  if new.home_team_id == new.away_team_id {
+    fail error.new(422, "a team can't play itself", code: "same_team")
+  }
+
+  for id in [new.home_team_id, new.away_team_id] {
+    if tx.one<Int>("select id from {access.teams()} where id = {id}") is none {
+      fail error.new(422, "there's no team {id}", code: "unknown_team")
+    }
+  }
+
+  if tx.one<Int>("select id from {access.ballparks()} where id = {new.ballpark_id}") is none {
+    fail error.new(422, "there's no ballpark {new.ballpark_id}", code: "unknown_ballpark")
+  }
+}

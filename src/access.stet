@@ -98,3 +98,11 @@ Games is tables.Shared { name = "game" }
 
 pub fn games() -> sql.Rows<Games> { Games.rows().read_only() }
 pub fn games_for_scorer(_: Scorer) -> sql.Writable<Games, sql.Everyone> { Games.rows() }
+
+pub type Plays {}
+Plays is tables.Shared { name = "play" }
+
+pub fn plays() -> sql.Rows<Plays> { Plays.rows().read_only() }
+
+// package.stet lets only scoring.stet call this.
+pub fn plays_for_scorer(_: Scorer) -> sql.Writable<Plays, sql.Everyone> { Plays.rows() }

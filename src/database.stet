@@ -50,5 +50,30 @@ pub Migrations is db.Schema {
         create index game_by_season on game (season)
         """,
     ),
+    // runs_to_end is the runs that scored from the start of a play to the third out. It's null
+    // unless the half-inning has one.
+    db.step(
+      "create_play",
+      """
+        create table play (
+          game_id bigint not null references game,
+          inning smallint not null,
+          half text not null,
+          number smallint not null,
+          kind text not null,
+          batter_id bigint not null references player,
+          pitcher_id bigint not null references player,
+          pitcher_hand text not null,
+          outs_before smallint not null check (outs_before between 0 and 2),
+          runners_before text not null,
+          outs_after smallint not null check (outs_after between outs_before and 3),
+          runners_after text not null,
+          runs smallint not null check (runs between 0 and 4),
+          description text,
+          runs_to_end smallint check (runs_to_end >= runs),
+          primary key (game_id, inning, half, number));
+        create index play_by_batter on play (batter_id)
+        """,
+    ),
   ]
 }

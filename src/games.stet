@@ -80,6 +80,10 @@ fn correct_game(scorer: Scorer, edit tx: Tx, id: Int, new: NewGame) -> Game {
 }
 
 fn remove_game(scorer: Scorer, edit tx: Tx, id: Int) {
+  if tx.one<Int>("select number from {access.plays()} where game_id = {id} limit 1") is not none {
+    fail error.conflict("the game's plays have to be removed first", code: "has_plays")
+  }
+
   tx.must_change("delete from {access.games_for_scorer(scorer)} where id = {id}")
 }
 

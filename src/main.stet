@@ -14,12 +14,14 @@ import ./access { Role }
 import ./accounts
 import ./database
 import ./league
+import ./scoring
 import ./games
 
 fn add_routes(edit router: http.Router<Text>) {
   accounts.add_routes(edit router)
   league.add_routes(edit router)
   games.add_routes(edit router)
+  scoring.add_routes(edit router)
   router.health("/healthz", () => true)
 }
 

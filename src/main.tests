@@ -3,8 +3,9 @@ import json
 import keys { FakeKeys }
 import tasks
 import server/db { Schema }
-import server/scenarios { TestClient, anonymous, as_user }
+import server/scenarios { Reply, TestClient, anonymous, as_user, kill, start }
 import server/test_db
+import ./baseball { Hand, Kind, Outs, Play, Runners, RunsOnPlay, Situation }
 
 with scenarios
 
@@ -136,5 +137,106 @@ test "a game needs a real date, a ballpark and two teams" {
     for date in ["0001-01-01", "9999-12-31"] {
       expect scorer.post("/games", game(date)).text_at("date") == date
     }
+  })
+}
+
+// ## Scoring
+
+fn at(outs: Outs, runners: Runners = :empty) -> Situation { Situation { outs, runners } }
+
+fn play(
+  batter: Int,
+  before: Situation,
+  after: Situation,
+  runs: RunsOnPlay = 0,
+  hand: Hand = :right,
+  kind: Kind = :batting,
+) -> Play {
+  Play { kind, batter_id: batter, pitcher_id: 9, pitcher_hand: hand, before, after, runs }
+}
+
+fn three_outs(batter: Int, hand: Hand = :right) -> List<Play> {
+  [
+    play(batter, at(0), at(1), 0, hand),
+    play(batter, at(1), at(2), 0, hand),
+    play(batter, at(2), at(3), 0, hand),
+  ]
+}
+
+fn home_run(batter: Int, hand: Hand = :right) -> Play { play(batter, at(0), at(0), 1, hand) }
+
+fn sheet(plays: [Play]) -> Text { "\{\"plays\":{json.encode(plays)}}" }
+
+fn submit(scorer: TestClient, path: Str, plays: [Play]) {
+  expect scorer.put(path, sheet(plays)).status() == 200
+}
+
+fn submit_play(scorer: TestClient, number: Int, one: Play) -> Reply {
+  scorer.put("/games/1/innings/1/top/plays/{number}", json.encode(one))
+}
+
+fn with_game(scene: fn(TestClient)) {
+  with_server(() => {
+    scorer = set_up_league()
+    expect scorer.post("/games", game("2026-04-01")).status() == 201
+    scene(scorer)
+  })
+}
+
+test "a half-inning is saved whole, outlasts a kill, and can be replaced or cleared" {
+  with_game(scorer => {
+    path = "/games/1/innings/1/top"
+    plays = [Play { ..home_run(1), description: "Over the wall" }] + three_outs(2)
+    expect scorer.put(path, sheet(plays)).body == `{"plays":4,"runs":1,"is_complete":true}`
+    kill()
+    start([])
+    expect scorer.get(path).body == sheet(plays)
+    expect scorer.get("/games/1/innings/1/bottom").body == sheet([])
+
+    submit(scorer, path, [home_run(3)])
+    expect scorer.get(path).body == sheet([home_run(3)])
+    expect scorer.delete("/games/1").text_at("code") == "has_plays"
+    submit(scorer, path, [])
+    expect scorer.delete("/games/1").status() == 204
+    expect scorer.get(path).status() == 404 and scorer.put(path, sheet(plays)).status() == 404
+  })
+}
+
+test "plays come one at a time, in order, and a correction has to fit its neighbors" {
+  with_game(scorer => {
+    outs = three_outs(2)
+    expect submit_play(scorer, 2, outs[0]).text_at("code") == "play_missing"
+    expect submit_play(scorer, 1, home_run(1)).body == `{"plays":1,"runs":1,"is_complete":false}`
+    expect submit_play(scorer, 2, outs[1]).text_at("code") == "does_not_follow"
+    for index, out in outs { expect submit_play(scorer, index + 2, out).status() == 200 }
+
+    refusal = submit_play(scorer, 1, play(1, at(0), at(0, :third)))
+    expect refusal.status() == 422
+    expect refusal.text_at("error") == "play 2: it doesn't start where the play before it ended"
+    expect submit_play(scorer, 1, home_run(10)).text_at("code") == "unknown_player"
+    expect submit_play(scorer, 1, home_run(3)).status() == 200
+    expect scorer.get("/games/1/innings/1/top").body == sheet([home_run(3)] + outs)
+  })
+}
+
+test "a play counts once, though it's retried or several scorers send it at once" {
+  with_game(scorer => {
+    _ = simulate(only: [:lost_reply], () => submit_play(scorer, 1, home_run(1)))
+    expect submit_play(scorer, 1, home_run(1)).int_at("runs") == 1
+    expect tasks.map_index(3, _ => submit_play(scorer, 2, home_run(2)).int_at("runs")) == [2, 2, 2]
+  })
+}
+
+test "a correction and a next play that contradict each other aren't both saved" {
+  with_game(scorer => {
+    submit(scorer, "/games/1/innings/1/top", [home_run(1)])
+    rivals = [play(1, at(0), at(0, :third)), home_run(2)]
+    statuses = simulate(only: [], () => {
+      tasks.map_index(2, index => submit_play(scorer, index + 1, rivals[index]).status())
+    })
+
+    expect statuses.sorted() == [200, 422]
+    saved: List<Play> = if statuses[0] == 200 { [rivals[0]] } else { [home_run(1), rivals[1]] }
+    expect scorer.get("/games/1/innings/1/top").body == sheet(saved)
   })
 }

@@ -14,6 +14,7 @@ import ./access { Role }
 import ./accounts
 import ./database
 import ./league
+import ./seasons
 import ./scoring
 import ./games
 
@@ -22,6 +23,7 @@ fn add_routes(edit router: http.Router<Text>) {
   league.add_routes(edit router)
   games.add_routes(edit router)
   scoring.add_routes(edit router)
+  seasons.add_routes(edit router)
   router.health("/healthz", () => true)
 }
 

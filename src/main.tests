@@ -240,3 +240,42 @@ test "a correction and a next play that contradict each other aren't both saved"
     expect scorer.get("/games/1/innings/1/top").body == sheet(saved)
   })
 }
+
+// ## The expectation table
+
+fn table_of(client: TestClient, season: Int = 2026) -> Reply {
+  client.get("/seasons/{season}/expectation")
+}
+
+test "the table averages the runs that followed each situation, within a season" {
+  with_game(scorer => {
+    submit(scorer, "/games/1/innings/1/top", [home_run(1)] + three_outs(2))
+    submit(scorer, "/games/1/innings/1/bottom", three_outs(3))
+
+    learned = table_of(scorer)
+    expect learned.int_at("situations.size") == 24
+    expect learned.json_at("situations.0")
+      == `{"outs":0,"runners":"empty","plays":3,"runs":1,"expected_runs":0.3333}`
+    expect learned.json_at("situations.1.expected_runs") == "null"
+    expect learned.json_at("situations.8.expected_runs") == "0.0000"
+    expect table_of(scorer, 2025).int_at("situations.0.plays") == 0
+  })
+}
+
+test "a half-inning feeds the table only while it has its third out" {
+  with_game(scorer => {
+    submit(scorer, "/games/1/innings/9/top", three_outs(1))
+    before = table_of(scorer).body
+    plays = [home_run(2)] + three_outs(3)
+    for index, one in plays {
+      expect table_of(scorer).body == before
+      expect submit_play(scorer, index + 1, one).status() == 200
+    }
+
+    expect table_of(scorer).int_at("situations.0.runs") == 1
+
+    // The last out is overturned.
+    expect submit_play(scorer, 4, play(3, at(2), at(2, :first))).status() == 200
+    expect table_of(scorer).body == before
+  })
+}

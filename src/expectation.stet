@@ -1,0 +1,29 @@
+// What each situation is worth. Runs are exact decimals, so the same plays have the same total
+// however they're grouped.
+import ./baseball { Situation }
+
+pub type Runs = Decimal(4)
+
+// How many plays of complete half-innings began in one situation, and the runs that followed them.
+pub data Sample { plays: Int, runs: Int } where plays >= 1
+
+// One season's table. A situation that hasn't come up has no sample.
+pub data Table { samples: Map<Situation, Sample> }
+
+fn Sample.average(self) -> Runs {
+  // It's within half a ten-thousandth of the exact average.
+  claim 2 * (result.units * @plays - @runs * 10_000).abs() <= @plays
+
+  Runs.units(@runs * 10_000).div(@plays, :half_even)
+}
+
+// Returns the runs that a team can expect from here to the third out, or none if that isn't known.
+pub fn Table.expected(self, situation: Situation) -> Runs? {
+  claim if situation.outs == 3 { result == some(Runs.units(0)) }
+  claim if situation.outs < 3 {
+    result == @samples.get(situation).map(sample => sample.average())
+  }
+
+  if situation.ends_inning() { return Runs.units(0) }
+  (try @samples.get(situation)).average()
+}

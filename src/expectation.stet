@@ -1,11 +1,11 @@
 // What each situation is worth. Runs are exact decimals, so the same plays have the same total
 // however they're grouped.
-import ./baseball { Situation }
+import ./baseball { RunsOnPlay, Situation }
 
 pub type Runs = Decimal(4)
 
 // How many plays of complete half-innings began in one situation, and the runs that followed them.
-pub data Sample { plays: Int, runs: Int } where plays >= 1
+pub data Sample { plays: Int, runs: Int } where plays >= 1 and runs >= 0
 
 // One season's table. A situation that hasn't come up has no sample.
 pub data Table { samples: Map<Situation, Sample> }
@@ -26,4 +26,19 @@ pub fn Table.expected(self, situation: Situation) -> Runs? {
 
   if situation.ends_inning() { return Runs.units(0) }
   (try @samples.get(situation)).average()
+}
+
+// Returns what a play was worth, or none if either of its situations has no known worth.
+pub fn Table.value(self, before: Situation, after: Situation, runs: RunsOnPlay) -> Runs? {
+  claim (result is none) == (@expected(before) is none or @expected(after) is none)
+  claim if result is some(value)
+      and @expected(before) is some(from)
+      and @expected(after) is some(to) {
+    value.units == to.units - from.units + runs * 10_000
+  }
+
+  // Making the last out without driving in a run never helps a batter.
+  claim if after.outs == 3 and runs == 0 and result is some(value) { value <= 0 }
+
+  (try @expected(after)) - (try @expected(before)) + Runs.units(runs * 10_000)
 }

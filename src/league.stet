@@ -1,4 +1,5 @@
 // The names that games and plays refer to. Staff keep them.
+import error
 import json { Json }
 import sql { Row }
 import unicode
@@ -20,6 +21,7 @@ pub fn add_routes(edit router: http.Router<Text>) {
   router.change("PUT /ballparks/:id", rename_ballpark)
 
   router.read("GET /players", list_players)
+  router.query("GET /players/:id", show_player)
   router.change("POST /players", add_player)
   router.change("PUT /players/:id", rename_player)
 }
@@ -70,10 +72,16 @@ fn rename_ballpark(staff: Staff<Text>, edit tx: Tx, id: Int, new: Named) {
 
 // ## Players
 
-data Player is Json, Row { id: Id<Players>, name: Text }
+pub data Player is Json, Row { id: Id<Players>, name: Text }
 
 fn list_players(_: SignedIn<Text>, paging: Paging) -> Page<Player> {
   db.page<Player>(access.players(), "id", paging.page())
+}
+
+fn show_player(_: SignedIn<Text>, edit tx: Tx, id: Int) -> Player { find_player(edit tx, id) }
+
+pub fn find_player(edit tx: Tx, id: Int) -> Player {
+  error.found(tx.find<Player>(access.players(), id))
 }
 
 fn add_player(staff: Staff<Text>, edit tx: Tx, new: Named) -> Created<Player> {

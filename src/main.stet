@@ -14,6 +14,7 @@ import ./access { Role }
 import ./accounts
 import ./database
 import ./league
+import ./plays
 import ./seasons
 import ./scoring
 import ./games
@@ -24,6 +25,7 @@ fn add_routes(edit router: http.Router<Text>) {
   games.add_routes(edit router)
   scoring.add_routes(edit router)
   seasons.add_routes(edit router)
+  plays.add_routes(edit router)
   router.health("/healthz", () => true)
 }
 

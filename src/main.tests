@@ -279,3 +279,73 @@ test "a half-inning feeds the table only while it has its third out" {
     expect table_of(scorer).body == before
   })
 }
+
+// ## Single plays
+
+// Afterward, nobody out is worth 0.5 runs with the bases empty, 1 with a runner on first, and 1
+// with a runner on second. The other situations that come up are worth nothing.
+fn submit_first_inning(scorer: TestClient) {
+  rally = [
+    play(1, at(0), at(0, :first), hand: :left),
+    play(2, at(0, :first), at(0, :second), kind: :running),
+    play(2, at(0, :second), at(1), 1),
+    play(3, at(1), at(2)),
+    play(1, at(2), at(3)),
+  ]
+  submit(scorer, "/games/1/innings/1/top", rally)
+  submit(scorer, "/games/1/innings/1/bottom", three_outs(4))
+}
+
+// Returns one field of each item in a list, as in "1 2 3".
+fn column(reply: Reply, list: Str, field: Str) -> Text {
+  List.filled_by(reply.int_at("{list}.size"), at => reply.json_at("{list}.{at}.{field}")).join(" ")
+}
+
+test "a game's plays are listed in order, each with its value" {
+  with_game(scorer => {
+    submit_first_inning(scorer)
+    first = scorer.get("/games/1/plays?limit=6")
+    expect column(first, "items", "value") == "0.5000 0.0000 0.0000 0.0000 0.0000 -0.5000"
+    expect column(first, "items", "team_id") == "2 2 2 2 2 1"
+    expect column(scorer.get("/games/1/plays?after={first.text_at("next")}"), "items", "number")
+      == "2 3"
+    expect scorer.get("/games/2/plays").status() == 404
+
+    one = scorer.get("/games/1/innings/1/top/plays/1")
+    expect one.body == first.json_at("items.0")
+    expect one.json_at("before") == `{"outs":0,"runners":"empty"}`
+    expect one.json_at("expected_before") == "0.5000" and one.json_at("expected_after") == "1.0000"
+    expect scorer.get("/games/1/innings/1/top/plays/6").status() == 404
+  })
+}
+
+test "a walk-off is valued though it doesn't feed the table, unless its situation is unknown" {
+  with_game(scorer => {
+    submit_first_inning(scorer)
+    submit(scorer, "/games/1/innings/9/bottom", [home_run(5), play(5, at(0), at(0, :third))])
+    listed = scorer.get("/seasons/2026/players/5/plays")
+    expect column(listed, "items", "value") == "1.0000 null"
+    expect column(listed, "items", "feeds_table") == "false false"
+  })
+}
+
+test "a player's plays leave out steals, and can be narrowed" {
+  with_game(scorer => {
+    submit_first_inning(scorer)
+    expect column(scorer.get("/seasons/2026/players/2/plays"), "items", "number") == "3"
+    for (query, numbers) in [
+      ("", "1 5"),
+      ("pitcher_hand=left", "1"),
+      ("month=2026-04&ballpark_id=1&pitcher_hand=right", "5"),
+      ("month=2026-05", ""),
+      ("ballpark_id=2", ""),
+    ] {
+      expect column(scorer.get("/seasons/2026/players/1/plays?{query}"), "items", "number")
+        == numbers
+    }
+
+    expect scorer.get("/seasons/2026/players/1/plays?month=April").status() == 400
+    expect scorer.get("/players/1").text_at("name") == "Player 1"
+    expect scorer.get("/seasons/2026/players/10/plays").status() == 404
+  })
+}

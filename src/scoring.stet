@@ -78,7 +78,7 @@ fn submit_play(
   save(scorer, edit tx, place, plays)
 }
 
-pub fn check_game_exists(edit tx: Tx, id: Int) {
+fn check_game_exists(edit tx: Tx, id: Int) {
   _ = error.found(tx.one<Int>("select id from {access.games()} where id = {id}"))
 }
 

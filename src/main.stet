@@ -14,6 +14,7 @@ import ./access { Role }
 import ./accounts
 import ./database
 import ./league
+import ./splits
 import ./plays
 import ./seasons
 import ./scoring
@@ -26,6 +27,7 @@ fn add_routes(edit router: http.Router<Text>) {
   scoring.add_routes(edit router)
   seasons.add_routes(edit router)
   plays.add_routes(edit router)
+  splits.add_routes(edit router)
   router.health("/healthz", () => true)
 }
 

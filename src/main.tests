@@ -349,3 +349,33 @@ test "a player's plays leave out steals, and can be narrowed" {
     expect scorer.get("/seasons/2026/players/10/plays").status() == 404
   })
 }
+
+// ## Splits
+
+test "each split adds up to the player's total, and links to its plays" {
+  with_game(scorer => {
+    submit_first_inning(scorer)
+    _ = scorer.post("/games", game("2026-05-31", ballpark: 2))
+    _ = scorer.post("/games", game("2027-04-01"))
+    submit(scorer, "/games/2/innings/1/top", [home_run(1, :left), play(1, at(0), at(0, :third))])
+    submit(scorer, "/games/3/innings/1/top", [home_run(1)])
+
+    for (by, names, runs) in [
+      ("ballpark", `"North Field" "South Field"`, "0.5000 1.0000"),
+      ("month", `"2026-04" "2026-05"`, "0.5000 1.0000"),
+      ("pitcher_hand", `"left" "right"`, "1.5000 0.0000"),
+    ] {
+      split = scorer.get("/seasons/2026/players/1/splits/{by}")
+      expect split.json_at("total")
+        == `{"appearances":4,"unvalued":1,"runs_above_expectation":1.5000}`
+      expect column(split, "categories", "name") == names
+      expect column(split, "categories", "appearances") == "2 2"
+      expect column(split, "categories", "runs_above_expectation") == runs
+      expect scorer.get(split.text_at("categories.1.plays")).int_at("items.size") == 2
+    }
+
+    expect scorer.get("/seasons/2026/players/8/splits/month").json_at("categories") == "[]"
+    expect scorer.get("/seasons/2026/players/10/splits/month").status() == 404
+    expect scorer.get("/seasons/2026/players/1/splits/weather").status() == 404
+  })
+}

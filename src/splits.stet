@@ -1,0 +1,74 @@
+// A player's season, split by ballpark, by month or by the pitcher's hand.
+import format { Flat }
+import json { Json }
+import sql { Row }
+import server/db { Tx }
+import server/http { SignedIn }
+import server/verbs { Verbs }
+import ./access
+import ./games { Season }
+import ./league { Player }
+import ./plays { PlayRow }
+import ./seasons
+import ./tally { Appearance, Split, Tally }
+
+pub fn add_routes(edit router: http.Router<Text>) {
+  router.query("GET /seasons/:season/players/:player_id/splits/:by", show_split)
+}
+
+// `filter` is the field of a `plays.Filter` that picks out one category.
+table Dimension | filter: Str {
+  ballpark      | "ballpark_id"
+  month         | "month"
+  pitcher_hand  | "pitcher_hand"
+}
+
+Dimension is Json
+
+fn Dimension.category_of(self, row: PlayRow) -> Text {
+  match self {
+    :ballpark => "{row.ballpark_id}"
+    :month => "{row.date.year_month()}"
+    :pitcher_hand => row.columns.pitcher_hand.name
+  }
+}
+
+// `plays` is the path that lists the category's plays.
+data Category is Json { name: Text, tally: Flat<Tally>, plays: Text }
+data SplitView is Json { player: Player, total: Tally, categories: List<Category> }
+
+fn show_split(
+  _: SignedIn<Text>,
+  edit tx: Tx,
+  season: Season,
+  player_id: Int,
+  by: Dimension,
+) -> SplitView {
+  player = league.find_player(edit tx, player_id)
+  learned = seasons.learn_table(edit tx, season)
+  rows = tx.all<PlayRow>("select * from {plays.appearances(season)} where batter_id = {player_id}")
+  split = Split.of(rows.map(row => {
+    play = row.columns.play()
+    Appearance {
+      category: by.category_of(row),
+      value: learned.value(play.before, play.after, play.runs),
+    }
+  }))
+
+  names = if by == :ballpark { ballpark_names(edit tx, rows) } else { Map<Text, Text>() }
+  categories = split.categories.map((category, counted) => Category {
+    name: names.get(category) else category,
+    tally: Flat(counted),
+    plays: "/seasons/{season}/players/{player_id}/plays?{by.filter}={category}",
+  })
+
+  SplitView { player, total: split.total, categories: categories.sorted_by(one => one.name[..]) }
+}
+
+data BallparkName is Row { id: Int, name: Text }
+
+fn ballpark_names(edit tx: Tx, rows: [PlayRow]) -> Map<Text, Text> {
+  ids = Set.of(rows.map(row => row.ballpark_id)).keys()
+  found = tx.all<BallparkName>("select * from {access.ballparks()} where id = any({ids})")
+  Map.of(found, ballpark => ("{ballpark.id}", ballpark.name))
+}

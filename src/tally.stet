@@ -1,0 +1,56 @@
+// Adds up a player's appearances, as a whole and by category.
+import json { Json }
+import sql { Row }
+import ./expectation { Runs }
+
+// The value is none if the table can't say what the appearance was worth.
+pub data Appearance { category: Text, value: Runs? }
+
+// `unvalued` counts those of the appearances that have no value, and so add no runs.
+pub data Tally is Json, Row {
+  appearances: Int = 0,
+  unvalued: Int = 0,
+  runs_above_expectation: Runs = 0,
+}
+
+pub data Split { total: Tally, categories: Map<Text, Tally> }
+
+fn Tally.add(edit self, value: Runs?) {
+  @appearances += 1
+  if value is some(runs) { @runs_above_expectation += runs } else { @unvalued += 1 }
+}
+
+spec fn units_of(appearance: Appearance) -> Int {
+  if appearance.value is some(runs) { runs.units } else { 0 }
+}
+
+pub fn Split.of(appearances: [Appearance]) -> Split {
+  claim result.total.appearances == appearances.size
+  claim result.total.unvalued == appearances.count(one => one.value is none)
+  claim result.total.runs_above_expectation.units == appearances.sum(one => units_of(one))
+
+  // The categories add up to the total.
+  claim result.categories.values().sum(tally => tally.appearances) == result.total.appearances
+  claim result.categories.values().sum(tally => tally.unvalued) == result.total.unvalued
+  claim result.categories.values().sum(tally => tally.runs_above_expectation.units)
+    == result.total.runs_above_expectation.units
+
+  // No appearance is counted in a category that isn't its own.
+  claim every category: Text {
+    (result.categories.get(category)?.appearances else 0)
+      == appearances.count(one => one.category == category)
+  }
+
+  var total = Tally {}, categories = Map<Text, Tally>()
+  for at, appearance in appearances {
+    invariant every category: Text {
+      (categories.get(category)?.appearances else 0)
+        == appearances[..at].count(one => one.category == category)
+    }
+
+    total.add(appearance.value)
+    categories.get_or_insert(appearance.category, Tally {}).add(appearance.value)
+  }
+
+  Split { total, categories }
+}

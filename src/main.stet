@@ -14,6 +14,7 @@ import ./access { Role }
 import ./accounts
 import ./database
 import ./league
+import ./leaderboard
 import ./splits
 import ./plays
 import ./seasons
@@ -28,6 +29,7 @@ fn add_routes(edit router: http.Router<Text>) {
   seasons.add_routes(edit router)
   plays.add_routes(edit router)
   splits.add_routes(edit router)
+  leaderboard.add_routes(edit router)
   router.health("/healthz", () => true)
 }
 

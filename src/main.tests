@@ -379,3 +379,71 @@ test "each split adds up to the player's total, and links to its plays" {
     expect scorer.get("/seasons/2026/players/1/splits/weather").status() == 404
   })
 }
+
+// ## Leaderboards
+
+fn leaders(client: TestClient, query: Str, field: Str) -> Text {
+  column(client.get("/seasons/2026/leaderboard?{query}"), "items", field)
+}
+
+// Afterward, the bases empty with nobody out is worth 1 run. Players 1 and 2 each have a home
+// run and three outs, player 3 has two home runs, and player 4 has three home runs and three outs.
+fn submit_slugfest(scorer: TestClient) {
+  submit(scorer, "/games/1/innings/1/top", [home_run(1, :left)] + three_outs(1))
+  submit(scorer, "/games/1/innings/2/top", [home_run(2)] + three_outs(2))
+  submit(scorer, "/games/1/innings/1/bottom", List.filled(3, home_run(4)) + three_outs(4, :left))
+  submit(scorer, "/games/1/innings/2/bottom", [home_run(3, :left), home_run(3, :left)])
+}
+
+test "the leaderboard ranks those who qualify, and lists the rest after them" {
+  with_game(scorer => {
+    expect scorer.get("/seasons/2026/leaderboard").json_at("items") == "[]"
+    submit_slugfest(scorer)
+    expect leaders(scorer, "", "player_id") == "4 1 2 3"
+    expect leaders(scorer, "", "rank") == "1 2 2 null"
+    expect leaders(scorer, "", "runs_above_expectation") == "2.0000 0.0000 0.0000 2.0000"
+    expect leaders(scorer, "", "appearances") == "6 4 4 2"
+
+    expect leaders(scorer, "team_id=2", "rank") == "2 2"
+    expect scorer.get("/seasons/2026/leaderboard?limit=2").text_at("next") == "2"
+    expect leaders(scorer, "after=2", "rank") == "2 null"
+    expect leaders(scorer, "after=9", "rank") == ""
+  })
+}
+
+test "a split's leaderboard ranks by its own runs, and qualifies by the whole season" {
+  with_game(scorer => {
+    submit_slugfest(scorer)
+    expect leaders(scorer, "pitcher_hand=left", "player_id") == "1 4 3"
+    expect leaders(scorer, "pitcher_hand=left", "appearances") == "1 3 2"
+    expect leaders(scorer, "pitcher_hand=left", "rank") == "1 2 null"
+    expect leaders(scorer, "month=2026-05", "rank") == ""
+  })
+}
+
+test "a player needs more appearances once their own team starts another game" {
+  with_game(scorer => {
+    submit_slugfest(scorer)
+    _ = scorer.post("/games", game("2026-04-02", home: 2, away: 3))
+    expect leaders(scorer, "team_id=2", "rank") == "2 2"
+
+    submit(scorer, "/games/2/innings/1/top", [home_run(5)])
+    expect leaders(scorer, "team_id=2", "required_appearances") == "6 6"
+    expect leaders(scorer, "team_id=2", "rank") == "null null"
+    expect leaders(scorer, "team_id=1", "rank") == "1 null"
+  })
+}
+
+test "a traded player keeps their appearances, and is held to their latest team's games" {
+  with_game(scorer => {
+    submit_slugfest(scorer)
+    _ = scorer.post("/games", game("2026-07-01", home: 2, away: 3))
+    _ = scorer.post("/games", game("2026-03-01", home: 1, away: 2))  // It's entered late.
+    submit(scorer, "/games/2/innings/1/top", [home_run(3)])
+    submit(scorer, "/games/3/innings/1/bottom", [home_run(3)])
+
+    expect leaders(scorer, "team_id=3", "season_appearances") == "4"
+    expect leaders(scorer, "team_id=3", "team_games") == "1"
+    expect leaders(scorer, "team_id=3", "rank") == "1"
+  })
+}

@@ -15,9 +15,10 @@ pub data Tally is Json, Row {
 
 pub data Split { total: Tally, categories: Map<Text, Tally> }
 
-fn Tally.add(edit self, value: Runs?) {
-  @appearances += 1
-  if value is some(runs) { @runs_above_expectation += runs } else { @unvalued += 1 }
+// Adds one appearance, or several that have the same value.
+pub fn Tally.add(edit self, value: Runs?, times: Int = 1) {
+  @appearances += times
+  if value is some(runs) { @runs_above_expectation += runs * times } else { @unvalued += times }
 }
 
 spec fn units_of(appearance: Appearance) -> Int {

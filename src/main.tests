@@ -1,11 +1,14 @@
 // These tests run the real server beside an empty database, on a simulated network and clock.
 import json
 import keys { FakeKeys }
+import random
 import tasks
 import server/db { Schema }
 import server/scenarios { Reply, TestClient, anonymous, as_user, kill, start }
 import server/test_db
 import ./baseball { Hand, Kind, Outs, Play, Runners, RunsOnPlay, Situation }
+import ./model { Model, Trip }
+import ./expectation
 
 with scenarios
 
@@ -445,5 +448,99 @@ test "a traded player keeps their appearances, and is held to their latest team'
     expect leaders(scorer, "team_id=3", "season_appearances") == "4"
     expect leaders(scorer, "team_id=3", "team_games") == "1"
     expect leaders(scorer, "team_id=3", "rank") == "1"
+  })
+}
+
+// ## A random season
+
+fn runs_json(units: Int?) -> Text {
+  if units is some(known) { expectation.Runs.units(known).text() } else { "null" }
+}
+
+fn expect_tally(reply: Reply, path: Str, trips: [Trip], batter: Int) {
+  own = trips.filter(trip => trip.batter == batter)
+  expect reply.int_at("{path}.appearances") == own.size
+  expect reply.int_at("{path}.unvalued") == own.count(trip => trip.value is none)
+  expect reply.json_at("{path}.runs_above_expectation") == runs_json(model.runs_of(own, batter))
+}
+
+fn expect_leaderboard(client: TestClient, season: Model, query: Text) {
+  trips = season.trips()
+  shown = trips.filter(trip => query.is_empty() or trip.categories.has(query))
+  batters = Set.of(shown.map(trip => trip.batter)).keys().sorted_by(batter => {
+    (not season.qualifies(trips, batter), -model.runs_of(shown, batter), batter)
+  })
+
+  board = client.get("/seasons/2026/leaderboard?{query}")
+  expect board.int_at("items.size") == batters.size
+  for index, batter in batters {
+    expect board.int_at("items.{index}.player_id") == batter
+    expect_tally(board, "items.{index}", shown, batter)
+    first_level =
+      batters.find_where(other => model.runs_of(shown, other) == model.runs_of(shown, batter))
+    rank = if season.qualifies(trips, batter) { "{(first_level else index) + 1}" } else { "null" }
+    expect board.json_at("items.{index}.rank") == rank
+  }
+}
+
+fn expect_split(client: TestClient, trips: [Trip], batter: Int, by: Str) {
+  split = client.get("/seasons/2026/players/{batter}/splits/{by}")
+  expect_tally(split, "total", trips, batter)
+
+  var counted = 0
+  for index in 0..split.int_at("categories.size") {
+    link = split.text_at("categories.{index}.plays")
+    query: Text = link.cut('?').1 else panic("a category's link has a query")
+    own = trips.filter(trip => trip.batter == batter and trip.categories.has(query))
+    expect_tally(split, "categories.{index}", own, batter)
+    expect column(client.get(link), "items", "value")
+      == own.map(trip => runs_json(trip.value)).join(" ")
+    counted += own.size
+  }
+
+  expect counted == split.int_at("total.appearances")
+}
+
+test "a random season, with corrections, agrees with a plain model" (seed: u64) {
+  set_time_limit(5m)
+  schedule = [
+    model.Game { id: 1, month: "2026-04", ballpark: 1, home: 1, away: 2 },
+    model.Game { id: 2, month: "2026-04", ballpark: 2, home: 3, away: 1 },
+    model.Game { id: 3, month: "2026-10", ballpark: 2, home: 2, away: 1 },
+  ]
+
+  with_server(() => {
+    scorer = set_up_league()
+    for one in schedule {
+      _ = scorer.post("/games", game("{one.month}-0{one.id}", one.ballpark, one.home, one.away))
+    }
+
+    var rng = random.new(seed), season = Model {}
+    for _ in 0..1 + rng.below(12) {
+      turn = model.Turn {
+        game: schedule[rng.below(schedule.size)],
+        inning: 1 + rng.below(2),
+        is_bottom: rng.below(2) == 0,
+        plays: model.random_plays(edit rng),
+      }
+
+      half = if turn.is_bottom { "bottom" } else { "top" }
+      submit(scorer, "/games/{turn.game.id}/innings/{turn.inning}/{half}", turn.plays)
+      season.record(turn)
+    }
+
+    learned = table_of(scorer)
+    for index in 0..24 {
+      worth = season.worth(at(index / 8, Runners.all[index % 8]))
+      expect learned.json_at("situations.{index}.expected_runs") == runs_json(worth)
+    }
+
+    for query in ["", "ballpark_id=2", "month=2026-04", "pitcher_hand=left"] {
+      expect_leaderboard(scorer, season, query)
+    }
+
+    for by in ["ballpark", "month", "pitcher_hand"] {
+      expect_split(scorer, season.trips(), 1 + rng.below(4), by)
+    }
   })
 }

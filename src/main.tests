@@ -3,6 +3,7 @@ import json
 import keys { FakeKeys }
 import random
 import tasks
+import server/access_test { Customer }
 import server/db { Schema }
 import server/scenarios { Reply, TestClient, anonymous, as_user, kill, start }
 import server/test_db
@@ -543,4 +544,61 @@ test "a random season, with corrections, agrees with a plain model" (seed: u64) 
       expect_split(scorer, season.trips(), 1 + rng.below(4), by)
     }
   })
+}
+
+// ## Who may do what
+
+test "a club reads everything but the accounts and changes nothing, and a stranger does neither" {
+  with_game(scorer => {
+    submit_first_inning(scorer)
+    club = add_account("club", :club)
+    for path in [
+      "/games",
+      "/games/1",
+      "/games/1/plays",
+      "/games/1/innings/1/top",
+      "/games/1/innings/1/top/plays/1",
+      "/players/1",
+      "/seasons/2026/expectation",
+      "/seasons/2026/leaderboard",
+      "/seasons/2026/players/1/plays",
+      "/seasons/2026/players/1/splits/month",
+    ] {
+      expect club.get(path).status() == 200 and anonymous().get(path).status() == 401
+    }
+
+    for (client, status) in [(club, 403), (anonymous(), 401)] {
+      expect client.post("/games", game("2026-04-02")).status() == status
+      expect client.put("/games/1", game("2026-04-02")).status() == status
+      expect client.delete("/games/1").status() == status
+      expect client.put("/games/1/innings/1/top", sheet([])).status() == status
+      expect submit_play(client, 1, home_run(1)).status() == status
+    }
+  })
+}
+
+fn set_up_club(name: Str) -> Customer {
+  (club, scorer) = (add_account("{name} club", :club), add_account("{name} scorer", :scorer))
+  Customer {
+    people: [admin(), scorer, club],
+    refused: [
+      (club, "POST PUT PATCH DELETE /*"),
+      (scorer, "POST PUT PATCH DELETE /* except /games/*"),
+      (club, "/accounts/*"),
+      (scorer, "/accounts/*"),
+    ],
+  }
+}
+
+// This finds the routes by itself, so it covers any that are added later.
+test "each route refuses the roles that may not use it" {
+  set_time_limit(5m)
+  access_test.run(
+    scene => with_game(scorer => {
+      submit_first_inning(scorer)
+      scene()
+    }),
+    set_up_club,
+    [:shared("/*")],
+  )
 }

@@ -17,3 +17,15 @@ SPEC.md is silent on these. Each has the answer that the service gives today.
 4. Only players with enough appearances for their team's games played get a rank, and a better total never gets a worse rank.
 5. A recorded inning hangs together: each play starts where the last one ended, no runner appears or vanishes, and no play is counted twice.
 6. Only scorers and staff change the record, and only those with an account read it.
+
+## Other rules
+- A filtered leaderboard ranks by the runs within the filter, but the whole season decides who qualifies, and the table is still the whole season's. A player with no appearance within the filter isn't listed.
+- `team_id` only hides a leaderboard's other lines, so its ranks are still the league's.
+- Tied players share a rank, as in 1, 2, 2, 4, and are listed by id. Those with no rank are listed by their runs.
+- Plays in a half-inning that was cut short are still valued and credited. The last one is valued by the runners and outs that the scorer gave, even if it ended the game.
+- A half-inning may start with runners on. A game's half-innings may be submitted in any order, and aren't checked against each other.
+- A running play has to change the runners or the outs, and nobody bats against themselves.
+- If two scorers submit the same play or half-inning, the later one stands.
+- Two teams have only one game with a given date and number. A game can't be removed while it has plays.
+- No two teams have the same name, and nor do two ballparks. Players may.
+- A game has at most 99 innings, and a half-inning 100 plays. A name has at most 100 characters, and a description 200.

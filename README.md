@@ -1,3 +1,80 @@
 # Runs Above Expectation
 
 An HTTP service on Postgres that learns how many runs each situation in a baseball game is worth, and ranks batters by how much their plays improved those situations.
+
+A situation is the runners and the outs. Its *expected runs* are the average that scored from there to the third out, over the season's complete half-innings. A play's *value* is the expected runs after it, minus those before it, plus the runs that scored. A batter's *runs above expectation* are the sum of their appearances' values. All of these have four decimal places, and follow each new or corrected play at once.
+
+## Running it
+
+Postgres 14 or later has to be installed. This builds the service, and runs it at http://127.0.0.1:8080 on a development database:
+
+    export ADMIN_TOKEN=$(openssl rand -hex 16)
+    stet run
+
+`stet release` builds it for production, where it also needs `DATABASE_URL`. `HOST` and `PORT` say where it listens, and `HOSTS` lists the names that it answers to.
+
+In another shell with the same `ADMIN_TOKEN`, enter a home run and three outs, and see the results:
+
+    api() { path=$1; shift; curl -s "127.0.0.1:8080$path" -H "Authorization: Bearer $ADMIN_TOKEN" "$@"; echo; }
+    api /teams --json '{"name": "Owls"}'
+    api /teams --json '{"name": "Elks"}'
+    api /ballparks --json '{"name": "North Field"}'
+    api /players --json '{"name": "Ada Reyes"}'
+    api /players --json '{"name": "Bo Tanaka"}'
+    api /games --json '{"date": "2026-04-01", "ballpark_id": 1, "home_team_id": 1, "away_team_id": 2}'
+
+    play() {  # its number, the outs before and after it, and its runs
+      api /games/1/innings/1/top/plays/$1 -X PUT --json '{
+        "batter_id": 1, "pitcher_id": 2, "pitcher_hand": "left", "runs": '$4',
+        "before": {"outs": '$2', "runners": "empty"}, "after": {"outs": '$3', "runners": "empty"}}'
+    }
+    play 1 0 0 1; play 2 0 1 0; play 3 1 2 0; play 4 2 3 0
+
+    api /seasons/2026/expectation
+    api /seasons/2026/leaderboard
+    api /seasons/2026/players/1/splits/month
+    api '/seasons/2026/players/1/plays?month=2026-04'
+
+    api /accounts --json '{"name": "Owls front office", "role": "club"}'
+    api /accounts/2/token -X POST
+
+## Routes
+
+Each takes a bearer token. A `club` reads, a `scorer` also keeps games and plays, and `staff` may do everything. `ADMIN_TOKEN` is staff. `GET /healthz` needs no token.
+
+| Route | Role | What it does |
+|-|-|-|
+| `GET /seasons/:season/expectation` | club | The 24 situations, each with its sample and its expected runs |
+| `GET /seasons/:season/leaderboard` | club | Ranked batters, and then those who don't qualify, whose `rank` is null. Takes the filters below, and `team_id` |
+| `GET /seasons/:season/players/:id/splits/:by` | club | A player's total and its parts, by `ballpark`, `month` or `pitcher_hand`. Each part has the path of its `plays` |
+| `GET /seasons/:season/players/:id/plays` | club | A player's appearances, with their values. Takes the filters below |
+| `GET /games/:id/plays` | club | All of a game's plays, with their values |
+| `GET /games/:id/innings/:inning/:half/plays/:number` | club | One play, with its value |
+| `GET /games/:id/innings/:inning/:half` | club | A half-inning as it was submitted |
+| `PUT /games/:id/innings/:inning/:half/plays/:number` | scorer | Adds the next play, or corrects an earlier one |
+| `PUT /games/:id/innings/:inning/:half` | scorer | Replaces a half-inning with `{"plays": […]}`. An empty list clears it |
+| `GET /games`, `GET /games/:id` | club | Games. The list takes `season` and `team_id` |
+| `POST /games`, `PUT` or `DELETE /games/:id` | scorer | Enters, corrects or removes a game. A doubleheader's second has `"number": 2` |
+| `GET /teams`, `/ballparks`, `/players`, `/players/:id` | club | Ids and names |
+| `POST /teams`, `PUT /teams/:id`, and the same for ballparks and players | staff | Adds or renames one |
+| `GET` or `POST /accounts`, `POST /accounts/:id/token` | staff | Lists or adds accounts, or issues a token, which ends the account's last one |
+
+- **Filters** are `ballpark_id=1`, `month=2026-04` and `pitcher_hand=left`, and can be combined.
+- **Lists** have up to 200 `items`, or `limit`. If there's a `next`, pass it as `after`.
+- **A play** is as in the example. `:half` is `top` or `bottom`, and `runners` is `empty`, `first`, `second`, `third`, `first_second`, `first_third`, `second_third` or `loaded`. It may have a `description`. For a steal, a wild pitch or another play that doesn't end the batter's turn, add `"kind": "running"`.
+- **A play that can't have happened** gets 422, with a `code` and the reason.
+
+## What's proved, and what's only tested
+
+Proved, for every input on which the calculation finishes:
+- A half-inning is accepted just when it hangs together: it starts with nobody out, each play starts where the last one ended, and nothing follows the third out. The batter and the runners are all accounted for, though any may be left out after the third out.
+- The rows that are made for a half-inning with no third out have no runs for the table to learn from. In a complete one, the runs that followed a play are its own and those of every later play.
+- Expected runs are their sample's average, to the nearest ten-thousandth, and zero after the third out. A play's value is its change in expected runs plus its runs.
+- The appearances and the runs in a split's categories add up exactly to its total, which counts each appearance that it's given once.
+- A player gets a rank just when they have 3.1 appearances for each of their team's games, rounded. More runs always mean a better rank, and equal runs share one.
+
+Only tested:
+- Everything that SQL does: saving plays, gathering the table's samples, and finding a player's appearances, their team and its games. So is choosing an appearance's category, and adding up and ordering a leaderboard. Random seasons are compared with a plain model, and test/season.py checks the built server's answers.
+- That each role can do only what's listed above, and that a play counts once through retries and races.
+
+slow/full_season.sh submits a major league's season, of 190,000 plays. On four cores, a leaderboard of that takes about a second, and the other reports a third of a second or less.

@@ -170,6 +170,11 @@ fn save(scorer: Scorer, edit tx: Tx, place: Place, take plays: List<Play>) -> Re
 
 fn rows_for(place: Place, half_inning: HalfInning) -> List<NewRow> {
   claim result.size == half_inning.plays.size
+  claim every at in 0..result.size {
+    result[at].columns.play() == half_inning.plays[at]
+      and result[at].runs_to_end == half_inning.runs_to_end(at)
+  }
+
   claim if half_inning.plays.all(play => play.after.outs < 3) {
     every row in result { row.runs_to_end is none }
   }

@@ -3,19 +3,22 @@ import json { Json }
 import sql { Row }
 
 // The bases that are occupied.
-pub table Runners | count: Int {
-  empty           | 0
-  first           | 1
-  second          | 1
-  third           | 1
-  first_second    | 2
-  first_third     | 2
-  second_third    | 2
-  loaded          | 3
+pub table Runners | on_first: Bool | on_second: Bool | on_third: Bool {
+  empty           | false          | false           | false
+  first           | true           | false           | false
+  second          | false          | true            | false
+  third           | false          | false           | true
+  first_second    | true           | true            | false
+  first_third     | true           | false           | true
+  second_third    | false          | true            | true
+  loaded          | true           | true            | true
 }
 
 pub Runners is Json
 pub Runners is Row
+
+fn Runners.count(self) -> Int { Int(@on_first) + Int(@on_second) + Int(@on_third) }
+fn Runners.short_of_third(self) -> Int { Int(@on_first) + Int(@on_second) }
 
 pub type Outs = Int where 0 <= it <= 3
 pub data Situation is Json { outs: Outs, runners: Runners }
@@ -53,6 +56,7 @@ pub table Flaw       | explanation: Literal {
   after_third_out    | "the third out has already been made"
   outs_fell          | "it ends with fewer outs than it began with"
   runners_miscounted | "the batter and each runner must end up on base, out or home"
+  ran_backward       | "a runner can't go back to an earlier base"
   nothing_happened   | "a running play has to change the runners or the outs"
   batter_is_pitcher  | "a batter can't face themselves"
 }
@@ -73,13 +77,41 @@ spec fn hangs_together(plays: [Play]) -> Bool {
 
 // After the third out, a scorer may leave out the runners who were stranded.
 spec fn is_possible(play: Play) -> Bool {
-  began = play.before.runners.count + if play.kind == :batting { 1 } else { 0 }
-  ended = play.after.runners.count + play.runs + play.after.outs - play.before.outs
+  began = play.before.runners.count() + if play.kind == :batting { 1 } else { 0 }
+  ended = play.after.runners.count() + play.runs + play.after.outs - play.before.outs
   play.before.outs < 3
     and play.before.outs <= play.after.outs
     and (ended == began or (play.after.outs == 3 and ended < began))
+    and nobody_runs_backward(play)
     and (play.kind == :batting or play.before != play.after)
     and play.batter_id != play.pitcher_id
+}
+
+// Whoever ends up on a base started there or behind it, and is still ahead of the same runners.
+// Home plate is base 0.
+spec fn nobody_runs_backward(play: Play) -> Bool {
+  after = play.after.runners
+  any to_first in 0..=1 {
+    any to_second in 0..=2 {
+      any to_third in 0..=3 {
+        (not after.on_first or someone_starts_on(play, to_first))
+          and (not after.on_second or someone_starts_on(play, to_second))
+          and (not after.on_third or someone_starts_on(play, to_third))
+          and (not (after.on_first and after.on_second) or to_first < to_second)
+          and (not (after.on_first and after.on_third) or to_first < to_third)
+          and (not (after.on_second and after.on_third) or to_second < to_third)
+      }
+    }
+  }
+}
+
+spec fn someone_starts_on(play: Play, base: Int) -> Bool {
+  match base {
+    0 => play.kind == :batting
+    1 => play.before.runners.on_first
+    2 => play.before.runners.on_second
+    else => play.before.runners.on_third
+  }
 }
 
 pub fn HalfInning.new(take plays: List<Play>) -> HalfInning {
@@ -99,20 +131,28 @@ pub fn HalfInning.new(take plays: List<Play>) -> HalfInning {
 }
 
 fn Play.flaw(self) -> Flaw? {
+  claim (result is none) == is_possible(self)
+
   if @before.ends_inning() { return :after_third_out }
   if @after.outs < @before.outs { return :outs_fell }
   if @kind == :running and @before == @after { return :nothing_happened }
   if @batter_id == @pitcher_id { return :batter_is_pitcher }
 
   batters = if @kind == :batting { 1 } else { 0 }
-  left_on_base = @before.runners.count + batters - @runs - (@after.outs - @before.outs)
+  left_on_base = @before.runners.count() + batters - @runs - (@after.outs - @before.outs)
   is_accounted_for = if @after.ends_inning() {
-    @after.runners.count <= left_on_base
+    @after.runners.count() <= left_on_base
   } else {
-    @after.runners.count == left_on_base
+    @after.runners.count() == left_on_base
   }
 
-  if is_accounted_for { none } else { :runners_miscounted }
+  if not is_accounted_for { return :runners_miscounted }
+
+  // Only the batter can add to the runners who are at or behind a base.
+  (before, after) = (@before.runners, @after.runners)
+  if Int(after.on_first) > Int(before.on_first) + batters { return :ran_backward }
+  if after.short_of_third() > before.short_of_third() + batters { return :ran_backward }
+  none
 }
 
 pub fn HalfInning.is_complete(self) -> Bool {

@@ -1,3 +1,5 @@
+import ./model
+
 fn at(outs: Outs, runners: Runners) -> Situation { Situation { outs, runners } }
 
 fn play(before: Situation, after: Situation, runs: RunsOnPlay = 0, kind: Kind = :batting) -> Play {
@@ -35,6 +37,9 @@ test "odd plays that really happen are accepted" {
       play(at(0, :loaded), at(3, :third)),  // A triple play strands a runner,
       play(at(0, :loaded), at(3, :empty)),  // who needn't be listed.
       play(at(0, :third), at(0, :empty), 1, :running),
+      play(at(0, :third), at(1, :second)),  // The runner is out at home, and the batter is safe.
+      play(at(0, :third), at(0, :first), 1),
+      play(at(0, :first_third), at(1, :second), kind: :running),
     ),
   ]) succeeds
 }
@@ -46,10 +51,27 @@ test "a play that can't have happened is refused" {
     (play(at(0, :empty), at(0, :empty), 2), Flaw.runners_miscounted),
     (play(at(0, :first), at(3, :empty)), Flaw.runners_miscounted),
     (play(at(0, :first), at(0, :first_second), kind: :running), Flaw.runners_miscounted),
+    (play(at(0, :third), at(0, :first), kind: :running), Flaw.ran_backward),
+    (play(at(0, :second_third), at(0, :first_third), kind: :running), Flaw.ran_backward),
+    (play(at(0, :third), at(0, :first_second)), Flaw.ran_backward),
     (play(at(0, :first), at(0, :first), kind: :running), Flaw.nothing_happened),
     (Play { ..play(at(0, :empty), at(0, :first)), pitcher_id: 1 }, Flaw.batter_is_pitcher),
   )
   expect HalfInning([bad]) fails FlawedPlay { number: 1, flaw }
+}
+
+test "of all the plays that can be written, just those that runners can make are accepted" {
+  (kind, before) = (each(Kind.all), at(each(0, 1, 2), each(Runners.all)))
+  possible = model.endings(kind, before)
+  for outs in 0..=3 {
+    for runners in Runners.all {
+      for runs in 0..=4 {
+        after = at(outs, runners)
+        expect (play(before, after, runs, kind).flaw() is none)
+          == possible.has(model.Ending { after, runs })
+      }
+    }
+  }
 }
 
 test "a play that doesn't fit the ones before it is refused" {

@@ -223,6 +223,26 @@ test "plays come one at a time, in order, and a correction has to fit its neighb
   })
 }
 
+test "runners can't go backward, though the batter may end up behind a runner who is out" {
+  with_game(scorer => {
+    for backward in [
+      play(1, at(0, :third), at(0, :first), kind: :running),
+      play(1, at(0, :second_third), at(0, :first_third), kind: :running),
+      play(1, at(0, :third), at(0, :first_second)),
+    ] {
+      for refusal in [
+        submit_play(scorer, 1, backward),
+        scorer.put("/games/1/innings/1/top", sheet([backward])),
+      ] {
+        expect refusal.status() == 422 and refusal.text_at("code") == "ran_backward"
+      }
+    }
+
+    expect scorer.get("/games/1/innings/1/top").body == sheet([])
+    expect submit_play(scorer, 1, play(1, at(0, :third), at(1, :second))).status() == 200
+  })
+}
+
 test "a play counts once, though it's retried or several scorers send it at once" {
   with_game(scorer => {
     _ = simulate(only: [:lost_reply], () => submit_play(scorer, 1, home_run(1)))

@@ -1,7 +1,7 @@
 // A slow, plain model of one season, and random half-innings to fill it with. It shares the
 // service's types, but none of its rules. Runs are counted in ten-thousandths.
 import random { Rng }
-import ./baseball { Hand, Kind, Play, Runners, Situation }
+import ./baseball { Hand, Kind, Play, Runners, RunsOnPlay, Situation }
 
 pub data Game { id: Int, month: Text, ballpark: Int, home: Int, away: Int }
 pub data Turn { game: Game, inning: Int, is_bottom: Bool, plays: List<Play> }
@@ -69,39 +69,77 @@ pub fn runs_of(trips: [Trip], batter: Int) -> Int {
   trips.sum(trip => if trip.batter == batter { trip.value else 0 } else { 0 })
 }
 
-const by_count: List<List<Runners>> = [
-  [:empty],
-  [:first, :second, :third],
-  [:first_second, :first_third, :second_third],
-  [:loaded],
+// ## Plays
+
+// Home plate is base 0 for the batter, and base 4 for a runner who scores.
+const bases: List<(Runners, List<Int>)> = [
+  (:empty, []),
+  (:first, [1]),
+  (:second, [2]),
+  (:third, [3]),
+  (:first_second, [1, 2]),
+  (:first_third, [1, 3]),
+  (:second_third, [2, 3]),
+  (:loaded, [1, 2, 3]),
 ]
+
+// A play in progress. `reached` is where the runners who are safe have got to, from last to first.
+data Progress { outs: Int, reached: List<Int> = [], has_unlisted: Bool = false }
+
+// The next runner may be out, be left off the scoresheet, stay or advance, but must keep ahead.
+fn Progress.after_runner_on(self, base: Int) -> List<Progress> {
+  var ways: List<Progress> = [
+    Progress { ..self, outs: @outs + 1 },
+    Progress { ..self, has_unlisted: true },
+  ]
+  for to in max(base, 1)..=4 {
+    if to == 4 or @reached.all(behind => behind < to) {
+      ways.push(Progress { ..self, reached: @reached + [to] })
+    }
+  }
+
+  ways
+}
+
+pub data Ending { after: Situation, runs: RunsOnPlay }
+
+// Every way that a play can end, found by moving one runner at a time.
+pub fn endings(kind: Kind, before: Situation) -> List<Ending> {
+  var ways: List<Progress> = [Progress { outs: before.outs }]
+  if kind == :batting { ways = ways[0].after_runner_on(0) }
+  for base in (bases.first_where(pair => pair.0 == before.runners) else panic("all are listed")).1 {
+    ways = ways.flat_map(way => way.after_runner_on(base))
+  }
+
+  ways.retain(way => way.outs == 3 or (way.outs < 3 and not way.has_unlisted))
+  ways
+    .map(way => {
+      held = way.reached.filter(base => base < 4)
+      runners = (bases.first_where(pair => pair.1 == held) else panic("all are listed")).0
+      Ending { after: Situation { outs: way.outs, runners }, runs: way.reached.size - held.size }
+    })
+    .filter(ending => kind == :batting or ending.after != before)
+}
 
 // The batters are the players 1 to 4. About one half-inning in three is cut short.
 pub fn random_plays(edit rng: Rng) -> List<Play> {
-  var plays = List<Play>(), before = Situation { outs: 0, runners: :empty }, on_base = 0
+  var plays = List<Play>(), before = Situation { outs: 0, runners: :empty }
   most = if rng.below(3) == 0 { rng.below(5) } else { 30 }
   while before.outs < 3 and plays.size < most {
-    kind: Kind = if on_base > 0 and rng.below(6) == 0 { :running } else { :batting }
-    if kind == :batting { on_base += 1 }
-    outs = min(rng.below(2), on_base)
-    on_base -= outs
-    runs = if on_base == 4 or rng.below(3) == 0 { min(1 + rng.below(4), on_base) } else { 0 }
-    on_base -= runs
-
-    choices = by_count[on_base]
-    after = Situation { outs: before.outs + outs, runners: choices[rng.below(choices.size)] }
-    if kind == :running and after == before { continue }
+    kind: Kind = if before.runners != :empty and rng.below(6) == 0 { :running } else { :batting }
+    choices = endings(kind, before)
+    ending = choices[rng.below(choices.size)]
     plays.push(Play {
       kind,
       batter_id: 1 + rng.below(1 + rng.below(4)),
       pitcher_id: 9,
       pitcher_hand: Hand.all[rng.below(2)],
       before,
-      after,
-      runs,
+      after: ending.after,
+      runs: ending.runs,
     })
 
-    before = after
+    before = ending.after
   }
 
   plays

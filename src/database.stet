@@ -1,5 +1,6 @@
 // The tables.
 import server/db
+import server/db_rules
 import server/idempotency_sql
 
 pub type Migrations {}
@@ -73,6 +74,65 @@ pub Migrations is db.Schema {
           runs_to_end smallint check (runs_to_end >= runs),
           primary key (game_id, inning, half, number));
         create index play_by_batter on play (batter_id)
+        """,
+    ),
+    // The table learns from each row that has a runs_to_end, so only the rows of a half-inning with
+    // a third out may have one.
+    db_rules.always(
+      "play_has_its_runs_to_end",
+      "play",
+      """
+        runs_to_end is not distinct from (
+          select case when max(rest.outs_after) = 3 then sum(rest.runs) end from play rest
+          where rest.game_id = play.game_id and rest.inning = play.inning and rest.half = play.half
+            and rest.number >= play.number)
+        """,
+    ),
+    db_rules.always(
+      "play_follows_the_last",
+      "play",
+      """
+        (number = 1 and outs_before = 0) or exists (
+          select 1 from play previous
+          where previous.game_id = play.game_id and previous.inning = play.inning
+            and previous.half = play.half and previous.number = play.number - 1
+            and previous.outs_after = play.outs_before
+            and previous.runners_after = play.runners_before)
+        """,
+    ),
+    // Runners go forward if only the batter adds to those on first, or to those short of third.
+    db.step(
+      "check_plays",
+      """
+        alter table play
+          add constraint runners_add_up check (
+            (kind = 'batting')::integer - runs - (outs_after - outs_before)
+              + case when runners_before = 'empty' then 0 when runners_before = 'loaded' then 3
+                  when runners_before in ('first', 'second', 'third') then 1 else 2 end
+              - case when runners_after = 'empty' then 0 when runners_after = 'loaded' then 3
+                  when runners_after in ('first', 'second', 'third') then 1 else 2 end
+            between 0 and case when outs_after = 3 then 3 else 0 end) not valid,
+          add constraint runners_go_forward check (
+            (kind = 'batting' or runners_after in ('empty', 'second', 'third', 'second_third')
+              or runners_before not in ('empty', 'second', 'third', 'second_third'))
+            and (kind = 'batting')::integer
+              + case when runners_before in ('empty', 'third') then 0
+                  when runners_before in ('first_second', 'loaded') then 2 else 1 end
+              >= case when runners_after in ('empty', 'third') then 0
+                  when runners_after in ('first_second', 'loaded') then 2 else 1 end) not valid,
+          add constraint something_happened check (
+            kind = 'batting' or outs_after <> outs_before or runners_after <> runners_before
+          ) not valid,
+          add constraint two_players check (batter_id <> pitcher_id) not valid
+        """,
+    ),
+    // The first release accepted runners who went backward, so runners_go_forward only holds for
+    // the rows written since. Validating it could keep the server from starting.
+    db.step(
+      "validate_plays",
+      """
+        alter table play validate constraint runners_add_up, validate constraint something_happened,
+          validate constraint two_players
         """,
     ),
   ]

@@ -2,6 +2,7 @@
 import json
 import keys { FakeKeys }
 import random
+import sql
 import tasks
 import server/access_test { Customer }
 import server/db { Schema }
@@ -262,6 +263,21 @@ test "a correction and a next play that contradict each other aren't both saved"
     expect statuses.sorted() == [200, 422]
     saved: List<Play> = if statuses[0] == 200 { [rivals[0]] } else { [home_run(1), rivals[1]] }
     expect scorer.get("/games/1/innings/1/top").body == sheet(saved)
+  })
+}
+
+test "a backward play that the first release saved survives an upgrade, and can be corrected" {
+  backward: Sql = """
+    insert into play
+    values (1, 1, 'top', 1, 'running', 1, 9, 'right', 0, 'third', 0, 'first', 0, null, null)
+    """
+  first_release = database.Migrations.steps[..8]
+  test_db.run(main, first_release, inserts: database.one_game + [backward], () => {
+    expect admin().get("/games/1/innings/1/top").text_at("plays.0.after.runners") == "first"
+    next = play(2, at(0, :first), at(1, :first))
+    expect submit_play(admin(), 2, next).text_at("code") == "ran_backward"
+    expect submit_play(admin(), 1, play(1, at(0, :third), at(0, :first), 1)).status() == 200
+    expect submit_play(admin(), 2, next).status() == 200
   })
 }
 

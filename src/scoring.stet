@@ -175,6 +175,14 @@ fn rows_for(place: Place, half_inning: HalfInning) -> List<NewRow> {
       and result[at].runs_to_end == half_inning.runs_to_end(at)
   }
 
+  // Each row is filed under its own half-inning, and they're numbered from 1 with no gaps.
+  claim every at, row in result {
+    row.game_id == place.game_id
+      and row.inning == place.inning
+      and row.half == place.half
+      and row.number == at + 1
+  }
+
   claim if half_inning.plays.all(play => play.after.outs < 3) {
     every row in result { row.runs_to_end is none }
   }

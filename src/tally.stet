@@ -36,22 +36,29 @@ pub fn Split.of(appearances: [Appearance]) -> Split {
   claim result.categories.values().sum(tally => tally.runs_above_expectation.units)
     == result.total.runs_above_expectation.units
 
-  // No appearance is counted in a category that isn't its own.
-  claim every category: Text {
-    (result.categories.get(category)?.appearances else 0)
-      == appearances.count(one => one.category == category)
-  }
+  // Each category has its own appearances and their runs, and no others.
+  claim every category: Text { has_its_own(result.categories, category, appearances) }
 
   var total = Tally {}, categories = Map<Text, Tally>()
   for at, appearance in appearances {
-    invariant every category: Text {
-      (categories.get(category)?.appearances else 0)
-        == appearances[..at].count(one => one.category == category)
-    }
+    invariant every category: Text { has_its_own(categories, category, appearances[..at]) }
 
     total.add(appearance.value)
     categories.get_or_insert(appearance.category, Tally {}).add(appearance.value)
   }
 
   Split { total, categories }
+}
+
+spec fn has_its_own(
+  categories: Map<Text, Tally>,
+  category: Text,
+  appearances: [Appearance],
+) -> Bool {
+  counted = categories.get(category) else Tally {}
+  categories.has(category) == appearances.any(one => one.category == category)
+    and counted.appearances == appearances.count(one => one.category == category)
+    and counted.unvalued == appearances.count(one => one.category == category and one.value is none)
+    and counted.runs_above_expectation.units
+      == appearances.sum(one => if one.category == category { units_of(one) } else { 0 })
 }

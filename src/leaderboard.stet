@@ -7,11 +7,12 @@ import server/http { SignedIn }
 import server/verbs { Verbs }
 import ./access
 import ./baseball { Outs, Runners, RunsOnPlay, Situation }
+import ./expectation { Table }
 import ./games { Season }
 import ./plays { Filter }
 import ./ranking { Contender }
 import ./seasons
-import ./tally { Tally }
+import ./tally { Batch, Split, Tally }
 
 pub fn add_routes(edit router: http.Router<Text>) {
   router.query("GET /seasons/:season/leaderboard", show_leaderboard)
@@ -110,6 +111,12 @@ data Outcome is Row {
   times: Int,
 }
 
+fn Outcome.valued(self, learned: Table) -> Batch<Int> {
+  before = Situation { outs: @outs_before, runners: @runners_before }
+  after = Situation { outs: @outs_after, runners: @runners_after }
+  Batch { category: @batter_id, value: learned.value(before, after, @runs), size: @times }
+}
+
 fn load_tallies(edit tx: Tx, season: Season, filter: Filter) -> Map<Int, Tally> {
   learned = seasons.learn_table(edit tx, season)
   outcomes = tx.all<Outcome>("""
@@ -119,15 +126,7 @@ fn load_tallies(edit tx: Tx, season: Season, filter: Filter) -> Map<Int, Tally> 
     group by batter_id, outs_before, runners_before, outs_after, runners_after, runs
     """)
 
-  var tallies = Map<Int, Tally>()
-  for outcome in outcomes {
-    before = Situation { outs: outcome.outs_before, runners: outcome.runners_before }
-    after = Situation { outs: outcome.outs_after, runners: outcome.runners_after }
-    value = learned.value(before, after, outcome.runs)
-    tallies.get_or_insert(outcome.batter_id, Tally {}).add(value, outcome.times)
-  }
-
-  tallies
+  Split.of(outcomes.map(outcome => outcome.valued(learned))).categories
 }
 
 fn load_batters(edit tx: Tx, season: Season) -> List<Batter> {

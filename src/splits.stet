@@ -10,7 +10,7 @@ import ./games { Season }
 import ./league { Player }
 import ./plays { PlayRow }
 import ./seasons
-import ./tally { Appearance, Split, Tally }
+import ./tally { Batch, Split, Tally }
 
 pub fn add_routes(edit router: http.Router<Text>) {
   router.query("GET /seasons/:season/players/:player_id/splits/:by", show_split)
@@ -49,7 +49,7 @@ fn show_split(
   rows = tx.all<PlayRow>("select * from {plays.appearances(season)} where batter_id = {player_id}")
   split = Split.of(rows.map(row => {
     play = row.columns.play()
-    Appearance {
+    Batch {
       category: by.category_of(row),
       value: learned.value(play.before, play.after, play.runs),
     }

@@ -1,10 +1,11 @@
-// Adds up a player's appearances, as a whole and by category.
+// Adds up appearances, as a whole and by category. A leaderboard's categories are its batters.
 import json { Json }
 import sql { Row }
 import ./expectation { Runs }
 
-// The value is none if the table can't say what the appearance was worth.
-pub data Appearance { category: Text, value: Runs? }
+// One appearance, or several that are alike. The value is each one's, or none if the table can't
+// say what they were worth.
+pub data Batch<K> { category: K, value: Runs?, size: Int = 1 }
 
 // `unvalued` counts those of the appearances that have no value, and so add no runs.
 pub data Tally is Json, Row {
@@ -13,22 +14,24 @@ pub data Tally is Json, Row {
   runs_above_expectation: Runs = 0,
 }
 
-pub data Split { total: Tally, categories: Map<Text, Tally> }
+pub data Split<K: Key> { total: Tally, categories: Map<K, Tally> }
 
-// Adds one appearance, or several that have the same value.
-pub fn Tally.add(edit self, value: Runs?, times: Int = 1) {
-  @appearances += times
-  if value is some(runs) { @runs_above_expectation += runs * times } else { @unvalued += times }
+fn Tally.add<K: Copy>(edit self, batch: Batch<K>) {
+  claim @appearances == old @appearances + batch.size
+  claim @unvalued == old @unvalued + unvalued_in(batch)
+  claim @runs_above_expectation.units == (old @runs_above_expectation).units + units_in(batch)
+
+  @appearances += batch.size
+  match batch.value {
+    some(runs) => @runs_above_expectation += runs * batch.size
+    none => @unvalued += batch.size
+  }
 }
 
-spec fn units_of(appearance: Appearance) -> Int {
-  if appearance.value is some(runs) { runs.units } else { 0 }
-}
-
-pub fn Split.of(appearances: [Appearance]) -> Split {
-  claim result.total.appearances == appearances.size
-  claim result.total.unvalued == appearances.count(one => one.value is none)
-  claim result.total.runs_above_expectation.units == appearances.sum(one => units_of(one))
+pub fn Split.of<K: Key + Copy>(batches: [Batch<K>]) -> Split<K> {
+  claim result.total.appearances == batches.sum(batch => batch.size)
+  claim result.total.unvalued == batches.sum(batch => unvalued_in(batch))
+  claim result.total.runs_above_expectation.units == batches.sum(batch => units_in(batch))
 
   // The categories add up to the total.
   claim result.categories.values().sum(tally => tally.appearances) == result.total.appearances
@@ -37,28 +40,41 @@ pub fn Split.of(appearances: [Appearance]) -> Split {
     == result.total.runs_above_expectation.units
 
   // Each category has its own appearances and their runs, and no others.
-  claim every category: Text { has_its_own(result.categories, category, appearances) }
+  claim every category: K { has_its_own(result.categories, category, batches) }
 
-  var total = Tally {}, categories = Map<Text, Tally>()
-  for at, appearance in appearances {
-    invariant every category: Text { has_its_own(categories, category, appearances[..at]) }
+  var total = Tally {}, categories = Map<K, Tally>()
+  for at, batch in batches {
+    invariant total.appearances == batches[..at].sum(one => one.size)
+    invariant total.unvalued == batches[..at].sum(one => unvalued_in(one))
+    invariant total.runs_above_expectation.units == batches[..at].sum(one => units_in(one))
+    invariant every category: K { has_its_own(categories, category, batches[..at]) }
 
-    total.add(appearance.value)
-    categories.get_or_insert(appearance.category, Tally {}).add(appearance.value)
+    total.add(batch)
+    categories.get_or_insert(batch.category, Tally {}).add(batch)
   }
 
   Split { total, categories }
 }
 
-spec fn has_its_own(
-  categories: Map<Text, Tally>,
-  category: Text,
-  appearances: [Appearance],
+spec fn unvalued_in<K: Copy>(batch: Batch<K>) -> Int {
+  if batch.value is none { batch.size } else { 0 }
+}
+
+spec fn units_in<K: Copy>(batch: Batch<K>) -> Int {
+  if batch.value is some(runs) { runs.units * batch.size } else { 0 }
+}
+
+spec fn has_its_own<K: Key + Copy>(
+  categories: Map<K, Tally>,
+  category: K,
+  batches: [Batch<K>],
 ) -> Bool {
   counted = categories.get(category) else Tally {}
-  categories.has(category) == appearances.any(one => one.category == category)
-    and counted.appearances == appearances.count(one => one.category == category)
-    and counted.unvalued == appearances.count(one => one.category == category and one.value is none)
+  categories.has(category) == batches.any(batch => batch.category == category)
+    and counted.appearances
+      == batches.sum(batch => if batch.category == category { batch.size } else { 0 })
+    and counted.unvalued
+      == batches.sum(batch => if batch.category == category { unvalued_in(batch) } else { 0 })
     and counted.runs_above_expectation.units
-      == appearances.sum(one => if one.category == category { units_of(one) } else { 0 })
+      == batches.sum(batch => if batch.category == category { units_in(batch) } else { 0 })
 }

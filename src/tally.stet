@@ -69,9 +69,12 @@ spec fn has_its_own<K: Key + Copy>(
   category: K,
   batches: [Batch<K>],
 ) -> Bool {
-  counted = categories.get(category) else Tally {}
   categories.has(category) == batches.any(batch => batch.category == category)
-    and counted.appearances
+    and counts_just(categories.get(category) else Tally {}, category, batches)
+}
+
+pub spec fn counts_just<K: Key + Copy>(counted: Tally, category: K, batches: [Batch<K>]) -> Bool {
+  counted.appearances
       == batches.sum(batch => if batch.category == category { batch.size } else { 0 })
     and counted.unvalued
       == batches.sum(batch => if batch.category == category { unvalued_in(batch) } else { 0 })

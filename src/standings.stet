@@ -1,0 +1,174 @@
+// Makes a leaderboard's lines from a season's batters, their appearances and their teams' games.
+import format { Flat }
+import json { Json }
+import sql { Row }
+import server/db { Page }
+import ./ranking { Contender }
+import ./tally { Batch, Split, Tally }
+
+// What decides whether a player qualifies. The team is the one that they last batted for.
+pub data Batter is Row { player_id: Int, name: Text, team_id: Int, season_appearances: Size }
+
+// A game that has been played.
+pub data Matchup is Row { home_team_id: Int, away_team_id: Int }
+
+pub data Standing { batter: Batter, tally: Tally, team_games: Size }
+
+// Returns a standing for each batter who has an appearance among the batches.
+pub fn gather(batters: [Batter], batches: [Batch<Int>], games: [Matchup]) -> List<Standing> {
+  claim result.map(standing => standing.batter)
+    == batters.filter(batter => batches.any(batch => batch.category == batter.player_id))
+  claim every standing in result {
+    tally.counts_just(standing.tally, standing.batter.player_id, batches)
+      and standing.team_games == games_of(standing.batter.team_id, games)
+  }
+
+  tallies = Split.of(batches).categories
+  games_played = count_games(games)
+  batters.filter(batter => tallies.has(batter.player_id)).map(batter => Standing {
+    batter,
+    tally: tallies[batter.player_id],
+    team_games: games_played.get(batter.team_id) else panic("a team that has batted has played"),
+  })
+}
+
+spec fn games_of(team_id: Int, games: [Matchup]) -> Int {
+  games.count(game => game.home_team_id == team_id)
+    + games.count(game => game.away_team_id == team_id)
+}
+
+fn count_games(games: [Matchup]) -> Map<Int, Size> {
+  claim every team_id: Int { (result.get(team_id) else 0) == games_of(team_id, games) }
+
+  var counts = Map<Int, Size>()
+  for at, game in games {
+    invariant every team_id: Int {
+      (counts.get(team_id) else 0) == games_of(team_id, games[..at])
+    }
+
+    counts.get_or_insert(game.home_team_id, 0) += 1
+    counts.get_or_insert(game.away_team_id, 0) += 1
+  }
+
+  counts
+}
+
+fn Standing.contender(self) -> Contender {
+  Contender {
+    season_appearances: @batter.season_appearances,
+    team_games: @team_games,
+    runs: @tally.runs_above_expectation,
+  }
+}
+
+// ## Lines
+
+pub data Line {
+  rank: Int?,
+  player_id: Int,
+  name: Text,
+  team_id: Int,
+  tally: Flat<Tally>,
+  season_appearances: Int,
+  team_games: Int,
+  required_appearances: Int,
+}
+
+pub Line is Json { writes_null = true }
+
+// Returns up to `limit` lines, after skipping some. `team_id` only hides lines, so the ranks are
+// the whole league's.
+pub fn page(league: [Standing], team_id: Int?, skipped: Size, limit: Size) -> Page<Line> {
+  spec all = listed(league, team_id)
+  claim result.items.size == min(limit, max(all.size - skipped, 0))
+  claim result.next == if skipped + limit < all.size { some("{skipped + limit}") } else { none }
+  claim every at, line in result.items { shows(line, all[skipped + at], league) }
+
+  // Going down the page, a rank never gets better, and nobody who has one follows anyone who
+  // hasn't.
+  claim every below in 0..result.items.size {
+    every above in 0..below {
+      is_no_worse(result.items[above].rank, result.items[below].rank)
+    }
+  }
+
+  shown = listed(league, team_id)
+  field = league.map(standing => standing.contender())
+  start = min(skipped, shown.size)
+  end = min(start + limit, shown.size)
+  Page {
+    items: shown[start..end].map(standing => standing.line(field)),
+    next: if end < shown.size { "{end}" } else { none },
+  }
+}
+
+// Every page is a part of this one list.
+fn listed(league: [Standing], team_id: Int?) -> List<Standing> {
+  claim is_permutation(result, league.filter(standing => is_on(team_id, standing)))
+  claim every below in 0..result.size {
+    every above in 0..below { may_precede(result[above], result[below]) }
+  }
+
+  league
+    .filter(standing => team_id is none or team_id == standing.batter.team_id)
+    .sorted_by(standing => {
+      contender = standing.contender()
+      (not contender.is_qualified(), -contender.runs.units, standing.batter.player_id)
+    })
+}
+
+fn Standing.line(self, field: [Contender]) -> Line {
+  claim (result.rank is not none) == (result.season_appearances >= result.required_appearances)
+
+  Line {
+    rank: @contender().rank_among(field),
+    player_id: @batter.player_id,
+    name: @batter.name,
+    team_id: @batter.team_id,
+    tally: Flat(@tally),
+    season_appearances: @batter.season_appearances,
+    team_games: @team_games,
+    required_appearances: ranking.required_appearances(@team_games),
+  }
+}
+
+// ## What the claims mean
+
+spec fn is_on(team_id: Int?, standing: Standing) -> Bool {
+  if team_id is some(id) { standing.batter.team_id == id } else { true }
+}
+
+spec fn qualifies(standing: Standing) -> Bool {
+  10 * standing.batter.season_appearances + 5 > 31 * standing.team_games
+}
+
+spec fn units_of(standing: Standing) -> Int { standing.tally.runs_above_expectation.units }
+
+spec fn rank_in(league: [Standing], standing: Standing) -> Int {
+  1 + league.count(other => qualifies(other) and units_of(other) > units_of(standing))
+}
+
+spec fn shows(line: Line, standing: Standing, league: [Standing]) -> Bool {
+  line.player_id == standing.batter.player_id
+    and line.name == standing.batter.name
+    and line.team_id == standing.batter.team_id
+    and line.tally.value == standing.tally
+    and line.season_appearances == standing.batter.season_appearances
+    and line.team_games == standing.team_games
+    and if line.rank is some(rank) {
+      qualifies(standing) and rank == rank_in(league, standing)
+    } else {
+      not qualifies(standing)
+    }
+}
+
+spec fn may_precede(above: Standing, below: Standing) -> Bool {
+  if qualifies(above) != qualifies(below) { return qualifies(above) }
+  if units_of(above) != units_of(below) { return units_of(above) > units_of(below) }
+  above.batter.player_id <= below.batter.player_id
+}
+
+spec fn is_no_worse(above: Int?, below: Int?) -> Bool {
+  below_rank = below else return true
+  above is some(rank) and rank <= below_rank
+}

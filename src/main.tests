@@ -6,7 +6,7 @@ import sql
 import tasks
 import server/access_test { Customer }
 import server/db { Schema }
-import server/scenarios { Reply, TestClient, anonymous, as_user, kill, start }
+import server/scenarios { Reply, TestClient, anonymous, as_user, kill, set_peer, start, wait }
 import server/test_db
 import ./baseball { Hand, Kind, Outs, Play, Runners, RunsOnPlay, Situation }
 import ./model { Model, Trip }
@@ -252,17 +252,47 @@ test "a play counts once, though it's retried or several scorers send it at once
   })
 }
 
+// A race is run many times, so its rows are there before the server starts.
+fn with_one_home_run(scene: fn(TestClient)) {
+  first_play: Sql = """
+    insert into play
+    values (1, 1, 'top', 1, 'batting', 1, 9, 'right', 0, 'empty', 0, 'empty', 1, null, null)
+    """
+  test_db.run(main, database.Migrations.steps, inserts: database.one_game + [first_play], () => {
+    scene(admin())
+  })
+}
+
+// One simulation of a whole server tries few orders. So the database is slowed until a write takes
+// about 120 ms, and each scorer in turn gets a head start of each 20 ms up to that.
+fn race(send: concurrent fn(Int) -> Reply) -> List<Int> {
+  head_start = each(-6..=6)
+  set_peer("sql", :slow(10ms))
+  _ = tasks.map_index(2, _ => submit_play(admin(), 1, home_run(1)))  // This opens two connections.
+  simulate(only: [], () => tasks.map_index(2, index => {
+    wait(20ms * max(if index == 0 { -head_start } else { head_start }, 0))
+    send(index).status()
+  }))
+}
+
 test "a correction and a next play that contradict each other aren't both saved" {
-  with_game(scorer => {
-    submit(scorer, "/games/1/innings/1/top", [home_run(1)])
+  set_time_limit(5m)
+  with_one_home_run(scorer => {
     rivals = [play(1, at(0), at(0, :third)), home_run(2)]
-    statuses = simulate(only: [], () => {
-      tasks.map_index(2, index => submit_play(scorer, index + 1, rivals[index]).status())
-    })
+    statuses = race(index => submit_play(scorer, index + 1, rivals[index]))
 
     expect statuses.sorted() == [200, 422]
     saved: List<Play> = if statuses[0] == 200 { [rivals[0]] } else { [home_run(1), rivals[1]] }
     expect scorer.get("/games/1/innings/1/top").body == sheet(saved)
+  })
+}
+
+test "a correction and a next play that fit together are both saved" {
+  set_time_limit(5m)
+  with_one_home_run(scorer => {
+    plays = [home_run(2), home_run(3)]
+    expect race(index => submit_play(scorer, index + 1, plays[index])) == [200, 200]
+    expect scorer.get("/games/1/innings/1/top").body == sheet(plays)
   })
 }
 

@@ -1,7 +1,7 @@
 // These tests run the real server beside an empty database, on a simulated network and clock.
 import json
 import keys { FakeKeys }
-import random
+import random { Rng }
 import sql
 import tasks
 import server/access_test { Customer }
@@ -9,7 +9,7 @@ import server/db { Schema }
 import server/scenarios { Reply, TestClient, anonymous, as_user, kill, set_peer, start, wait }
 import server/test_db
 import ./baseball { Hand, Kind, Outs, Play, Runners, RunsOnPlay, Situation }
-import ./model { Model, Trip }
+import ./model { Model, Place, Season, Trip, pick }
 import ./expectation
 
 with scenarios
@@ -518,7 +518,7 @@ test "a traded player keeps their appearances, and is held to their latest team'
   })
 }
 
-// ## A random season
+// ## Random seasons
 
 fn runs_json(units: Int?) -> Text {
   if units is some(known) { expectation.Runs.units(known).text() } else { "null" }
@@ -531,14 +531,14 @@ fn expect_tally(reply: Reply, path: Str, trips: [Trip], batter: Int) {
   expect reply.json_at("{path}.runs_above_expectation") == runs_json(model.runs_of(own, batter))
 }
 
-fn expect_leaderboard(client: TestClient, season: Model, query: Text) {
+fn expect_leaderboard(client: TestClient, season: Season, query: Text) {
   trips = season.trips()
   shown = trips.filter(trip => query.is_empty() or trip.categories.has(query))
   batters = Set.of(shown.map(trip => trip.batter)).keys().sorted_by(batter => {
     (not season.qualifies(trips, batter), -model.runs_of(shown, batter), batter)
   })
 
-  board = client.get("/seasons/2026/leaderboard?{query}")
+  board = client.get("/seasons/{season.year}/leaderboard?{query}")
   expect board.int_at("items.size") == batters.size
   for index, batter in batters {
     expect board.int_at("items.{index}.player_id") == batter
@@ -550,8 +550,9 @@ fn expect_leaderboard(client: TestClient, season: Model, query: Text) {
   }
 }
 
-fn expect_split(client: TestClient, trips: [Trip], batter: Int, by: Str) {
-  split = client.get("/seasons/2026/players/{batter}/splits/{by}")
+fn expect_split(client: TestClient, season: Season, batter: Int, by: Str) {
+  trips = season.trips()
+  split = client.get("/seasons/{season.year}/players/{batter}/splits/{by}")
   expect_tally(split, "total", trips, batter)
 
   var counted = 0
@@ -568,47 +569,103 @@ fn expect_split(client: TestClient, trips: [Trip], batter: Int, by: Str) {
   expect counted == split.int_at("total.appearances")
 }
 
-test "a random season, with corrections, agrees with a plain model" (seed: u64) {
-  set_time_limit(5m)
-  schedule = [
-    model.Game { id: 1, month: "2026-04", ballpark: 1, home: 1, away: 2 },
-    model.Game { id: 2, month: "2026-04", ballpark: 2, home: 3, away: 1 },
-    model.Game { id: 3, month: "2026-10", ballpark: 2, home: 2, away: 1 },
+// Two seasons meet at New Year. The doubleheader's second game is entered before its first.
+fn schedule() -> List<model.Game> {
+  [
+    model.Game { id: 1, date: "2026-12-31", number: 2, ballpark: 1, home: 1, away: 2 },
+    model.Game { id: 2, date: "2026-12-31", number: 1, ballpark: 2, home: 2, away: 1 },
+    model.Game { id: 3, date: "2026-04-30", number: 1, ballpark: 2, home: 3, away: 1 },
+    model.Game { id: 4, date: "2027-01-01", number: 1, ballpark: 1, home: 2, away: 3 },
+    model.Game { id: 5, date: "2027-04-01", number: 1, ballpark: 2, home: 1, away: 2 },
   ]
+}
 
+fn game_json(one: model.Game) -> Text {
+  game(one.date, one.ballpark, one.home, one.away, one.number)
+}
+
+fn path_of(place: Place) -> Text {
+  "/games/{place.game_id}/innings/{place.inning}/{if place.is_bottom { "bottom" } else { "top" }}"
+}
+
+fn random_place(edit rng: Rng, record: Model) -> Place {
+  game_id = pick(edit rng, record.games).id
+  Place { game_id, inning: pick(edit rng, [1, 2, 10]), is_bottom: rng.below(2) == 0 }
+}
+
+fn send_half_inning(scorer: TestClient, edit rng: Rng, edit record: Model) {
+  place = random_place(edit rng, record)
+  record.plays[place] = model.random_plays(edit rng)
+  submit(scorer, path_of(place), record.plays[place])
+}
+
+// Corrects or adds a few plays of one half-inning. Some corrections don't fit the next play.
+fn send_single_plays(scorer: TestClient, edit rng: Rng, edit record: Model) {
+  place = pick(edit rng, record.plays.keys() + [random_place(edit rng, record)])
+  for _ in 0..4 {
+    plays = record.plays.get(place) else []
+    open = plays.count(one => one.after.outs < 3)
+    index = if rng.below(3) == 0 { rng.below(open + 1) } else { open }
+    before = if index == 0 { model.random_start(edit rng) } else { plays[index - 1].after }
+    one = model.random_play(edit rng, before)
+
+    reply = scorer.put("{path_of(place)}/plays/{index + 1}", json.encode(one))
+    if record.put(place, index, one) {
+      expect reply.int_at("runs") == record.plays[place].sum(saved => saved.runs)
+    } else {
+      expect reply.text_at("code") == "does_not_follow"
+    }
+  }
+}
+
+// This may move a game's plays to another season, month, ballpark or team.
+fn send_corrected_game(scorer: TestClient, edit rng: Rng, edit record: Model) {
+  corrected = model.Game {
+    ..pick(edit rng, schedule()),
+    id: pick(edit rng, record.games).id,
+    date: pick(edit rng, schedule()).date,
+    ballpark: 1 + rng.below(2),
+  }
+
+  status = scorer.put("/games/{corrected.id}", game_json(corrected)).status()
+  if record.correct(corrected) { expect status == 200 } else { expect status == 409 }
+}
+
+fn expect_season(client: TestClient, edit rng: Rng, season: Season) {
+  learned = table_of(client, season.year)
+  for index in 0..24 {
+    worth = season.worth(at(index / 8, Runners.all[index % 8]))
+    expect learned.json_at("situations.{index}.expected_runs") == runs_json(worth)
+  }
+
+  for query in ["", "ballpark_id=2", "month={season.year}-04", "pitcher_hand=left"] {
+    expect_leaderboard(client, season, query)
+  }
+
+  for by in ["ballpark", "month", "pitcher_hand"] {
+    expect_split(client, season, 1 + rng.below(4), by)
+  }
+}
+
+test "two random seasons, with corrections, agree with a plain model" (seed: u64) {
+  set_time_limit(5m)
   with_server(() => {
     scorer = set_up_league()
-    for one in schedule {
-      _ = scorer.post("/games", game("{one.month}-0{one.id}", one.ballpark, one.home, one.away))
+    var rng = random.new(seed), record = Model { games: schedule() }
+    for one in record.games {
+      expect scorer.post("/games", game_json(one)).int_at("id") == one.id
     }
 
-    var rng = random.new(seed), season = Model {}
-    for _ in 0..1 + rng.below(12) {
-      turn = model.Turn {
-        game: schedule[rng.below(schedule.size)],
-        inning: 1 + rng.below(2),
-        is_bottom: rng.below(2) == 0,
-        plays: model.random_plays(edit rng),
+    for _ in 0..1 + rng.below(36) {
+      match rng.below(6) {
+        0 => send_corrected_game(scorer, edit rng, edit record)
+        1 => send_single_plays(scorer, edit rng, edit record)
+        else => send_half_inning(scorer, edit rng, edit record)
       }
-
-      half = if turn.is_bottom { "bottom" } else { "top" }
-      submit(scorer, "/games/{turn.game.id}/innings/{turn.inning}/{half}", turn.plays)
-      season.record(turn)
     }
 
-    learned = table_of(scorer)
-    for index in 0..24 {
-      worth = season.worth(at(index / 8, Runners.all[index % 8]))
-      expect learned.json_at("situations.{index}.expected_runs") == runs_json(worth)
-    }
-
-    for query in ["", "ballpark_id=2", "month=2026-04", "pitcher_hand=left"] {
-      expect_leaderboard(scorer, season, query)
-    }
-
-    for by in ["ballpark", "month", "pitcher_hand"] {
-      expect_split(scorer, season.trips(), 1 + rng.below(4), by)
-    }
+    for place, plays in record.plays { expect scorer.get(path_of(place)).body == sheet(plays) }
+    for year in [2026, 2027] { expect_season(scorer, edit rng, record.season(year)) }
   })
 }
 

@@ -1,25 +1,63 @@
-// A slow, plain model of one season, and random half-innings to fill it with. It shares the
+// A slow, plain model of the league's record, and random plays to fill it with. It shares the
 // service's types, but none of its rules. Runs are counted in ten-thousandths.
 import random { Rng }
 import ./baseball { Hand, Kind, Play, Runners, RunsOnPlay, Situation }
 
-pub data Game { id: Int, month: Text, ballpark: Int, home: Int, away: Int }
-pub data Turn { game: Game, inning: Int, is_bottom: Bool, plays: List<Play> }
-pub data Model { turns: List<Turn> = [] }
+pub data Game { id: Int, date: Text, number: Int, ballpark: Int, home: Int, away: Int }
+pub data Place { game_id: Int, inning: Int, is_bottom: Bool }
+pub data Model { games: List<Game>, plays: Map<Place, List<Play>> = Map() }
+
+// Returns false if the change would make two games the same.
+pub fn Model.correct(edit self, game: Game) -> Bool {
+  is_taken = @games.any(other => {
+    other.id != game.id
+      and (other.date, other.number) == (game.date, game.number)
+      and Set.of([other.home, other.away]) == Set.of([game.home, game.away])
+  })
+
+  if not is_taken { @games[game.id - 1] = game }
+  not is_taken
+}
+
+// Adds or corrects one play, and returns false if it doesn't fit between its neighbors.
+pub fn Model.put(edit self, place: Place, index: Size, play: Play) -> Bool {
+  edit plays = @plays.get_or_insert(place, [])
+  fits_last = if index == 0 { play.before.outs == 0 } else { play.before == plays[index - 1].after }
+  if not fits_last or (plays.get(index + 1) is some(next) and next.before != play.after) {
+    return false
+  }
+
+  if index < plays.size { plays[index] = play } else { plays.push(play) }
+  true
+}
+
+// ## One season
+
+data Turn { game: Game, inning: Int, is_bottom: Bool, plays: List<Play> }
+pub type Season { pub year: Int, turns: List<Turn> }
 
 // `categories` has a query for each split's category, as in "month=2026-04".
 pub data Trip { batter: Int, team: Int, categories: List<Text>, value: Int? }
 
-// Games are numbered in order of their dates.
-fn Turn.order(self) -> (Int, Int, Bool) { (@game.id, @inning, @is_bottom) }
+pub fn Model.season(self, year: Int) -> Season {
+  var turns = @plays.map((place, plays) => {
+    Turn {
+      game: @games[place.game_id - 1],
+      inning: place.inning,
+      is_bottom: place.is_bottom,
+      plays,
+    }
+  })
 
-pub fn Model.record(edit self, turn: Turn) {
-  @turns.retain(other => other.order() != turn.order())
-  @turns.push(turn)
-  @turns.sort_by(other => other.order())
+  turns.retain(turn => turn.game.date.starts_with("{year}"))
+  turns.sort_by(turn => {
+    (turn.game.date[..], turn.game.number, turn.game.id, turn.inning, turn.is_bottom)
+  })
+
+  Season { year, turns }
 }
 
-pub fn Model.worth(self, situation: Situation) -> Int? {
+pub fn Season.worth(self, situation: Situation) -> Int? {
   if situation.outs == 3 { return 0 }
 
   var times = 0, runs = 0
@@ -39,25 +77,25 @@ pub fn Model.worth(self, situation: Situation) -> Int? {
   if times == 0 { none } else { runs.mul_div(10_000, times, :half_even) }
 }
 
-fn Model.value(self, play: Play) -> Int? {
+fn Season.value(self, play: Play) -> Int? {
   play.runs * 10_000 + (try @worth(play.after)) - (try @worth(play.before))
 }
 
 // Every trip to the plate, in the order that they happened.
-pub fn Model.trips(self) -> List<Trip> {
+pub fn Season.trips(self) -> List<Trip> {
   @turns.flat_map(turn => turn.plays.filter(play => play.kind == :batting).map(play => Trip {
     batter: play.batter_id,
     team: if turn.is_bottom { turn.game.home } else { turn.game.away },
     categories: [
       "ballpark_id={turn.game.ballpark}",
-      "month={turn.game.month}",
+      "month={turn.game.date[..7]}",
       "pitcher_hand={play.pitcher_hand}",
     ],
     value: @value(play),
   }))
 }
 
-pub fn Model.qualifies(self, trips: [Trip], batter: Int) -> Bool {
+pub fn Season.qualifies(self, trips: [Trip], batter: Int) -> Bool {
   team = (trips.last_where(trip => trip.batter == batter) else return false).team
   played =
     @turns.filter(turn => not turn.plays.is_empty() and [turn.game.home, turn.game.away].has(team))
@@ -121,25 +159,39 @@ pub fn endings(kind: Kind, before: Situation) -> List<Ending> {
     .filter(ending => kind == :batting or ending.after != before)
 }
 
-// The batters are the players 1 to 4. About one half-inning in three is cut short.
+pub fn pick<T: Copy>(edit rng: Rng, choices: [T]) -> T { choices[rng.below(choices.size)] }
+
+// The batters are the players 1 to 4.
+pub fn random_play(edit rng: Rng, before: Situation) -> Play {
+  kind: Kind = if before.runners != :empty and rng.below(6) == 0 { :running } else { :batting }
+  ending = pick(edit rng, endings(kind, before))
+  Play {
+    kind,
+    batter_id: 1 + rng.below(1 + rng.below(4)),
+    pitcher_id: 9,
+    pitcher_hand: pick(edit rng, Hand.all),
+    before,
+    after: ending.after,
+    runs: ending.runs,
+  }
+}
+
+// About one half-inning in three starts with runners on.
+pub fn random_start(edit rng: Rng) -> Situation {
+  Situation {
+    outs: 0,
+    runners: if rng.below(3) == 0 { pick(edit rng, Runners.all) } else { :empty },
+  }
+}
+
+// About one half-inning in three is cut short.
 pub fn random_plays(edit rng: Rng) -> List<Play> {
-  var plays = List<Play>(), before = Situation { outs: 0, runners: :empty }
+  var plays = List<Play>(), before = random_start(edit rng)
   most = if rng.below(3) == 0 { rng.below(5) } else { 30 }
   while before.outs < 3 and plays.size < most {
-    kind: Kind = if before.runners != :empty and rng.below(6) == 0 { :running } else { :batting }
-    choices = endings(kind, before)
-    ending = choices[rng.below(choices.size)]
-    plays.push(Play {
-      kind,
-      batter_id: 1 + rng.below(1 + rng.below(4)),
-      pitcher_id: 9,
-      pitcher_hand: Hand.all[rng.below(2)],
-      before,
-      after: ending.after,
-      runs: ending.runs,
-    })
-
-    before = ending.after
+    play = random_play(edit rng, before)
+    before = play.after
+    plays.push(play)
   }
 
   plays

@@ -524,49 +524,67 @@ fn runs_json(units: Int?) -> Text {
   if units is some(known) { expectation.Runs.units(known).text() } else { "null" }
 }
 
-fn expect_tally(reply: Reply, path: Str, trips: [Trip], batter: Int) {
-  own = trips.filter(trip => trip.batter == batter)
-  expect reply.int_at("{path}.appearances") == own.size
-  expect reply.int_at("{path}.unvalued") == own.count(trip => trip.value is none)
-  expect reply.json_at("{path}.runs_above_expectation") == runs_json(model.runs_of(own, batter))
-}
-
-fn expect_leaderboard(client: TestClient, season: Season, query: Text) {
-  trips = season.trips()
-  shown = trips.filter(trip => query.is_empty() or trip.categories.has(query))
-  batters = Set.of(shown.map(trip => trip.batter)).keys().sorted_by(batter => {
-    (not season.qualifies(trips, batter), -model.runs_of(shown, batter), batter)
-  })
-
-  board = client.get("/seasons/{season.year}/leaderboard?{query}")
-  expect board.int_at("items.size") == batters.size
-  for index, batter in batters {
-    expect board.int_at("items.{index}.player_id") == batter
-    expect_tally(board, "items.{index}", shown, batter)
-    first_level =
-      batters.find_where(other => model.runs_of(shown, other) == model.runs_of(shown, batter))
-    rank = if season.qualifies(trips, batter) { "{(first_level else index) + 1}" } else { "null" }
-    expect board.json_at("items.{index}.rank") == rank
+// Follows a list through its pages, and returns the JSON of each item.
+fn all_items(client: TestClient, path: Str, limit: Int) -> List<Text> {
+  var items = List<Text>(), after = ""
+  loop {
+    page = client.get("{path}&limit={limit}{after}")
+    size = page.int_at("items.size")
+    for index in 0..size { items.push(page.json_at("items.{index}")) }
+    next = json.parse(page.body).at("next").opt_text() else return items
+    expect size == limit
+    after = "&after={next}"
   }
 }
 
+fn tally_fields(trips: [Trip]) -> Text {
+  [
+    "\"appearances\":{trips.size}",
+    "\"unvalued\":{trips.count(trip => trip.value is none)}",
+    "\"runs_above_expectation\":{runs_json(model.runs_of(trips))}",
+  ].join(",")
+}
+
+fn line_json(leader: model.Leader) -> Text {
+  fields = [
+    "\"rank\":{json.encode(leader.rank)}",
+    "\"player_id\":{leader.batter},\"name\":\"Player {leader.batter}\",\"team_id\":{leader.team}",
+    tally_fields(leader.shown),
+    "\"season_appearances\":{leader.season_trips},\"team_games\":{leader.team_games}",
+    "\"required_appearances\":{leader.needed}",
+  ]
+  "\{{fields.join(",")}}"
+}
+
+fn expect_leaderboard(client: TestClient, season: Season, filters: [Text], team: Int) {
+  leaders = season.leaders(filters)
+  path = "/seasons/{season.year}/leaderboard?{filters.join("&")}"
+  expect all_items(client, path, 3) == leaders.map(line_json)
+  expect all_items(client, "{path}&team_id={team}", 1)
+    == leaders.filter(leader => leader.team == team).map(line_json)
+}
+
+fn expect_plays(client: TestClient, path: Str, trips: [Trip]) {
+  values = all_items(client, path, 8).map(item => json.parse(item).at("value").json())
+  expect values == trips.map(trip => runs_json(trip.value))
+}
+
 fn expect_split(client: TestClient, season: Season, batter: Int, by: Str) {
-  trips = season.trips()
+  trips = season.trips().filter(trip => trip.batter == batter)
   split = client.get("/seasons/{season.year}/players/{batter}/splits/{by}")
-  expect_tally(split, "total", trips, batter)
+  expect split.json_at("total") == "\{{tally_fields(trips)}}"
 
   var counted = 0
   for index in 0..split.int_at("categories.size") {
     link = split.text_at("categories.{index}.plays")
     query: Text = link.cut('?').1 else panic("a category's link has a query")
-    own = trips.filter(trip => trip.batter == batter and trip.categories.has(query))
-    expect_tally(split, "categories.{index}", own, batter)
-    expect column(client.get(link), "items", "value")
-      == own.map(trip => runs_json(trip.value)).join(" ")
+    own = trips.filter(trip => trip.categories.has(query))
+    expect split.json_at("categories.{index}").contains(",{tally_fields(own)},")
+    expect_plays(client, link, own)
     counted += own.size
   }
 
-  expect counted == split.int_at("total.appearances")
+  expect counted == trips.size
 }
 
 // Two seasons meet at New Year. The doubleheader's second game is entered before its first.
@@ -638,9 +656,29 @@ fn expect_season(client: TestClient, edit rng: Rng, season: Season) {
     expect learned.json_at("situations.{index}.expected_runs") == runs_json(worth)
   }
 
-  for query in ["", "ballpark_id=2", "month={season.year}-04", "pitcher_hand=left"] {
-    expect_leaderboard(client, season, query)
+  // The filters are one trip's, so that something passes them. Each combination of them is tried.
+  trips = season.trips()
+  chosen = if trips.is_empty() {
+    Trip { batter: 1, team: 1, categories: [], value: none }
+  } else {
+    pick(edit rng, trips)
   }
+
+  var combinations: List<List<Text>> = [[]]
+  for filter in chosen.categories {
+    combinations += combinations.map(others => others + [filter])
+  }
+
+  for filters in combinations {
+    expect_leaderboard(client, season, filters, 1 + rng.below(3))
+  }
+
+  filters = pick(edit rng, combinations)
+  expect_plays(
+    client,
+    "/seasons/{season.year}/players/{chosen.batter}/plays?{filters.join("&")}",
+    trips.filter(trip => trip.batter == chosen.batter and trip.passes(filters)),
+  )
 
   for by in ["ballpark", "month", "pitcher_hand"] {
     expect_split(client, season, 1 + rng.below(4), by)

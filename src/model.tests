@@ -39,6 +39,8 @@ pub type Season { pub year: Int, turns: List<Turn> }
 // `categories` has a query for each split's category, as in "month=2026-04".
 pub data Trip { batter: Int, team: Int, categories: List<Text>, value: Int? }
 
+pub fn Trip.passes(self, filters: [Text]) -> Bool { filters.all(filter => @categories.has(filter)) }
+
 pub fn Model.season(self, year: Int) -> Season {
   var turns = @plays.map((place, plays) => {
     Turn {
@@ -95,16 +97,45 @@ pub fn Season.trips(self) -> List<Trip> {
   }))
 }
 
-pub fn Season.qualifies(self, trips: [Trip], batter: Int) -> Bool {
-  team = (trips.last_where(trip => trip.batter == batter) else return false).team
+fn Season.games_played(self, team: Int) -> Int {
   played =
     @turns.filter(turn => not turn.plays.is_empty() and [turn.game.home, turn.game.away].has(team))
-  games = Set.of(played.map(turn => turn.game.id)).size
-  F64(trips.count(trip => trip.batter == batter)) >= (3.1 * F64(games)).round()
+  Set.of(played.map(turn => turn.game.id)).size
 }
 
-pub fn runs_of(trips: [Trip], batter: Int) -> Int {
-  trips.sum(trip => if trip.batter == batter { trip.value else 0 } else { 0 })
+pub fn runs_of(trips: [Trip]) -> Int { trips.sum(trip => trip.value else 0) }
+
+// `shown` has the batter's trips that pass the filters.
+pub data Leader {
+  batter: Int,
+  team: Int,
+  shown: List<Trip>,
+  season_trips: Int,
+  team_games: Int,
+  needed: Int,
+  rank: Int? = none,
+}
+
+// Each filter is a query, as in "month=2026-04".
+pub fn Season.leaders(self, filters: [Text]) -> List<Leader> {
+  var leaders = List<Leader>()
+  for batter, own in @trips().group_by(trip => trip.batter) {
+    team = own[own.size - 1].team
+    team_games = @games_played(team)
+    needed = (3.1 * F64(team_games)).round().to_int() else panic("it's small")
+    shown = own.filter(trip => trip.passes(filters))
+    leaders.push(Leader { batter, team, shown, season_trips: own.size, team_games, needed })
+  }
+
+  leaders.retain(leader => not leader.shown.is_empty())
+  leaders.sort_by(one => (one.season_trips < one.needed, -runs_of(one.shown), one.batter))
+  for at in 0..leaders.size {
+    if leaders[at].season_trips < leaders[at].needed { break }
+    is_tied = at > 0 and runs_of(leaders[at].shown) == runs_of(leaders[at - 1].shown)
+    leaders[at].rank = if is_tied { leaders[at - 1].rank } else { at + 1 }
+  }
+
+  leaders
 }
 
 // ## Plays

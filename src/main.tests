@@ -518,6 +518,14 @@ test "a traded player keeps their appearances, and is held to their latest team'
   })
 }
 
+test "a player who bats in both halves of an inning belongs to the home team, who bat last" {
+  halves = each(["top", "bottom"], ["bottom", "top"])
+  with_game(scorer => {
+    for half in halves { submit(scorer, "/games/1/innings/1/{half}", [home_run(1)]) }
+    expect leaders(scorer, "", "team_id") == "1"
+  })
+}
+
 // ## Random seasons
 
 fn runs_json(units: Int?) -> Text {

@@ -22,6 +22,11 @@ import ./scoring
 import ./games
 
 fn add_routes(edit router: http.Router<Text>) {
+  // Only the health check is open to a caller who has no token.
+  claim before http.Router.adds(_, route, _) {
+    route.entry is :credential | :staff or route.text == "GET /healthz"
+  }
+
   accounts.add_routes(edit router)
   league.add_routes(edit router)
   games.add_routes(edit router)

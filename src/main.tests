@@ -6,7 +6,9 @@ import sql
 import tasks
 import server/access_test { Customer }
 import server/db { Schema }
-import server/scenarios { Reply, TestClient, anonymous, as_user, kill, set_peer, start, wait }
+import server/scenarios {
+  Reply, TestClient, anonymous, as_user, checkpoint, kill, set_peer, start, wait,
+}
 import server/test_db
 import ./baseball { Hand, Kind, Outs, Play, Runners, RunsOnPlay, Situation }
 import ./model { Model, Place, Season, Trip, pick }
@@ -47,6 +49,32 @@ test "only staff hand out tokens, and a new token ends the last one" {
     expect ann.post("/accounts/2/token", "").status() == 403
     expect admin().post("/accounts/2/token", "").status() == 201
     expect ann.post("/accounts/2/token", "").status() == 401
+  })
+}
+
+test "a token is shown once, and is never stored, logged or sent back" {
+  with_server(() => {
+    since = checkpoint()
+    _ = admin().post("/accounts", `{"name":"Ann Okafor","role":"scorer"}`)
+    token = admin().post("/accounts/2/token", "").text_at("token")
+    ann = with_token("ann", token)
+    replies = [
+      ann.get("/games"),
+      ann.get("/accounts"),
+      admin().get("/accounts"),
+      with_token("guesser", "{token}x").get("/games"),
+      admin().post("/accounts/2/token", ""),
+      ann.get("/games"),
+    ]
+    expect replies.map(reply => reply.status()) == [200, 403, 200, 401, 201, 401]
+
+    for secret in [token, admin_token] {
+      expect not replies.any(reply => reply.contains(secret))
+      expect since.places_reached(secret).is_empty()
+    }
+
+    // The search does find what's meant to be stored.
+    expect since.places_reached("Ann Okafor") == [:peer("sql")]
   })
 }
 

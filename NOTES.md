@@ -9,6 +9,7 @@ SPEC.md is silent on these. Each has the answer that the service gives today.
 - **Which plays does a table learn from?** One season's, and a season is a calendar year. A winter league would need that changed. So would playoffs that are kept apart.
 - **Who gets the credit for a steal or a wild pitch?** Nobody, since the measure is of hitting. Such a play feeds the table and has a value, but isn't an appearance.
 - **What is a situation worth if no complete inning has had it yet?** That's unknown, and isn't taken to be zero. An appearance that starts or ends there is counted, adds no runs, and is reported as `unvalued`.
+- **What becomes of a backward play that the first release saved?** It stays, and is still valued and learned from, since only a scorer knows what really happened. Any write to its half-inning gets 422 unless it leaves no such play.
 
 ## Rules that must always hold
 1. An inning that was cut short before the third out never feeds the expectation table.
@@ -24,6 +25,7 @@ SPEC.md is silent on these. Each has the answer that the service gives today.
 - Tied players share a rank, as in 1, 2, 2, 4, and are listed by id. Those with no rank are listed by their runs.
 - Plays in a half-inning that was cut short are still valued and credited. The last one is valued by the runners and outs that the scorer gave, even if it ended the game.
 - A half-inning may start with runners on. A game's half-innings may be submitted in any order, and aren't checked against each other.
+- A scoresheet doesn't say which runner is which, so a play is accepted if there's any way for its runners to have made it.
 - A running play has to change the runners or the outs, and nobody bats against themselves.
 - If two scorers submit the same play or half-inning, the later one stands.
 - Two teams have only one game with a given date and number. A game can't be removed while it has plays.

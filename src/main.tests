@@ -52,6 +52,24 @@ test "only staff hand out tokens, and a new token ends the last one" {
   })
 }
 
+// Ends account 2's token while a request is still sending its body, and returns that one's status.
+fn status_if_token_ends(send: fn() -> Reply) -> Int {
+  (late, ended) = tasks.all(send, () => {
+    wait(200ms)
+    admin().post("/accounts/2/token", "")
+  })
+
+  expect ended.status() == 201
+  late.status()
+}
+
+test "a token that ends while its request is on the way can't be used to get another" {
+  with_server(() => {
+    ann = add_account("ann", :staff).with_slow_body(500ms)
+    expect status_if_token_ends(() => ann.post("/accounts/2/token", "\{}")) == 401
+  })
+}
+
 test "a token is shown once, and is never stored, logged or sent back" {
   with_server(() => {
     since = checkpoint()

@@ -1,11 +1,13 @@
 // Who is calling, and which rows they may reach. The league has one record, which every account may
 // read. A statement can only write a table through a function here that asks for the caller's role.
 
+import error
 import json { Json }
 import keys
 import sql { Row }
 import server/auth
-import server/http { Staff }
+import server/db { Tx }
+import server/http { SignedIn }
 import server/row_ids
 import server/tables
 import server/verbs
@@ -18,31 +20,51 @@ pub type Role = club | scorer | staff
 pub Role is Json
 pub Role is Row
 
-// A scorer, or a member of staff.
-pub type Scorer = verbs.HasRole<Text, scorer_rank>
-const scorer_rank = 1
-expect scorer_rank == Int(Role.scorer)
+// Which account a request is from, and the hash of the token that it came with. That's none for the
+// admin's token, which is a setting.
+pub type Bearer { account_id: Int, token_hash: [u8; 32]? }
 
 // The first migration adds this account, which is staff.
-const admin_id: Str = "1"
+const admin_id = 1
 
 data TokenOwner is Row { id: Int, role: Role }
 
-// The admin's token is a setting. Every other is stored, as its hash.
-pub fn sign_in(request: http.SignInRequest, admin_token: keys.Key) -> auth.SignIn<Text> {
+pub fn sign_in(request: http.SignInRequest, admin_token: keys.Key) -> auth.SignIn<Bearer> {
   proof = auth.verify_key("ADMIN_TOKEN", request.bearer(), admin_token) catch e {
     return auth.key_unavailable(e)
   }
 
   if proof is not none {
-    return auth.by_proof_lookup(proof, _ => :found(copy admin_id, Int(Role.staff)))
+    admin = Bearer { account_id: admin_id, token_hash: none }
+    return auth.by_proof_lookup_with_id(proof, _ => :found(admin, Int(Role.staff)), Bearer.name)
   }
 
-  auth.by_hash(request.bearer(), hash => {
-    owner = Accounts.whole().find_by_token<TokenOwner>("token_hash", hash) else return :unknown
-    :found("{owner.id}", Int(owner.role))
-  })
+  auth.by_hash_with_id(request.bearer(), find_bearer, Bearer.name)
 }
+
+fn Bearer.name(self) -> Text { "{@account_id}" }
+
+fn find_bearer(take hash: [u8; 32]) -> auth.LookupResult<Bearer> {
+  owner = Accounts.whole().find_by_token<TokenOwner>("token_hash", hash) else return :unknown
+  :found(Bearer { account_id: owner.id, token_hash: hash }, Int(owner.role))
+}
+
+// A request is signed in before its body arrives, and its token may be ended in between. So a
+// caller who can write is checked again, in the transaction that does the writing.
+pub fn check_token(edit tx: Tx, caller: SignedIn<Bearer>) {
+  hash = caller.id.token_hash else return
+  own = Accounts.readable(caller.owner())
+  if tx.one<Int>("select id from {own} where token_hash = {hash}") is none {
+    fail error.new(401, "sign in to do this")
+  }
+}
+
+// A scorer, or a member of staff.
+pub type Scorer = verbs.HasRole<Bearer, scorer_rank>
+const scorer_rank = 1
+expect scorer_rank == Int(Role.scorer)
+
+pub type Staff = http.Staff<Bearer>
 
 // ## Tables
 
@@ -53,7 +75,7 @@ Accounts is tables.OfMember {
   member_column = "id"
 }
 
-pub fn accounts_for_staff(staff: Staff<Text>) -> sql.Writable<Accounts, sql.Everyone> {
+pub fn accounts_for_staff(staff: Staff) -> sql.Writable<Accounts, sql.Everyone> {
   Accounts.whole().for_staff(staff)
 }
 
@@ -66,7 +88,7 @@ pub Teams is row_ids.Table {
 }
 
 pub fn teams() -> sql.Rows<Teams> { Teams.rows().read_only() }
-pub fn teams_for_staff(_: Staff<Text>) -> sql.Writable<Teams, sql.Everyone> { Teams.rows() }
+pub fn teams_for_staff(_: Staff) -> sql.Writable<Teams, sql.Everyone> { Teams.rows() }
 
 pub type Ballparks {}
 Ballparks is tables.Shared { name = "ballpark" }
@@ -78,9 +100,7 @@ pub Ballparks is row_ids.Table {
 
 pub fn ballparks() -> sql.Rows<Ballparks> { Ballparks.rows().read_only() }
 
-pub fn ballparks_for_staff(_: Staff<Text>) -> sql.Writable<Ballparks, sql.Everyone> {
-  Ballparks.rows()
-}
+pub fn ballparks_for_staff(_: Staff) -> sql.Writable<Ballparks, sql.Everyone> { Ballparks.rows() }
 
 pub type Players {}
 Players is tables.Shared { name = "player" }
@@ -91,7 +111,7 @@ pub Players is row_ids.Table {
 }
 
 pub fn players() -> sql.Rows<Players> { Players.rows().read_only() }
-pub fn players_for_staff(_: Staff<Text>) -> sql.Writable<Players, sql.Everyone> { Players.rows() }
+pub fn players_for_staff(_: Staff) -> sql.Writable<Players, sql.Everyone> { Players.rows() }
 
 pub type Games {}
 Games is tables.Shared { name = "game" }

@@ -7,10 +7,10 @@ import server/db { Page, Tx }
 import server/http { Created, SignedIn }
 import server/row
 import server/verbs { Verbs }
-import ./access { Scorer }
+import ./access { Bearer, Scorer }
 import ./league { Paging }
 
-pub fn add_routes(edit router: http.Router<Text>) {
+pub fn add_routes(edit router: http.Router<Bearer>) {
   router.read("GET /games", list_games)
   router.read("GET /games/:id", show_game)
   router.change("POST /games", add_game)
@@ -47,14 +47,16 @@ data Game is Json, Row {
 
 data Filter is http.Query { season: Season? = none, team_id: Int? = none }
 
-fn list_games(_: SignedIn<Text>, filter: Filter, paging: Paging) -> Page<Game> {
+fn list_games(_: SignedIn<Bearer>, filter: Filter, paging: Paging) -> Page<Game> {
   var rows = access.games()
   if filter.season is some(season) { rows = rows.where("season = {season}") }
   if filter.team_id is some(id) { rows = rows.where("{id} in (home_team_id, away_team_id)") }
   db.page<Game>(rows, "date, number, id", paging.page())
 }
 
-fn show_game(_: SignedIn<Text>, id: Int) -> Game { error.found(db.find<Game>(access.games(), id)) }
+fn show_game(_: SignedIn<Bearer>, id: Int) -> Game {
+  error.found(db.find<Game>(access.games(), id))
+}
 
 fn add_game(scorer: Scorer, edit tx: Tx, new: NewGame) -> Created<Game> {
   check_game(edit tx, new)

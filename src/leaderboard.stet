@@ -3,7 +3,7 @@ import sql { Row }
 import server/db { Page, Tx }
 import server/http { SignedIn }
 import server/verbs { Verbs }
-import ./access
+import ./access { Bearer }
 import ./baseball { Outs, Runners, RunsOnPlay, Situation }
 import ./expectation { Table }
 import ./games { Season }
@@ -12,7 +12,7 @@ import ./seasons
 import ./standings { Batter, Line, Matchup }
 import ./tally { Batch }
 
-pub fn add_routes(edit router: http.Router<Text>) {
+pub fn add_routes(edit router: http.Router<Bearer>) {
   router.query("GET /seasons/:season/leaderboard", show_leaderboard)
 }
 
@@ -22,7 +22,7 @@ type PageSize = Int where 1 <= it <= 200
 data Wanted is http.Query { team_id: Int? = none, after: Size = 0, limit: PageSize = 200 }
 
 fn show_leaderboard(
-  _: SignedIn<Text>,
+  _: SignedIn<Bearer>,
   edit tx: Tx,
   season: Season,
   filter: Filter,

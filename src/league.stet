@@ -4,14 +4,14 @@ import json { Json }
 import sql { Row }
 import unicode
 import server/db { Page, Tx }
-import server/http { Created, SignedIn, Staff }
+import server/http { Created, SignedIn }
 import server/owned
 import server/row
 import server/row_ids { Id }
 import server/verbs { Verbs }
-import ./access { Ballparks, Players, Teams }
+import ./access { Ballparks, Bearer, Players, Staff, Teams }
 
-pub fn add_routes(edit router: http.Router<Text>) {
+pub fn add_routes(edit router: http.Router<Bearer>) {
   router.read("GET /teams", list_teams)
   router.change("POST /teams", add_team)
   router.change("PUT /teams/:id", rename_team)
@@ -38,17 +38,17 @@ data Named is Json { name: Name }
 
 data Team is Json, Row { id: Id<Teams>, name: Text }
 
-fn list_teams(_: SignedIn<Text>, paging: Paging) -> Page<Team> {
+fn list_teams(_: SignedIn<Bearer>, paging: Paging) -> Page<Team> {
   db.page<Team>(access.teams(), "id", paging.page())
 }
 
-fn add_team(staff: Staff<Text>, edit tx: Tx, new: Named) -> Created<Team> {
+fn add_team(staff: Staff, edit tx: Tx, new: Named) -> Created<Team> {
   teams = access.teams_for_staff(staff)
   added = tx.execute_one<Team>("insert into {teams} (name) values ({new.name}) returning *")
   Created(row.required(added))
 }
 
-fn rename_team(staff: Staff<Text>, edit tx: Tx, id: Int, new: Named) {
+fn rename_team(staff: Staff, edit tx: Tx, id: Int, new: Named) {
   tx.must_change("update {access.teams_for_staff(staff)} set name = {new.name} where id = {id}")
 }
 
@@ -56,17 +56,17 @@ fn rename_team(staff: Staff<Text>, edit tx: Tx, id: Int, new: Named) {
 
 data Ballpark is Json, Row { id: Id<Ballparks>, name: Text }
 
-fn list_ballparks(_: SignedIn<Text>, paging: Paging) -> Page<Ballpark> {
+fn list_ballparks(_: SignedIn<Bearer>, paging: Paging) -> Page<Ballpark> {
   db.page<Ballpark>(access.ballparks(), "id", paging.page())
 }
 
-fn add_ballpark(staff: Staff<Text>, edit tx: Tx, new: Named) -> Created<Ballpark> {
+fn add_ballpark(staff: Staff, edit tx: Tx, new: Named) -> Created<Ballpark> {
   ballparks = access.ballparks_for_staff(staff)
   added = tx.execute_one<Ballpark>("insert into {ballparks} (name) values ({new.name}) returning *")
   Created(row.required(added))
 }
 
-fn rename_ballpark(staff: Staff<Text>, edit tx: Tx, id: Int, new: Named) {
+fn rename_ballpark(staff: Staff, edit tx: Tx, id: Int, new: Named) {
   tx.must_change("update {access.ballparks_for_staff(staff)} set name = {new.name} where id = {id}")
 }
 
@@ -74,22 +74,22 @@ fn rename_ballpark(staff: Staff<Text>, edit tx: Tx, id: Int, new: Named) {
 
 pub data Player is Json, Row { id: Id<Players>, name: Text }
 
-fn list_players(_: SignedIn<Text>, paging: Paging) -> Page<Player> {
+fn list_players(_: SignedIn<Bearer>, paging: Paging) -> Page<Player> {
   db.page<Player>(access.players(), "id", paging.page())
 }
 
-fn show_player(_: SignedIn<Text>, edit tx: Tx, id: Int) -> Player { find_player(edit tx, id) }
+fn show_player(_: SignedIn<Bearer>, edit tx: Tx, id: Int) -> Player { find_player(edit tx, id) }
 
 pub fn find_player(edit tx: Tx, id: Int) -> Player {
   error.found(tx.find<Player>(access.players(), id))
 }
 
-fn add_player(staff: Staff<Text>, edit tx: Tx, new: Named) -> Created<Player> {
+fn add_player(staff: Staff, edit tx: Tx, new: Named) -> Created<Player> {
   players = access.players_for_staff(staff)
   added = tx.execute_one<Player>("insert into {players} (name) values ({new.name}) returning *")
   Created(row.required(added))
 }
 
-fn rename_player(staff: Staff<Text>, edit tx: Tx, id: Int, new: Named) {
+fn rename_player(staff: Staff, edit tx: Tx, id: Int, new: Named) {
   tx.must_change("update {access.players_for_staff(staff)} set name = {new.name} where id = {id}")
 }

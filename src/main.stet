@@ -10,7 +10,7 @@ import system
 import server/config
 import server/db { Db, Tx }
 import server/http
-import ./access { Role }
+import ./access { Bearer, Role }
 import ./accounts
 import ./database
 import ./league
@@ -21,7 +21,14 @@ import ./seasons
 import ./scoring
 import ./games
 
-fn add_routes(edit router: http.Router<Text>) {
+// Each write follows a check of the caller's token in the same transaction. These are the calls
+// that the service writes with, so add a line if it starts to use another.
+claim before Tx.execute(_, _) inside db.change { access.check_token(_, _) returned _ }
+claim before Tx.execute_one(_, _) inside db.change { access.check_token(_, _) returned _ }
+claim before Tx.must_change(_, _) inside db.change { access.check_token(_, _) returned _ }
+claim before Tx.insert_all(_, _, _, _) inside db.change { access.check_token(_, _) returned _ }
+
+fn add_routes(edit router: http.Router<Bearer>) {
   // Only the health check is open to a caller who has no token.
   claim before http.Router.adds(_, route, _) {
     route.entry is :credential | :staff or route.text == "GET /healthz"

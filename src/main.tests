@@ -52,11 +52,11 @@ test "only staff hand out tokens, and a new token ends the last one" {
   })
 }
 
-// Ends account 2's token while a request is still sending its body, and returns that one's status.
-fn status_if_token_ends(send: fn() -> Reply) -> Int {
+// Ends an account's token while a request is still sending its body, and returns that one's status.
+fn status_if_token_ends(account_id: Int, send: fn() -> Reply) -> Int {
   (late, ended) = tasks.all(send, () => {
     wait(200ms)
-    admin().post("/accounts/2/token", "")
+    admin().post("/accounts/{account_id}/token", "")
   })
 
   expect ended.status() == 201
@@ -66,7 +66,7 @@ fn status_if_token_ends(send: fn() -> Reply) -> Int {
 test "a token that ends while its request is on the way can't be used to get another" {
   with_server(() => {
     ann = add_account("ann", :staff).with_slow_body(500ms)
-    expect status_if_token_ends(() => ann.post("/accounts/2/token", "\{}")) == 401
+    expect status_if_token_ends(2, () => ann.post("/accounts/2/token", "\{}")) == 401
   })
 }
 
@@ -788,6 +788,33 @@ test "a club reads everything but the accounts and changes nothing, and a strang
       expect client.delete("/games/1").status() == status
       expect client.put("/games/1/innings/1/top", sheet([])).status() == status
       expect submit_play(client, 1, home_run(1)).status() == status
+    }
+  })
+}
+
+test "no write is saved if its token ends while it's on the way" {
+  with_game(_ => {
+    submit(admin(), "/games/1/innings/1/top", [home_run(1)])
+    _ = admin().post("/games", game("2026-04-02"))
+    _ = add_account("ann", :staff)
+
+    var writes: List<(Text, Text, Text)> = [
+      ("POST", "/accounts", `{"name":"Bo","role":"staff"}`),
+      ("POST", "/accounts/2/token", "\{}"),
+      ("POST", "/games", game("2026-04-03")),
+      ("PUT", "/games/1", game("2026-04-03")),
+      ("DELETE", "/games/2", "\{}"),
+      ("PUT", "/games/1/innings/1/top", sheet([])),
+      ("PUT", "/games/1/innings/1/top/plays/1", json.encode(home_run(2))),
+    ]
+    for list in ["/teams", "/ballparks", "/players"] {
+      writes += [("POST", list, named("New")), ("PUT", "{list}/1", named("Renamed"))]
+    }
+
+    for (method, path, body) in writes {
+      ann = with_token("ann", admin().post("/accounts/3/token", "").text_at("token"))
+      expect status_if_token_ends(3, () => ann.with_slow_body(500ms).call(method, path, body))
+        == 401
     }
   })
 }

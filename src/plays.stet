@@ -7,7 +7,7 @@ import time { Date, YearMonth }
 import server/db { Page, Tx }
 import server/http { SignedIn }
 import server/verbs { Verbs }
-import ./access
+import ./access { Bearer }
 import ./baseball { Hand, Play }
 import ./expectation { Runs, Table }
 import ./games { Season }
@@ -15,7 +15,7 @@ import ./league { Paging }
 import ./scoring { Half, Inning, PlayColumns, PlayNumber }
 import ./seasons
 
-pub fn add_routes(edit router: http.Router<Text>) {
+pub fn add_routes(edit router: http.Router<Bearer>) {
   router.query("GET /games/:game_id/plays", list_game_plays)
   router.query("GET /games/:game_id/innings/:inning/:half/plays/:number", show_play)
   router.query("GET /seasons/:season/players/:player_id/plays", list_appearances)
@@ -99,7 +99,7 @@ fn PlayRow.valued(self, learned: Table) -> ValuedPlay {
 }
 
 fn list_game_plays(
-  _: SignedIn<Text>,
+  _: SignedIn<Bearer>,
   edit tx: Tx,
   game_id: Int,
   paging: Paging,
@@ -109,7 +109,7 @@ fn list_game_plays(
 }
 
 fn show_play(
-  _: SignedIn<Text>,
+  _: SignedIn<Bearer>,
   edit tx: Tx,
   game_id: Int,
   inning: Inning,
@@ -125,7 +125,7 @@ fn show_play(
 }
 
 fn list_appearances(
-  _: SignedIn<Text>,
+  _: SignedIn<Bearer>,
   edit tx: Tx,
   season: Season,
   player_id: Int,

@@ -6,10 +6,10 @@ import sql { Row }
 import server/db { Tx }
 import server/http { SignedIn }
 import server/verbs { Verbs }
-import ./access { Scorer }
+import ./access { Bearer, Scorer }
 import ./baseball { HalfInning, Hand, Kind, Outs, Play, Runners, RunsOnPlay, Situation }
 
-pub fn add_routes(edit router: http.Router<Text>) {
+pub fn add_routes(edit router: http.Router<Bearer>) {
   router.query("GET /games/:game_id/innings/:inning/:half", show_half_inning)
   router.change("PUT /games/:game_id/innings/:inning/:half/plays/:number", submit_play)
   router.with(http.Options { max_body: 512 << 10 }, group => {
@@ -34,7 +34,7 @@ data Scoresheet is Json { plays: Plays }
 data Receipt is Json { plays: Int, runs: Int, is_complete: Bool }
 
 fn show_half_inning(
-  _: SignedIn<Text>,
+  _: SignedIn<Bearer>,
   edit tx: Tx,
   game_id: Int,
   inning: Inning,

@@ -5,12 +5,12 @@ import sql { Row }
 import server/db { Tx }
 import server/http { SignedIn }
 import server/verbs { Verbs }
-import ./access
+import ./access { Bearer }
 import ./baseball { Outs, Runners, Situation }
 import ./expectation { Runs, Sample, Table }
 import ./games { Season }
 
-pub fn add_routes(edit router: http.Router<Text>) {
+pub fn add_routes(edit router: http.Router<Bearer>) {
   router.query("GET /seasons/:season/expectation", show_table)
 }
 
@@ -37,7 +37,7 @@ data Entry { outs: Int, runners: Runners, plays: Int, runs: Int, expected_runs: 
 Entry is Json { writes_null = true }
 data TableView is Json { situations: List<Entry> }
 
-fn show_table(_: SignedIn<Text>, edit tx: Tx, season: Season) -> TableView {
+fn show_table(_: SignedIn<Bearer>, edit tx: Tx, season: Season) -> TableView {
   learned = learn_table(edit tx, season)
   var situations = List<Entry>()
   for outs in 0..3 {

@@ -5,14 +5,14 @@ import sql { Row }
 import server/db { Tx }
 import server/http { SignedIn }
 import server/verbs { Verbs }
-import ./access
+import ./access { Bearer }
 import ./games { Season }
 import ./league { Player }
 import ./plays { PlayRow }
 import ./seasons
 import ./tally { Batch, Split, Tally }
 
-pub fn add_routes(edit router: http.Router<Text>) {
+pub fn add_routes(edit router: http.Router<Bearer>) {
   router.query("GET /seasons/:season/players/:player_id/splits/:by", show_split)
 }
 
@@ -38,7 +38,7 @@ data Category is Json { name: Text, tally: Flat<Tally>, plays: Text }
 data SplitView is Json { player: Player, total: Tally, categories: List<Category> }
 
 fn show_split(
-  _: SignedIn<Text>,
+  _: SignedIn<Bearer>,
   edit tx: Tx,
   season: Season,
   player_id: Int,

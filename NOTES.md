@@ -17,7 +17,7 @@ SPEC.md is silent on these. Each has the answer that the service gives today.
 3. A player's appearances across the categories of a split add up exactly to their total, and so do their runs.
 4. Only players with enough appearances for their team's games played get a rank, and a better total never gets a worse rank.
 5. A recorded inning hangs together: each play starts where the last one ended, no runner appears, vanishes or goes back a base, and no play is counted twice.
-6. Only scorers and staff change the record, and only those with an account read it.
+6. Only scorers and staff change the record, and only those with an account read it. A token that has ended changes nothing, even by a request that it began earlier.
 
 ## Other rules
 - A filtered leaderboard ranks by the runs within the filter, but the whole season decides who qualifies, and the table is still the whole season's. A player with no appearance within the filter isn't listed.

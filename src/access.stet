@@ -60,11 +60,26 @@ pub fn check_token(edit tx: Tx, caller: SignedIn<Bearer>) {
 }
 
 // A scorer, or a member of staff.
-pub type Scorer = verbs.HasRole<Bearer, scorer_rank>
-const scorer_rank = 1
-expect scorer_rank == Int(Role.scorer)
+pub check Scorer {}
 
-pub type Staff = http.Staff<Bearer>
+pub Scorer is verbs.Caller<Bearer> {
+  checks = ["token"]
+  role = Int(Role.scorer)
+  fn admit(take by: SignedIn<Bearer>, _given: (), edit tx: Tx) -> Scorer {
+    check_token(edit tx, by)
+    Scorer {}
+  }
+}
+
+pub check Staff { by: http.Staff<Bearer> }
+
+pub Staff is verbs.Caller<Bearer> {
+  checks = ["token"]
+  fn admit(take by: http.Staff<Bearer>, _given: (), edit tx: Tx) -> Staff {
+    check_token(edit tx, http.caller_of_staff(by))
+    Staff { by }
+  }
+}
 
 // ## Tables
 
@@ -76,7 +91,7 @@ Accounts is tables.OfMember {
 }
 
 pub fn accounts_for_staff(staff: Staff) -> sql.Writable<Accounts, sql.Everyone> {
-  Accounts.whole().for_staff(staff)
+  Accounts.whole().for_staff(staff.by)
 }
 
 pub type Teams {}

@@ -52,6 +52,13 @@ test "only staff hand out tokens, and a new token ends the last one" {
   })
 }
 
+test "the admin's account can't be issued a token, since that wouldn't end the one that's set" {
+  with_server(() => {
+    refusal = admin().post("/accounts/1/token", "")
+    expect refusal.status() == 409 and refusal.text_at("code") == "token_is_a_setting"
+  })
+}
+
 // Ends an account's token while a request is still sending its body, and returns that one's status.
 fn status_if_token_ends(account_id: Int, send: fn() -> Reply) -> Int {
   (late, ended) = tasks.all(send, () => {

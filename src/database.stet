@@ -135,5 +135,13 @@ pub Migrations is db.Schema {
           validate constraint two_players
         """,
     ),
+    // An account has one token, so that there's one thing to end. The admin's is ADMIN_TOKEN.
+    db.step(
+      "admin_has_one_token",
+      """
+        update account set token_hash = null where id = 1;
+        alter table account add constraint admin_has_one_token check (id <> 1 or token_hash is null)
+        """,
+    ),
   ]
 }

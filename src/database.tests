@@ -98,6 +98,10 @@ test "nobody can be saved as batting against themselves" {
   expect outcomes(["update play set pitcher_id = batter_id"]) == [broke_check]
 }
 
+test "the admin's account can't be saved with a second token" {
+  expect outcomes(["update account set token_hash = sha256('a token')"]) == [broke_check]
+}
+
 // A copy of the table has its checks but not its rules, so each row stands alone. This offers it
 // every play that can be written.
 const offer_every_play: Sql = """

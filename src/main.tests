@@ -59,6 +59,18 @@ test "the admin's account can't be issued a token, since that wouldn't end the o
   })
 }
 
+test "an upgrade ends a token that the admin's account was issued, and no other" {
+  issued: List<Sql> = [
+    "insert into account (name, role) values ('ann', 'staff')",
+    "update account set token_hash = sha256(('the token of ' || name)::bytea)",
+  ]
+  test_db.run(main, database.Migrations.steps[..12], inserts: issued, () => {
+    expect with_token("old admin", "the token of admin").get("/accounts").status() == 401
+    expect with_token("ann", "the token of ann").get("/accounts").status() == 200
+    expect admin().get("/accounts").status() == 200
+  })
+}
+
 // Ends an account's token while a request is still sending its body, and returns that one's status.
 fn status_if_token_ends(account_id: Int, send: fn() -> Reply) -> Int {
   (late, ended) = tasks.all(send, () => {

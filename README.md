@@ -40,7 +40,7 @@ In another shell with the same `ADMIN_TOKEN`, enter a home run and three outs, a
 
 ## Routes
 
-Each takes a bearer token. A `club` reads, a `scorer` also keeps games and plays, and `staff` may do everything. `ADMIN_TOKEN` is staff. `GET /healthz` needs no token.
+Each takes a bearer token. A `club` reads, a `scorer` also keeps games and plays, and `staff` may do everything. `ADMIN_TOKEN` is the one token of account 1, which is staff. To end it, change the setting and restart. `GET /healthz` needs no token.
 
 | Route | Role | What it does |
 |-|-|-|

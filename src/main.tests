@@ -546,6 +546,19 @@ test "the leaderboard ranks those who qualify, and lists the rest after them" {
   })
 }
 
+test "a play that moves a batter onto a page that has been read doesn't hide them" {
+  with_game(scorer => {
+    submit_slugfest(scorer)
+    first = scorer.get("/seasons/2026/leaderboard?limit=2")
+    expect column(first, "items", "player_id") == "4 1"
+
+    submit(scorer, "/games/1/innings/3/top", [home_run(2)])
+    expect leaders(scorer, "", "player_id") == "4 2 1 3"
+    second = scorer.get("/seasons/2026/leaderboard?limit=2&after={first.text_at("next")}")
+    expect second.status() == 409 and second.text_at("code") == "leaderboard_changed"
+  })
+}
+
 test "a split's leaderboard ranks by its own runs, and qualifies by the whole season" {
   with_game(scorer => {
     submit_slugfest(scorer)

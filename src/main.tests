@@ -688,6 +688,14 @@ fn game_json(one: model.Game) -> Text {
   game(one.date, one.ballpark, one.home, one.away, one.number)
 }
 
+fn enter_schedule(scorer: TestClient) -> Model {
+  for one in schedule() {
+    expect scorer.post("/games", game_json(one)).int_at("id") == one.id
+  }
+
+  Model { games: schedule() }
+}
+
 fn path_of(place: Place) -> Text {
   "/games/{place.game_id}/innings/{place.inning}/{if place.is_bottom { "bottom" } else { "top" }}"
 }
@@ -775,11 +783,7 @@ test "two random seasons, with corrections, agree with a plain model" (seed: u64
   set_time_limit(5m)
   with_server(() => {
     scorer = set_up_league()
-    var rng = random.new(seed), record = Model { games: schedule() }
-    for one in record.games {
-      expect scorer.post("/games", game_json(one)).int_at("id") == one.id
-    }
-
+    var rng = random.new(seed), record = enter_schedule(scorer)
     for _ in 0..1 + rng.below(36) {
       match rng.below(6) {
         0 => send_corrected_game(scorer, edit rng, edit record)
@@ -790,6 +794,41 @@ test "two random seasons, with corrections, agree with a plain model" (seed: u64
 
     for place, plays in record.plays { expect scorer.get(path_of(place)).body == sheet(plays) }
     for year in [2026, 2027] { expect_season(scorer, edit rng, record.season(year)) }
+  })
+}
+
+// Follows a leaderboard through its pages, and sends a half-inning after each.
+fn read_while_scoring(scorer: TestClient, edit rng: Rng, edit record: Model) {
+  var seen = List<Int>(), after = ""
+  loop {
+    batters = record.season(2026).leaders([]).map(leader => leader.batter)
+    page = scorer.get("/seasons/2026/leaderboard?limit={1 + rng.below(2)}{after}")
+    if page.status() == 409 {
+      // A reader is only sent back if they'd otherwise get the wrong batters.
+      expect Set.of(batters.first_items(seen.size)) != Set.of(seen)
+      return
+    }
+
+    seen += List.filled_by(page.int_at("items.size"), at => page.int_at("items.{at}.player_id"))
+    next = json.parse(page.body).at("next").opt_text() else {
+      expect seen.sorted() == batters.sorted()
+      return
+    }
+
+    after = "&after={next}"
+    send_half_inning(scorer, edit rng, edit record)
+  }
+}
+
+test "pages that are read as plays arrive have each batter once, or say to start again" (
+  seed: u64,
+) {
+  set_time_limit(5m)
+  with_server(() => {
+    scorer = set_up_league()
+    var rng = random.new(seed), record = enter_schedule(scorer)
+    for _ in 0..4 { send_half_inning(scorer, edit rng, edit record) }
+    for _ in 0..6 { read_while_scoring(scorer, edit rng, edit record) }
   })
 }
 

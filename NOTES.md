@@ -22,6 +22,7 @@ SPEC.md is silent on these. Each has the answer that the service gives today.
 ## Other rules
 - A filtered leaderboard ranks by the runs within the filter, but the whole season decides who qualifies, and the table is still the whole season's. A player with no appearance within the filter isn't listed.
 - `team_id` only hides a leaderboard's other lines, so its ranks are still the league's.
+- Each page of a list shows the record as it then is, so a leaderboard's earlier pages may have older runs and ranks. In a list of games or plays, a game that's given a new date or number between pages can be missed or repeated.
 - Tied players share a rank, as in 1, 2, 2, 4, and are listed by id. Those with no rank are listed by their runs.
 - Plays in a half-inning that was cut short are still valued and credited. The last one is valued by the runners and outs that the scorer gave, even if it ended the game.
 - A half-inning may start with runners on. A game's half-innings may be submitted in any order, and aren't checked against each other.

@@ -60,7 +60,7 @@ Each takes a bearer token. A `club` reads, a `scorer` also keeps games and plays
 | `GET` or `POST /accounts`, `POST /accounts/:id/token` | staff | Lists or adds accounts, or issues a token, which ends the account's last one |
 
 - **Filters** are `ballpark_id=1`, `month=2026-04` and `pitcher_hand=left`, and can be combined.
-- **Lists** have up to 200 `items`, or `limit`. If there's a `next`, pass it as `after`.
+- **Lists** have up to 200 `items`, or `limit`. If there's a `next`, pass it as `after`. If new plays have moved a batter onto or off the pages of a leaderboard that you've already read, the next one gets 409 `leaderboard_changed`, so start again.
 - **A play** is as in the example. `:half` is `top` or `bottom`, and `runners` is `empty`, `first`, `second`, `third`, `first_second`, `first_third`, `second_third` or `loaded`. It may have a `description`. For a steal, a wild pitch or another play that doesn't end the batter's turn, add `"kind": "running"`.
 - **A play that can't have happened** gets 422, with a `code` and the reason.
 
@@ -73,7 +73,7 @@ Each takes a bearer token. A `club` reads, a `scorer` also keeps games and plays
 - Each category of a split has just its own appearances, runs and `unvalued`, and the categories add up exactly to the total, which counts each appearance that it's given once.
 - A leaderboard is added up by the same code, so each line has just its own batter's appearances and runs, and the number of games that their team is in.
 - A player gets a rank just when they have 3.1 appearances for each of their team's games, rounded. The rank is taken among the whole league, whichever team or page is shown. More runs always mean a better rank, and equal runs share one.
-- A leaderboard's lines come in order of rank, and then those with no rank. Its pages are consecutive parts of one list, which has each of its batters once.
+- A leaderboard's lines come in order of rank, and then those with no rank. Its pages are consecutive parts of one list, which has each of its batters once. That's for as long as the record doesn't change.
 - Every route but `GET /healthz` asks for a token. Each write looks its token up again, in the transaction that saves it.
 
 The proofs start from the rows that a query returned, and end at the records that a reply or an insert is made from. They say nothing of what SQL does.
@@ -88,6 +88,7 @@ There's one exception. The first release accepted runners who went backward, and
 - What the queries find: the table's samples, a player's appearances, their team and the games that have been played. So is what a handler passes from those to the proved code, which includes choosing an appearance's category and looking up its value, and putting a single play in its place. Two random seasons, with corrected games and plays, are compared with a plain model, and test/season.py checks the built server's answers.
 - Which bases a name such as `first_third` stands for. Every play that can be written is compared with a model that moves one runner at a time, both in the service's check and in the database's.
 - That a token signs in its own account, that the second look refuses one that has ended, that each role can do only what's listed above, and that a token is never stored, logged or shown again.
+- That a leaderboard whose pages are read while plays arrive has each batter once, or gets 409.
 - That a play counts once through retries and races, and that two scorers who write at once neither contradict each other nor lose a play.
 
 slow/full_season.sh submits a major league's season, of 190,000 plays. On four cores that takes about 90 seconds, nearly half of it for the database's checks. A leaderboard of it takes under a second, and the other reports a third of a second or less.

@@ -1,4 +1,5 @@
 // A season's batters, in order of their runs above expectation.
+import error
 import sql { Row }
 import server/db { Page, Tx }
 import server/http { SignedIn }
@@ -9,7 +10,7 @@ import ./expectation { Table }
 import ./games { Season }
 import ./plays { Filter }
 import ./seasons
-import ./standings { Batter, Line, Matchup }
+import ./standings { Batter, Bookmark, Line, Matchup }
 import ./tally { Batch }
 
 pub fn add_routes(edit router: http.Router<Bearer>) {
@@ -18,8 +19,7 @@ pub fn add_routes(edit router: http.Router<Bearer>) {
 
 type PageSize = Int where 1 <= it <= 200
 
-// `after` is the number of lines to skip.
-data Wanted is http.Query { team_id: Int? = none, after: Size = 0, limit: PageSize = 200 }
+data Wanted is http.Query { team_id: Int? = none, after: Bookmark? = none, limit: PageSize = 200 }
 
 fn show_leaderboard(
   _: SignedIn<Bearer>,
@@ -33,7 +33,9 @@ fn show_leaderboard(
     load_batches(edit tx, season, filter),
     load_games_played(edit tx, season),
   )
-  standings.page(league, wanted.team_id, wanted.after, wanted.limit)
+  standings.page(league, wanted.team_id, wanted.after, wanted.limit) catch _ {
+    fail error.conflict("the order has changed, so start again", code: "leaderboard_changed")
+  }
 }
 
 // A batter's appearances that all began and ended alike, and so have the same value.

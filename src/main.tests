@@ -540,9 +540,12 @@ test "the leaderboard ranks those who qualify, and lists the rest after them" {
     expect leaders(scorer, "", "appearances") == "6 4 4 2"
 
     expect leaders(scorer, "team_id=2", "rank") == "2 2"
-    expect scorer.get("/seasons/2026/leaderboard?limit=2").text_at("next") == "2"
-    expect leaders(scorer, "after=2", "rank") == "2 null"
-    expect leaders(scorer, "after=9", "rank") == ""
+    next = scorer.get("/seasons/2026/leaderboard?limit=2").text_at("next")
+    expect leaders(scorer, "after={next}", "rank") == "2 null"
+    expect leaders(scorer, "after=", "rank") == "1 2 2 null"
+    for (after, status) in [("2", 400), ("-1-0", 400), ("2-0", 409), ("9-0", 409)] {
+      expect scorer.get("/seasons/2026/leaderboard?after={after}").status() == status
+    }
   })
 }
 

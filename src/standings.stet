@@ -1,6 +1,7 @@
 // Makes a leaderboard's lines from a season's batters, their appearances and their teams' games.
 import format { Flat }
 import json { Json }
+import sha256
 import sql { Row }
 import server/db { Page }
 import ./ranking { Contender }
@@ -76,29 +77,72 @@ pub data Line {
 
 pub Line is Json { writes_null = true }
 
-// Returns up to `limit` lines, after skipping some. `team_id` only hides lines, so the ranks are
-// the whole league's.
-pub fn page(league: [Standing], team_id: Int?, skipped: Size, limit: Size) -> Page<Line> {
+// How far a reader has got: the number of lines that they've had, and a digest of whose they were.
+// Any play can reorder a leaderboard, so a number alone could skip one batter and repeat another.
+pub data Bookmark { lines: Size, batters: u64 }
+
+pub Bookmark is Shown {
+  fn text(self) -> Text { "{@lines}-{@batters}" }
+}
+
+pub Bookmark is FromText {
+  misfit = "must be the value of next from an earlier page"
+  fn read(text: Str) -> Bookmark? {
+    (lines, batters) = text.cut('-')
+    Bookmark { lines: try Size.of(try lines.to_int()), batters: try (try batters).to_u64() }
+  }
+}
+
+// The batters' order among themselves doesn't matter, since it can't affect the later pages.
+fn Bookmark.below(standings: [Standing]) -> Bookmark {
+  claim result.lines == standings.size
+
+  ids = standings.map(standing => standing.batter.player_id).sorted()
+  digest = sha256.sha256("{ids}")
+  Bookmark { lines: standings.size, batters: digest.be64(0) else panic("a digest has 32 bytes") }
+}
+
+// The lines above a bookmark are no longer those of the batters that its reader has had.
+pub data Reordered {}
+
+// Returns up to `limit` lines. `team_id` only hides lines, so the ranks are the whole league's.
+pub fn page(league: [Standing], team_id: Int?, after: Bookmark?, limit: Size) -> Page<Line> {
   spec all = listed(league, team_id)
-  claim result.items.size == min(limit, max(all.size - skipped, 0))
-  claim result.next == if skipped + limit < all.size { some("{skipped + limit}") } else { none }
-  claim every at, line in result.items { shows(line, all[skipped + at], league) }
+  spec skipped = after?.lines else 0
+  claim fails == (after is some(mark) and mark != Bookmark.below(all.first_items(skipped)))
+  claim if succeeds { result.items.size == min(limit, all.size - skipped) }
+  claim if succeeds {
+    result.next
+      == if skipped + limit < all.size {
+        some(Bookmark.below(all[..skipped + limit]).text())
+      } else {
+        none
+      }
+  }
+
+  claim if succeeds {
+    every at, line in result.items { shows(line, all[skipped + at], league) }
+  }
 
   // Going down the page, a rank never gets better, and nobody who has one follows anyone who
   // hasn't.
-  claim every below in 0..result.items.size {
-    every above in 0..below {
-      is_no_worse(result.items[above].rank, result.items[below].rank)
+  claim if succeeds {
+    every below in 0..result.items.size {
+      every above in 0..below {
+        is_no_worse(result.items[above].rank, result.items[below].rank)
+      }
     }
   }
 
   shown = listed(league, team_id)
+  start = after?.lines else 0
+  if after is some(mark) and mark != Bookmark.below(shown.first_items(start)) { fail Reordered {} }
+
   field = league.map(standing => standing.contender())
-  start = min(skipped, shown.size)
   end = min(start + limit, shown.size)
   Page {
     items: shown[start..end].map(standing => standing.line(field)),
-    next: if end < shown.size { "{end}" } else { none },
+    next: if end < shown.size { Bookmark.below(shown[..end]).text() } else { none },
   }
 }
 

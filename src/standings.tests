@@ -23,11 +23,12 @@ fn league() -> List<Standing> {
   )
 }
 
-// Returns each line's rank and player, as in "1:5", and then the next page.
+// Returns each line's rank and player, as in "1:5", and then the lines before the next page.
 fn summary(team_id: Int?, skipped: Size, limit: Size) -> Text {
-  shown = page(league(), team_id, skipped, limit)
+  shown = page(league(), team_id, Bookmark.below(listed(league(), team_id)[..skipped]), limit)
   lines = shown.items.map(line => "{line.rank.map(rank => "{rank}") else "-"}:{line.player_id}")
-  (lines + [shown.next else "end"]).join(" ")
+  next = shown.next.map(text => Bookmark.read(text) else panic("`next` is a bookmark"))
+  (lines + [next.map(mark => "{mark.lines}") else "end"]).join(" ")
 }
 
 test summary {

@@ -126,6 +126,23 @@ test "only staff add a team, and no two share a name" {
   })
 }
 
+test "a team or a ballpark can't take another's name by typing it differently" {
+  with_server(() => {
+    for path in ["/teams", "/ballparks"] {
+      for name in ["Le\u{f3}n", "Leon"] { expect admin().post(path, named(name)).status() == 201 }
+      for name in ["Le\u{f3}n ", " Le\u{f3}n", "Leo\u{301}n", "LE\u{d3}N"] {
+        expect admin().post(path, named(name)).status() == 409
+        expect admin().put("{path}/2", named(name)).status() == 409
+        expect admin().put("{path}/1", named(name)).status() == 204
+      }
+
+      statuses =
+        tasks.map(["Owls", "owls", "Owls "], name => admin().post(path, named(name)).status())
+      expect statuses.sorted() == [201, 409, 409]
+    }
+  })
+}
+
 test "staff add and rename teams, ballparks and players, and a club lists them" {
   with_server(() => {
     club = add_account("club", :club)

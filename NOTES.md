@@ -30,5 +30,5 @@ SPEC.md is silent on these. Each has the answer that the service gives today.
 - A running play has to change the runners or the outs, and nobody bats against themselves.
 - If two scorers submit the same play or half-inning, the later one stands.
 - Two teams have only one game with a given date and number. A game can't be removed while it has plays.
-- No two teams have the same name, and nor do two ballparks. Players may.
+- No two teams have the same name, and nor do two ballparks. Players may. Case, spaces at either end and how an accent was typed don't make names different, though a pair that an earlier release saved stays until staff rename one.
 - A game has at most 99 innings, and a half-inning 100 plays. A name has at most 100 characters, and a description 200.

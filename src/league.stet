@@ -34,6 +34,14 @@ pub type Name = Text
 
 data Named is Json { name: Name }
 
+// The unique indexes only refuse a name that's typed in just the same way.
+fn check_name_is_free(name: Name, others: [Text]) {
+  key = unicode.name_key(name)
+  if others.any(other => unicode.name_key(other) == key) {
+    fail error.conflict("that name is taken", code: "name_taken")
+  }
+}
+
 // ## Teams
 
 data Team is Json, Row { id: Id<Teams>, name: Text }
@@ -44,12 +52,15 @@ fn list_teams(_: SignedIn<Bearer>, paging: Paging) -> Page<Team> {
 
 fn add_team(staff: Staff, edit tx: Tx, new: Named) -> Created<Team> {
   teams = access.teams_for_staff(staff)
+  check_name_is_free(new.name, tx.all<Text>("select name from {teams}"))
   added = tx.execute_one<Team>("insert into {teams} (name) values ({new.name}) returning *")
   Created(row.required(added))
 }
 
 fn rename_team(staff: Staff, edit tx: Tx, id: Int, new: Named) {
-  tx.must_change("update {access.teams_for_staff(staff)} set name = {new.name} where id = {id}")
+  teams = access.teams_for_staff(staff)
+  check_name_is_free(new.name, tx.all<Text>("select name from {teams} where id <> {id}"))
+  tx.must_change("update {teams} set name = {new.name} where id = {id}")
 }
 
 // ## Ballparks
@@ -62,12 +73,15 @@ fn list_ballparks(_: SignedIn<Bearer>, paging: Paging) -> Page<Ballpark> {
 
 fn add_ballpark(staff: Staff, edit tx: Tx, new: Named) -> Created<Ballpark> {
   ballparks = access.ballparks_for_staff(staff)
+  check_name_is_free(new.name, tx.all<Text>("select name from {ballparks}"))
   added = tx.execute_one<Ballpark>("insert into {ballparks} (name) values ({new.name}) returning *")
   Created(row.required(added))
 }
 
 fn rename_ballpark(staff: Staff, edit tx: Tx, id: Int, new: Named) {
-  tx.must_change("update {access.ballparks_for_staff(staff)} set name = {new.name} where id = {id}")
+  ballparks = access.ballparks_for_staff(staff)
+  check_name_is_free(new.name, tx.all<Text>("select name from {ballparks} where id <> {id}"))
+  tx.must_change("update {ballparks} set name = {new.name} where id = {id}")
 }
 
 // ## Players

@@ -4,12 +4,15 @@
 SPEC.md is silent on these. Each has the answer that the service gives today.
 
 - **How many appearances are enough?** 3.1 for each game that the team has played, rounded to the nearest whole number, as in the major leagues. So 162 games take 502.
-- **Which team is a traded player's?** The one that they last batted for in that season. Their appearances for every team count.
-- **When has a game been played?** Once it has a play, even if it's still going on or was rained out.
+- **Which team is a traded player's?** The one that they last batted for in that season. Their appearances for every team count. So one game for a side that has played no others, as in an all-star game, gets a rank for anyone with three appearances in the season. They could be held to the most games that any of their teams has played instead.
+- **When has a game been played?** Once it has a play, even if it's still going on or was rained out. So a batter who only just qualifies loses their rank at their team's first play, before they've batted.
 - **Which plays does a table learn from?** One season's, and a season is a calendar year. A winter league would need that changed. So would playoffs that are kept apart.
 - **Who gets the credit for a steal or a wild pitch?** Nobody, since the measure is of hitting. Such a play feeds the table and has a value, but isn't an appearance.
-- **What is a situation worth if no complete inning has had it yet?** That's unknown, and isn't taken to be zero. An appearance that starts or ends there is counted, adds no runs, and is reported as `unvalued`.
-- **What becomes of a backward play that the first release saved?** It stays, and is still valued and learned from, since only a scorer knows what really happened. Any write to its half-inning gets 422 unless it leaves no such play.
+- **What is a situation worth if no complete inning has had it yet?** That's unknown, and isn't taken to be zero. An appearance that starts or ends there is counted, adds no runs, and is reported as `unvalued`. That holds even for a grand slam, and it still helps its batter to qualify.
+- **What is a walk-off worth?** What it would be if the inning went on, so the runners who are left still count. The game's end could be worth zero instead.
+- **Should a scorer be told that they're overwriting someone?** They aren't: if two submit the same play or half-inning, the later one stands. So a late retry undoes a correction, unless it repeats an `idempotency-key`.
+- **Should an unknown filter be refused?** It's ignored, so `?ballpark=2` in place of `?ballpark_id=2` gets the whole season's leaderboard, and a split takes no filters at all.
+- **What becomes of a backward play that the first release saved?** It stays, and is still valued and learned from, since only a scorer knows what really happened. Any write to its half-inning gets 422 unless it leaves no such play. Nothing lists these plays, so nobody may know to correct one.
 
 ## Rules that must always hold
 1. An inning that was cut short before the third out never feeds the expectation table.
@@ -17,7 +20,7 @@ SPEC.md is silent on these. Each has the answer that the service gives today.
 3. A player's appearances across the categories of a split add up exactly to their total, and so do their runs.
 4. Only players with enough appearances for their team's games played get a rank, and a better total never gets a worse rank.
 5. A recorded inning hangs together: each play starts where the last one ended, no runner appears, vanishes or goes back a base, and no play is counted twice.
-6. Only scorers and staff change the record, and only those with an account read it. A token that has ended changes nothing, even by a request that it began earlier.
+6. Only scorers and staff change the record, and only those with an account read it. Once a token has ended, no write begins for it, even if its request was already on the way.
 
 ## Other rules
 - A filtered leaderboard ranks by the runs within the filter, but the whole season decides who qualifies, and the table is still the whole season's. A player with no appearance within the filter isn't listed.
@@ -28,7 +31,6 @@ SPEC.md is silent on these. Each has the answer that the service gives today.
 - A half-inning may start with runners on. A game's half-innings may be submitted in any order, and aren't checked against each other.
 - A scoresheet doesn't say which runner is which, so a play is accepted if there's any way for its runners to have made it.
 - A running play has to change the runners or the outs, and nobody bats against themselves.
-- If two scorers submit the same play or half-inning, the later one stands.
 - Two teams have only one game with a given date and number. A game can't be removed while it has plays.
 - No two teams have the same name, and nor do two ballparks. Players may. Case, spaces at either end and how an accent was typed don't make names different, though a pair that an earlier release saved stays until staff rename one.
 - A game has at most 99 innings, and a half-inning 100 plays. A name has at most 100 characters, and a description 200.

@@ -67,13 +67,13 @@ Each takes a bearer token. A `club` reads, a `scorer` also keeps games and plays
 ## What's proved, and what's only tested
 
 **Proved,** for every input on which the calculation finishes:
-- A half-inning is accepted just when it hangs together: it starts with nobody out, each play starts where the last one ended, and nothing follows the third out. The batter and the runners are all accounted for, though any may be left out after the third out. Whoever ends up on a base can have got there without going backward.
+- A half-inning passes the check of its plays just when it hangs together: it starts with nobody out, each play starts where the last one ended, and nothing follows the third out. The batter and the runners are all accounted for, though any may be left out after the third out. Whoever ends up on a base can have got there without going backward. A running play changes the runners or the outs, and nobody bats against themselves.
 - The rows that are made for a half-inning have its plays, game, inning and half, and are numbered from 1. If it has no third out, they have no runs for the table to learn from. In a complete one, the runs that followed a play are its own and those of every later play.
 - Expected runs are their sample's average, to the nearest ten-thousandth, and zero after the third out. A play's value is its change in expected runs plus its runs.
 - Each category of a split has just its own appearances, runs and `unvalued`, and the categories add up exactly to the total, which counts each appearance that it's given once.
 - A leaderboard is added up by the same code, so each line has just its own batter's appearances and runs, and the number of games that their team is in.
 - A player gets a rank just when they have 3.1 appearances for each of their team's games, rounded. The rank is taken among the whole league, whichever team or page is shown. More runs always mean a better rank, and equal runs share one.
-- A leaderboard's lines come in order of rank, and then those with no rank. Its pages are consecutive parts of one list, which has each of its batters once. That's for as long as the record doesn't change.
+- A leaderboard's lines come in order of rank, and then those with no rank. While the record doesn't change, its pages are consecutive parts of one list, which has each of its batters once.
 - Every route but `GET /healthz` asks for a token. Each write looks its token up again, in the transaction that saves it.
 
 The proofs start from the rows that a query returned, and end at the records that a reply or an insert is made from. They say nothing of what SQL does.
@@ -82,12 +82,13 @@ The proofs start from the rows that a query returned, and end at the records tha
 - The saved plays of a half-inning hang together, as above, and are numbered from 1 with no gaps.
 - A saved play has runs for the table just when its half-inning has a third out, and they're the runs that followed it.
 
-There's one exception. The first release accepted runners who went backward, and such a play stays until a scorer corrects it.
+There are two exceptions. The first release accepted runners who went backward, and such a play stays until a scorer corrects it. And the database doesn't check words such as `top` or `first_third`, so if another program misspells one, the reports that read it get 500.
 
 **Only tested:**
 - What the queries find: the table's samples, a player's appearances, their team and the games that have been played. So is what a handler passes from those to the proved code, which includes choosing an appearance's category and looking up its value, and putting a single play in its place. Two random seasons, with corrected games and plays, are compared with a plain model, and test/season.py checks the built server's answers.
 - Which bases a name such as `first_third` stands for. Every play that can be written is compared with a model that moves one runner at a time, both in the service's check and in the database's.
 - That a token signs in its own account, that the second look refuses one that has ended, that each role can do only what's listed above, and that a token is never stored, logged or shown again.
+- That no two teams or ballparks share a name, even if it's typed differently or sent twice at once.
 - That a leaderboard whose pages are read while plays arrive has each batter once, or gets 409.
 - That a play counts once through retries and races, and that two scorers who write at once neither contradict each other nor lose a play.
 

@@ -616,6 +616,90 @@ test "a traded player keeps their appearances, and is held to their latest team'
   })
 }
 
+// Returns each line's rank, batter, runs and team, and then what decides whether it has a rank.
+fn board(client: TestClient, query: Str = "") -> List<Text> {
+  reply = client.get("/seasons/2026/leaderboard?{query}")
+  List.filled_by(reply.int_at("items.size"), at => {
+    [rank, batter, runs, team, has, needs, games] = [
+      "rank",
+      "player_id",
+      "runs_above_expectation",
+      "team_id",
+      "season_appearances",
+      "required_appearances",
+      "team_games",
+    ].map(field => reply.json_at("items.{at}.{field}")) else panic("there are seven fields")
+    "{rank}: player {batter}, {runs}, team {team}, {has} of {needs} for {games}"
+  })
+}
+
+// Player 2 bats once in team 1's two games, and then twice in team 3's only one.
+fn with_all_star_game(scene: fn(TestClient)) {
+  with_server(() => {
+    scorer = set_up_league()
+    _ = admin().post("/teams", named("Comets"))
+    _ = scorer.post("/games", game("2026-04-01", home: 2, away: 1))
+    _ = scorer.post("/games", game("2026-04-02", home: 2, away: 1))
+    _ = scorer.post("/games", game("2026-04-03", ballpark: 2, home: 4, away: 3))
+    submit(scorer, "/games/1/innings/1/top", [home_run(2)] + three_outs(1))
+    submit(scorer, "/games/2/innings/1/top", [home_run(1)] + three_outs(1))
+    submit(scorer, "/games/3/innings/1/top", [home_run(2), home_run(2)] + three_outs(3))
+    scene(scorer)
+  })
+}
+
+test "one game for a side that has played no others doesn't earn a rank, whatever the filter" {
+  with_all_star_game(scorer => {
+    expect board(scorer) == [
+      "1: player 1, -0.4286, team 1, 7 of 6 for 2",
+      "2: player 3, -0.7143, team 3, 3 of 3 for 1",
+      "null: player 2, 3.0000, team 3, 3 of 6 for 2",
+    ]
+    expect board(scorer, "ballpark_id=2") == [
+      "1: player 3, -0.7143, team 3, 3 of 3 for 1",
+      "null: player 2, 2.0000, team 3, 3 of 6 for 2",
+    ]
+    expect board(scorer, "team_id=3") == board(scorer)[1..]
+  })
+}
+
+test "a team's games count after a batter has left, until they have no appearance for it" {
+  with_all_star_game(scorer => {
+    submit(scorer, "/games/3/innings/2/top", three_outs(2))
+    expect board(scorer) == [
+      "1: player 2, 2.3750, team 3, 6 of 6 for 2",
+      "2: player 1, -0.2500, team 1, 7 of 6 for 2",
+      "3: player 3, -0.6250, team 3, 3 of 3 for 1",
+    ]
+
+    _ = scorer.post("/games", game("2026-04-04", home: 2, away: 1))
+    submit(scorer, "/games/4/innings/1/top", three_outs(1))
+    expect board(scorer) == [
+      "1: player 3, -0.5556, team 3, 3 of 3 for 1",
+      "2: player 1, -0.6668, team 1, 10 of 9 for 3",
+      "null: player 2, 2.4444, team 3, 6 of 9 for 3",
+    ]
+
+    expect submit_play(scorer, 1, home_run(1)).status() == 200
+    expect board(scorer) == [
+      "1: player 2, 1.4444, team 3, 5 of 3 for 1",
+      "2: player 1, 0.3332, team 1, 11 of 9 for 3",
+      "3: player 3, -0.5556, team 3, 3 of 3 for 1",
+    ]
+    expect board(scorer, "month=") == board(scorer)
+  })
+}
+
+test "a batter isn't held to a team's games by a running play, or by another season" {
+  with_all_star_game(scorer => {
+    steal = play(3, at(0, :first), at(0, :second), kind: :running)
+    submit(scorer, "/games/1/innings/2/top", [steal])
+    _ = scorer.post("/games", game("2025-04-01", home: 2, away: 1))
+    submit(scorer, "/games/4/innings/1/top", [home_run(3)])
+    expect board(scorer).has("2: player 3, -0.7143, team 3, 3 of 3 for 1")
+  })
+}
+
 test "a player who bats in both halves of an inning belongs to the home team, who bat last" {
   halves = each(["top", "bottom"], ["bottom", "top"])
   with_game(scorer => {

@@ -69,9 +69,10 @@ fn load_batches(edit tx: Tx, season: Season, filter: Filter) -> List<Batch<Int>>
 
 fn load_batters(edit tx: Tx, season: Season) -> List<Batter> {
   tx.all<Batter>("""
-    select player.id as player_id, player.name, batter.team_id, batter.season_appearances
+    select player.id as player_id, player.name, batter.team_id, batter.team_ids,
+      batter.season_appearances
     from (
-      select batter_id, count(*) as season_appearances,
+      select batter_id, count(*) as season_appearances, array_agg(distinct team_id) as team_ids,
         (array_agg(team_id order by
           date desc, game_number desc, game_id desc, inning desc, is_bottom desc))[1] as team_id
       from {plays.appearances(season)}

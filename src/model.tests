@@ -121,7 +121,7 @@ pub fn Season.leaders(self, filters: [Text]) -> List<Leader> {
   var leaders = List<Leader>()
   for batter, own in @trips().group_by(trip => trip.batter) {
     team = own[own.size - 1].team
-    team_games = @games_played(team)
+    team_games = own.map(trip => @games_played(trip.team)).max() else panic("they have batted")
     needed = (3.1 * F64(team_games)).round().to_int() else panic("it's small")
     shown = own.filter(trip => trip.passes(filters))
     leaders.push(Leader { batter, team, shown, season_trips: own.size, team_games, needed })

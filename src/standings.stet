@@ -7,8 +7,13 @@ import server/db { Page }
 import ./ranking { Contender }
 import ./tally { Batch, Split, Tally }
 
-// What decides whether a player qualifies. The team is the one that they last batted for.
-pub data Batter is Row { player_id: Int, name: Text, team_id: Int, season_appearances: Size }
+pub data Batter is Row {
+  player_id: Int,
+  name: Text,
+  team_id: Int,         // The team that they last batted for.
+  team_ids: List<Int>,  // Every team that they have an appearance for in the season.
+  season_appearances: Size,
+} where team_ids.has(team_id)
 
 // A game that has been played.
 pub data Matchup is Row { home_team_id: Int, away_team_id: Int }
@@ -21,7 +26,14 @@ pub fn gather(batters: [Batter], batches: [Batch<Int>], games: [Matchup]) -> Lis
     == batters.filter(batter => batches.any(batch => batch.category == batter.player_id))
   claim every standing in result {
     tally.counts_just(standing.tally, standing.batter.player_id, batches)
-      and standing.team_games == games_of(standing.batter.team_id, games)
+      and is_most_games(standing.team_games, standing.batter.team_ids, games)
+  }
+
+  // Batting for a side that has played little never makes up for too few appearances with another.
+  claim every standing in result {
+    qualifies(standing) == every team_id in standing.batter.team_ids {
+      10 * standing.batter.season_appearances + 5 > 31 * games_of(team_id, games)
+    }
   }
 
   tallies = Split.of(batches).categories
@@ -36,6 +48,11 @@ pub fn gather(batters: [Batter], batches: [Batch<Int>], games: [Matchup]) -> Lis
 spec fn games_of(team_id: Int, games: [Matchup]) -> Int {
   games.count(game => game.home_team_id == team_id)
     + games.count(game => game.away_team_id == team_id)
+}
+
+spec fn is_most_games(most: Int, team_ids: [Int], games: [Matchup]) -> Bool {
+  team_ids.any(id => games_of(id, games) == most)
+    and team_ids.all(id => games_of(id, games) <= most)
 }
 
 fn count_games(games: [Matchup]) -> Map<Int, Size> {

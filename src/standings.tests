@@ -1,7 +1,7 @@
 import ./expectation { Runs }
 
 fn batter(player_id: Int, team_id: Int, season_appearances: Size) -> Batter {
-  Batter { player_id, name: "Player {player_id}", team_id, season_appearances }
+  Batter { player_id, name: "Player {player_id}", team_id, team_ids: [team_id], season_appearances }
 }
 
 fn worth(player_id: Int, runs: Runs) -> Batch<Int> { Batch { category: player_id, value: runs } }

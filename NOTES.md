@@ -4,7 +4,6 @@
 SPEC.md is silent on these. Each has the answer that the service gives today.
 
 - **How many appearances are enough?** 3.1 for each game that the team has played, rounded to the nearest whole number, as in the major leagues. So 162 games take 502.
-- **Which team is a traded player's?** The one that they last batted for in that season. Their appearances for every team count. So one game for a side that has played no others, as in an all-star game, gets a rank for anyone with three appearances in the season. They could be held to the most games that any of their teams has played instead.
 - **When has a game been played?** Once it has a play, even if it's still going on or was rained out. So a batter who only just qualifies loses their rank at their team's first play, before they've batted.
 - **Which plays does a table learn from?** One season's, and a season is a calendar year. A winter league would need that changed. So would playoffs that are kept apart.
 - **Who gets the credit for a steal or a wild pitch?** Nobody, since the measure is of hitting. Such a play feeds the table and has a value, but isn't an appearance.
@@ -18,11 +17,13 @@ SPEC.md is silent on these. Each has the answer that the service gives today.
 1. An inning that was cut short before the third out never feeds the expectation table.
 2. A play is worth the change that it made in expected runs, plus the runs that scored on it.
 3. A player's appearances across the categories of a split add up exactly to their total, and so do their runs.
-4. Only players with enough appearances for their team's games played get a rank, and a better total never gets a worse rank.
+4. A batter has a rank only if they have enough appearances for the games of every team that they've batted for that season, and a better total never gets a worse rank.
 5. A recorded inning hangs together: each play starts where the last one ended, no runner appears, vanishes or goes back a base, and no play is counted twice.
 6. Only scorers and staff change the record, and only those with an account read it. Once a token has ended, no write begins for it, even if its request was already on the way.
 
 ## Other rules
+- A line's `team_games` is the most games played that season by any team that the batter has an appearance for in it, in whatever order, and even if the games came after they left. A running play isn't an appearance, and a team stops counting if a correction leaves them none for it. Their appearances for every team count.
+- A batter's `team_id`, on a line and as a filter, is the team that they last batted for in that season.
 - A filtered leaderboard ranks by the runs within the filter, but the whole season decides who qualifies, and the table is still the whole season's. A player with no appearance within the filter isn't listed.
 - `team_id` only hides a leaderboard's other lines, so its ranks are still the league's.
 - Each page of a list shows the record as it then is, so a leaderboard's earlier pages may have older runs and ranks. In a list of games or plays, a game that's given a new date or number between pages can be missed or repeated.

@@ -71,8 +71,8 @@ Each takes a bearer token. A `club` reads, a `scorer` also keeps games and plays
 - The rows that are made for a half-inning have its plays, game, inning and half, and are numbered from 1. If it has no third out, they have no runs for the table to learn from. In a complete one, the runs that followed a play are its own and those of every later play.
 - Expected runs are their sample's average, to the nearest ten-thousandth, and zero after the third out. A play's value is its change in expected runs plus its runs.
 - Each category of a split has just its own appearances, runs and `unvalued`, and the categories add up exactly to the total, which counts each appearance that it's given once.
-- A leaderboard is added up by the same code, so each line has just its own batter's appearances and runs, and the number of games that their team is in.
-- A player gets a rank just when they have 3.1 appearances for each of their team's games, rounded. The rank is taken among the whole league, whichever team or page is shown. More runs always mean a better rank, and equal runs share one.
+- A leaderboard is added up by the same code, so each line has just its own batter's appearances and runs, and the most games that any of their teams is in.
+- A player gets a rank just when they have 3.1 appearances a game, rounded, for every one of their teams. The rank is taken among the whole league, whichever team or page is shown. More runs always mean a better rank, and equal runs share one.
 - A leaderboard's lines come in order of rank, and then those with no rank. While the record doesn't change, its pages are consecutive parts of one list, which has each of its batters once.
 - Every route but `GET /healthz` asks for a token. Each write looks its token up again, in the transaction that saves it.
 
@@ -85,7 +85,7 @@ The proofs start from the rows that a query returned, and end at the records tha
 There are two exceptions. The first release accepted runners who went backward, and such a play stays until a scorer corrects it. And the database doesn't check words such as `top` or `first_third`, so if another program misspells one, the reports that read it get 500.
 
 **Only tested:**
-- What the queries find: the table's samples, a player's appearances, their team and the games that have been played. So is what a handler passes from those to the proved code, which includes choosing an appearance's category and looking up its value, and putting a single play in its place. Two random seasons, with corrected games and plays, are compared with a plain model, and test/season.py checks the built server's answers.
+- What the queries find: the table's samples, a player's appearances, the teams that they've batted for, the latest of those, and the games that have been played. So is what a handler passes from those to the proved code, which includes choosing an appearance's category and looking up its value, and putting a single play in its place. Two random seasons, with corrected games and plays, are compared with a plain model, and test/season.py checks the built server's answers.
 - Which bases a name such as `first_third` stands for. Every play that can be written is compared with a model that moves one runner at a time, both in the service's check and in the database's.
 - That a token signs in its own account, that the second look refuses one that has ended, that each role can do only what's listed above, and that a token is never stored, logged or shown again.
 - That no two teams or ballparks share a name, even if it's typed differently or sent twice at once.

@@ -602,7 +602,7 @@ test "a player needs more appearances once their own team starts another game" {
   })
 }
 
-test "a traded player keeps their appearances, and is held to their latest team's games" {
+test "a traded player keeps their appearances, and is listed under their latest team" {
   with_game(scorer => {
     submit_slugfest(scorer)
     _ = scorer.post("/games", game("2026-07-01", home: 2, away: 3))
@@ -611,8 +611,8 @@ test "a traded player keeps their appearances, and is held to their latest team'
     submit(scorer, "/games/3/innings/1/bottom", [home_run(3)])
 
     expect leaders(scorer, "team_id=3", "season_appearances") == "4"
-    expect leaders(scorer, "team_id=3", "team_games") == "1"
-    expect leaders(scorer, "team_id=3", "rank") == "1"
+    expect leaders(scorer, "team_id=3", "team_games") == "2"
+    expect leaders(scorer, "team_id=3", "rank") == "null"
   })
 }
 

@@ -18,6 +18,7 @@ pub data Batter is Row {
 // A game that has been played.
 pub data Matchup is Row { home_team_id: Int, away_team_id: Int }
 
+// `team_games` is the most that any of the batter's teams has played.
 pub data Standing { batter: Batter, tally: Tally, team_games: Size }
 
 // Returns a standing for each batter who has an appearance among the batches.
@@ -41,8 +42,13 @@ pub fn gather(batters: [Batter], batches: [Batch<Int>], games: [Matchup]) -> Lis
   batters.filter(batter => tallies.has(batter.player_id)).map(batter => Standing {
     batter,
     tally: tallies[batter.player_id],
-    team_games: games_played.get(batter.team_id) else panic("a team that has batted has played"),
+    team_games: batter.most_games(games_played),
   })
+}
+
+fn Batter.most_games(self, games_played: Map<Int, Size>) -> Size {
+  counts = @team_ids.map(id => games_played.get(id) else panic("a team that has batted has played"))
+  counts.max() else panic("a batter has a team")
 }
 
 spec fn games_of(team_id: Int, games: [Matchup]) -> Int {

@@ -708,6 +708,50 @@ test "a player who bats in both halves of an inning belongs to the home team, wh
   })
 }
 
+// ## Queries
+
+fn expect_refused(reply: Reply, name: Str) {
+  expect reply.status() == 400 and reply.text_at("field") == name
+  expect reply.text_at("error").starts_with("{name}: ")
+}
+
+test "a filter that a route doesn't take is refused, and not ignored" {
+  with_all_star_game(scorer => {
+    for (path, name) in [
+      ("/seasons/2026/leaderboard?ballpark=2", "ballpark"),
+      ("/seasons/2026/leaderboard?ballpark=", "ballpark"),
+      ("/seasons/2026/leaderboard?month=2026-04&hand=left", "hand"),
+      ("/seasons/2026/players/2/splits/month?pitcher_hand=left", "pitcher_hand"),
+      ("/seasons/2026/players/2/plays?team_id=1", "team_id"),
+      ("/seasons/2026/expectation?ballpark_id=2", "ballpark_id"),
+      ("/games?team=3", "team"),
+      ("/players?name=Bo", "name"),
+      ("/games/1/plays?inning=2", "inning"),
+    ] {
+      expect_refused(scorer.get(path), name)
+      expect anonymous().get(path).status() == 401
+    }
+  })
+}
+
+test "a route's own filters and links still work, and the health check and writes ignore a query" {
+  with_all_star_game(scorer => {
+    games = "/games?season=2026&team_id=1&limit=1"
+    expect scorer.get("{games}&after={scorer.get(games).text_at("next")}").int_at("items.0.id") == 2
+    expect board(scorer, "ballpark%5Fid=2&") == board(scorer, "ballpark_id=2")
+
+    for by in ["ballpark", "month", "pitcher_hand"] {
+      split = scorer.get("/seasons/2026/players/2/splits/{by}")
+      for index in 0..split.int_at("categories.size") {
+        expect scorer.get(split.text_at("categories.{index}.plays")).status() == 200
+      }
+    }
+
+    expect anonymous().get("/healthz?x=1").status() == 200
+    expect scorer.post("/games?x=1", game("2026-04-04")).status() == 201
+  })
+}
+
 // ## Random seasons
 
 fn runs_json(units: Int?) -> Text {

@@ -7,7 +7,8 @@ import tasks
 import server/access_test { Customer }
 import server/db { Schema }
 import server/scenarios {
-  Reply, TestClient, anonymous, as_user, checkpoint, kill, set_peer, start, wait,
+  Reply, TestClient, anonymous, as_user, checkpoint, fill_in_path, kill, served_routes, set_peer,
+  start, wait,
 }
 import server/test_db
 import ./baseball { Hand, Kind, Outs, Play, Runners, RunsOnPlay, Situation }
@@ -749,6 +750,79 @@ test "a route's own filters and links still work, and the health check and write
 
     expect anonymous().get("/healthz?x=1").status() == 200
     expect scorer.post("/games?x=1", game("2026-04-04")).status() == 201
+  })
+}
+
+fn names_taken_by(pattern: Str) -> List<Text> {
+  paging: List<Text> = ["after", "limit"]
+  filters: List<Text> = ["ballpark_id", "month", "pitcher_hand"]
+  match pattern {
+    "/accounts" | "/teams" | "/ballparks" | "/players" | "/games/:game_id/plays" => paging
+    "/games" => paging + ["season", "team_id"]
+    "/seasons/:season/players/:player_id/plays" => paging + filters
+    "/seasons/:season/leaderboard" => paging + filters + ["team_id"]
+    else => []
+  }
+}
+
+fn example_path(pattern: Str) -> Text {
+  named_parts = pattern.replace(":season", "2026").replace(":half", "top").replace(":by", "month")
+  fill_in_path(named_parts, ["1"])[0]
+}
+
+// Each of these changes the answer of any route that takes it. No route takes the last five.
+const sample_queries: List<(Text, Text)> = [
+  ("after", "x"),
+  ("limit", "1"),
+  ("ballpark_id", "2"),
+  ("month", "2026-05"),
+  ("pitcher_hand", "left"),
+  ("season", "2025"),
+  ("team_id", "3"),
+  ("id", "2"),
+  ("player_id", "2"),
+  ("Month", "2026-05"),
+  ("month[]", "2026-05"),
+  ("ballpark", "2"),
+]
+
+// This finds the routes by itself, so it covers any that are added later.
+test "each read either uses a name in its query or refuses it, once it has let the caller in" {
+  with_all_star_game(scorer => {
+    patterns = served_routes().filter(route => route.0 == "GET" and route.1 != "/healthz")
+    expect not patterns.is_empty()
+    for (_, pattern) in patterns {
+      path = example_path(pattern)
+      whole = admin().get(path)
+      expect whole.status() == 200
+
+      for (name, value) in sample_queries {
+        (given, blank) = (admin().get("{path}?{name}={value}"), admin().get("{path}?{name}="))
+        if names_taken_by(pattern).has(name) {
+          expect given.status() == (if name == "after" { 400 } else { 200 })
+          expect given.body != whole.body
+          if name == "limit" {
+            expect_refused(blank, name)
+          } else {
+            expect blank.body == whole.body
+          }
+        } else {
+          for reply in [given, blank, admin().get("{path}?{name}")] { expect_refused(reply, name) }
+        }
+      }
+
+      expect anonymous().get("{path}?x=1").status() == 401
+    }
+
+    expect scorer.get("/accounts?x=1").status() == 403
+  })
+}
+
+test "an unknown name is the one that's reported, though a filter is bad or the row is missing" {
+  with_server(() => {
+    for path in ["/seasons/2026/leaderboard?month=April&x=1", "/games/9?x=1", "/games/nine?x=1"] {
+      expect_refused(admin().get(path), "x")
+    }
   })
 }
 

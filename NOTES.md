@@ -10,7 +10,6 @@ SPEC.md is silent on these. Each has the answer that the service gives today.
 - **What is a situation worth if no complete inning has had it yet?** That's unknown, and isn't taken to be zero. An appearance that starts or ends there is counted, adds no runs, and is reported as `unvalued`. That holds even for a grand slam, and it still helps its batter to qualify.
 - **What is a walk-off worth?** What it would be if the inning went on, so the runners who are left still count. The game's end could be worth zero instead.
 - **Should a scorer be told that they're overwriting someone?** They aren't: if two submit the same play or half-inning, the later one stands. So a late retry undoes a correction, unless it repeats an `idempotency-key`.
-- **Should an unknown filter be refused?** It's ignored, so `?ballpark=2` in place of `?ballpark_id=2` gets the whole season's leaderboard, and a split takes no filters at all.
 - **What becomes of a backward play that the first release saved?** It stays, and is still valued and learned from, since only a scorer knows what really happened. Any write to its half-inning gets 422 unless it leaves no such play. Nothing lists these plays, so nobody may know to correct one.
 
 ## Rules that must always hold
@@ -20,10 +19,12 @@ SPEC.md is silent on these. Each has the answer that the service gives today.
 4. A batter has a rank only if they have enough appearances for the games of every team that they've batted for that season, and a better total never gets a worse rank.
 5. A recorded inning hangs together: each play starts where the last one ended, no runner appears, vanishes or goes back a base, and no play is counted twice.
 6. Only scorers and staff change the record, and only those with an account read it. Once a token has ended, no write begins for it, even if its request was already on the way.
+7. A read that's answered with 200 has ignored none of the filters that it was given.
 
 ## Other rules
 - A line's `team_games` is the most games played that season by any team that the batter has an appearance for in it, in whatever order, and even if the games came after they left. A running play isn't an appearance, and a team stops counting if a correction leaves them none for it. Their appearances for every team count.
 - A batter's `team_id`, on a line and as a filter, is the team that they last batted for in that season.
+- A GET's unknown name is reported after 401 and 403, but ahead of a bad value or a 404 for what its path names. Names are compared exactly, once they're decoded. An empty name, as in `?=1`, gets 400 with no `field`. Writes and `/healthz` ignore their query.
 - A filtered leaderboard ranks by the runs within the filter, but the whole season decides who qualifies, and the table is still the whole season's. A player with no appearance within the filter isn't listed.
 - `team_id` only hides a leaderboard's other lines, so its ranks are still the league's.
 - Each page of a list shows the record as it then is, so a leaderboard's earlier pages may have older runs and ranks. In a list of games or plays, a game that's given a new date or number between pages can be missed or repeated.

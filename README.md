@@ -59,7 +59,7 @@ Each takes a bearer token. A `club` reads, a `scorer` also keeps games and plays
 | `POST /teams`, `PUT /teams/:id`, and the same for ballparks and players | staff | Adds or renames one |
 | `GET` or `POST /accounts`, `POST /accounts/:id/token` | staff | Lists or adds accounts, or issues a token, which ends the account's last one |
 
-- **Filters** are `ballpark_id=1`, `month=2026-04` and `pitcher_hand=left`, and can be combined.
+- **Filters** are `ballpark_id=1`, `month=2026-04` and `pitcher_hand=left`, and can be combined. An empty one, as in `month=`, filters nothing. If a GET's query has a name that its route doesn't take, even with an empty value, it gets 400 with that name as the `field`. A split and the expectation table take none.
 - **Lists** have up to 200 `items`, or `limit`. If there's a `next`, pass it as `after`. If new plays have moved a batter onto or off the pages of a leaderboard that you've already read, the next one gets 409 `leaderboard_changed`, so start again.
 - **A play** is as in the example. `:half` is `top` or `bottom`, and `runners` is `empty`, `first`, `second`, `third`, `first_second`, `first_third`, `second_third` or `loaded`. It may have a `description`. For a steal, a wild pitch or another play that doesn't end the batter's turn, add `"kind": "running"`.
 - **A play that can't have happened** gets 422, with a `code` and the reason.
@@ -88,6 +88,7 @@ There are two exceptions. The first release accepted runners who went backward, 
 - What the queries find: the table's samples, a player's appearances, the teams that they've batted for, the latest of those, and the games that have been played. So is what a handler passes from those to the proved code, which includes choosing an appearance's category and looking up its value, and putting a single play in its place. Two random seasons, with corrected games and plays, are compared with a plain model, and test/season.py checks the built server's answers.
 - Which bases a name such as `first_third` stands for. Every play that can be written is compared with a model that moves one runner at a time, both in the service's check and in the database's.
 - That a token signs in its own account, that the second look refuses one that has ended, that each role can do only what's listed above, and that a token is never stored, logged or shown again.
+- That every GET but `/healthz` either uses a name in its query or refuses it. The test finds the routes by itself.
 - That no two teams or ballparks share a name, even if it's typed differently or sent twice at once.
 - That a leaderboard whose pages are read while plays arrive has each batter once, or gets 409.
 - That a play counts once through retries and races, and that two scorers who write at once neither contradict each other nor lose a play.

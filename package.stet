@@ -9,3 +9,6 @@ limits src/main.stet
   only src/access may use server/tables
   only src/scoring may use src/access.plays_for_scorer
   nobody may use db.unchecked
+
+  // One file adds the routes that read, so that none of them ignores a filter.
+  only src/reads may use verbs.Verbs.read, verbs.Verbs.query

@@ -9,9 +9,10 @@ import server/row
 import server/verbs { Verbs }
 import ./access { Bearer, Role, Staff }
 import ./league { Name, Paging }
+import ./reads
 
 pub fn add_routes(edit router: http.Router<Bearer>) {
-  router.read("GET /accounts", list_accounts)
+  reads.read(edit router, "GET /accounts", list_accounts)
   router.change("POST /accounts", add_account)
 
   // A token is never stored, so a retry can't be sent the same one. It gets a new one.

@@ -9,10 +9,11 @@ import server/row
 import server/verbs { Verbs }
 import ./access { Bearer, Scorer }
 import ./league { Paging }
+import ./reads
 
 pub fn add_routes(edit router: http.Router<Bearer>) {
-  router.read("GET /games", list_games)
-  router.read("GET /games/:id", show_game)
+  reads.read(edit router, "GET /games", list_games)
+  reads.read(edit router, "GET /games/:id", show_game)
   router.change("POST /games", add_game)
   router.change("PUT /games/:id", correct_game)
   router.change("DELETE /games/:id", remove_game)

@@ -3,7 +3,6 @@ import error
 import sql { Row }
 import server/db { Page, Tx }
 import server/http { SignedIn }
-import server/verbs { Verbs }
 import ./access { Bearer }
 import ./baseball { Outs, Runners, RunsOnPlay, Situation }
 import ./expectation { Table }
@@ -12,9 +11,10 @@ import ./plays { Filter }
 import ./seasons
 import ./standings { Batter, Bookmark, Line, Matchup }
 import ./tally { Batch }
+import ./reads
 
 pub fn add_routes(edit router: http.Router<Bearer>) {
-  router.query("GET /seasons/:season/leaderboard", show_leaderboard)
+  reads.query(edit router, "GET /seasons/:season/leaderboard", show_leaderboard)
 }
 
 type PageSize = Int where 1 <= it <= 200

@@ -10,18 +10,19 @@ import server/row
 import server/row_ids { Id }
 import server/verbs { Verbs }
 import ./access { Ballparks, Bearer, Players, Staff, Teams }
+import ./reads
 
 pub fn add_routes(edit router: http.Router<Bearer>) {
-  router.read("GET /teams", list_teams)
+  reads.read(edit router, "GET /teams", list_teams)
   router.change("POST /teams", add_team)
   router.change("PUT /teams/:id", rename_team)
 
-  router.read("GET /ballparks", list_ballparks)
+  reads.read(edit router, "GET /ballparks", list_ballparks)
   router.change("POST /ballparks", add_ballpark)
   router.change("PUT /ballparks/:id", rename_ballpark)
 
-  router.read("GET /players", list_players)
-  router.query("GET /players/:id", show_player)
+  reads.read(edit router, "GET /players", list_players)
+  reads.query(edit router, "GET /players/:id", show_player)
   router.change("POST /players", add_player)
   router.change("PUT /players/:id", rename_player)
 }

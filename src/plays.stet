@@ -6,7 +6,6 @@ import sql { Row }
 import time { Date, YearMonth }
 import server/db { Page, Tx }
 import server/http { SignedIn }
-import server/verbs { Verbs }
 import ./access { Bearer }
 import ./baseball { Hand, Play }
 import ./expectation { Runs, Table }
@@ -14,11 +13,12 @@ import ./games { Season }
 import ./league { Paging }
 import ./scoring { Half, Inning, PlayColumns, PlayNumber }
 import ./seasons
+import ./reads
 
 pub fn add_routes(edit router: http.Router<Bearer>) {
-  router.query("GET /games/:game_id/plays", list_game_plays)
-  router.query("GET /games/:game_id/innings/:inning/:half/plays/:number", show_play)
-  router.query("GET /seasons/:season/players/:player_id/plays", list_appearances)
+  reads.query(edit router, "GET /games/:game_id/plays", list_game_plays)
+  reads.query(edit router, "GET /games/:game_id/innings/:inning/:half/plays/:number", show_play)
+  reads.query(edit router, "GET /seasons/:season/players/:player_id/plays", list_appearances)
 }
 
 // A play, with when and where it was made. The team is the batter's.

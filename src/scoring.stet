@@ -8,9 +8,10 @@ import server/http { SignedIn }
 import server/verbs { Verbs }
 import ./access { Bearer, Scorer }
 import ./baseball { HalfInning, Hand, Kind, Outs, Play, Runners, RunsOnPlay, Situation }
+import ./reads
 
 pub fn add_routes(edit router: http.Router<Bearer>) {
-  router.query("GET /games/:game_id/innings/:inning/:half", show_half_inning)
+  reads.query(edit router, "GET /games/:game_id/innings/:inning/:half", show_half_inning)
   router.change("PUT /games/:game_id/innings/:inning/:half/plays/:number", submit_play)
   router.with(http.Options { max_body: 512 << 10 }, group => {
     group.change("PUT /games/:game_id/innings/:inning/:half", submit_half_inning)

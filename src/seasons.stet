@@ -4,14 +4,14 @@ import json { Json }
 import sql { Row }
 import server/db { Tx }
 import server/http { SignedIn }
-import server/verbs { Verbs }
 import ./access { Bearer }
 import ./baseball { Outs, Runners, Situation }
 import ./expectation { Runs, Sample, Table }
 import ./games { Season }
+import ./reads
 
 pub fn add_routes(edit router: http.Router<Bearer>) {
-  router.query("GET /seasons/:season/expectation", show_table)
+  reads.query(edit router, "GET /seasons/:season/expectation", show_table)
 }
 
 data SampleRow is Row { outs_before: Outs, runners_before: Runners, plays: Int, runs: Int }

@@ -4,16 +4,16 @@ import json { Json }
 import sql { Row }
 import server/db { Tx }
 import server/http { SignedIn }
-import server/verbs { Verbs }
 import ./access { Bearer }
 import ./games { Season }
 import ./league { Player }
 import ./plays { PlayRow }
 import ./seasons
 import ./tally { Batch, Split, Tally }
+import ./reads
 
 pub fn add_routes(edit router: http.Router<Bearer>) {
-  router.query("GET /seasons/:season/players/:player_id/splits/:by", show_split)
+  reads.query(edit router, "GET /seasons/:season/players/:player_id/splits/:by", show_split)
 }
 
 // `filter` is the field of a `plays.Filter` that picks out one category.

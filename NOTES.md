@@ -1,16 +1,7 @@
 # Notes
 
 ## Open questions
-SPEC.md is silent on these. Each has the answer that the service gives today.
-
-- **How many appearances are enough?** 3.1 for each game that the team has played, rounded to the nearest whole number, as in the major leagues. So 162 games take 502.
-- **When has a game been played?** Once it has a play, even if it's still going on or was rained out. So a batter who only just qualifies loses their rank at their team's first play, before they've batted.
-- **Which plays does a table learn from?** One season's, and a season is a calendar year. A winter league would need that changed. So would playoffs that are kept apart.
-- **Who gets the credit for a steal or a wild pitch?** Nobody, since the measure is of hitting. Such a play feeds the table and has a value, but isn't an appearance.
-- **What is a situation worth if no complete inning has had it yet?** That's unknown, and isn't taken to be zero. An appearance that starts or ends there is counted, adds no runs, and is reported as `unvalued`. That holds even for a grand slam, and it still helps its batter to qualify.
-- **What is a walk-off worth?** What it would be if the inning went on, so the runners who are left still count. The game's end could be worth zero instead.
-- **Should a scorer be told that they're overwriting someone?** They aren't: if two submit the same play or half-inning, the later one stands. So a late retry undoes a correction, unless it repeats an `idempotency-key`.
-- **What becomes of a backward play that the first release saved?** It stays, and is still valued and learned from, since only a scorer knows what really happened. Any write to its half-inning gets 422 unless it leaves no such play. Nothing lists these plays, so nobody may know to correct one.
+- **Should an empty `limit` mean the default?** `?limit=` gets 400, as it always has, since it isn't a filter. Every other name that a route takes may be empty.
 
 ## Rules that must always hold
 1. An inning that was cut short before the third out never feeds the expectation table.
@@ -22,14 +13,21 @@ SPEC.md is silent on these. Each has the answer that the service gives today.
 7. A read that's answered with 200 has ignored none of the filters that it was given.
 
 ## Other rules
-- A line's `team_games` is the most games played that season by any team that the batter has an appearance for in it, in whatever order, and even if the games came after they left. A running play isn't an appearance, and a team stops counting if a correction leaves them none for it. Their appearances for every team count.
+- A batter needs 3.1 appearances for each of their `team_games`, rounded to the nearest whole number, as in the major leagues. So 162 games take 502.
+- A line's `team_games` is the most games played that season by any team that the batter has an appearance for in it, in whatever order, and even if the games came after they left. A team stops counting if a correction leaves them none for it. Their appearances for every team count.
+- A game has been played once it has a play, even if it's still going on or was rained out. So a batter who only just qualifies loses their rank at their team's first play, before they've batted.
 - A batter's `team_id`, on a line and as a filter, is the team that they last batted for in that season.
 - A GET's unknown name is reported after 401 and 403, but ahead of a bad value or a 404 for what its path names. Names are compared exactly, once they're decoded. An empty name, as in `?=1`, gets 400 with no `field`. Writes and `/healthz` ignore their query.
 - A filtered leaderboard ranks by the runs within the filter, but the whole season decides who qualifies, and the table is still the whole season's. A player with no appearance within the filter isn't listed.
 - `team_id` only hides a leaderboard's other lines, so its ranks are still the league's.
 - Each page of a list shows the record as it then is, so a leaderboard's earlier pages may have older runs and ranks. In a list of games or plays, a game that's given a new date or number between pages can be missed or repeated.
 - Tied players share a rank, as in 1, 2, 2, 4, and are listed by id. Those with no rank are listed by their runs.
-- Plays in a half-inning that was cut short are still valued and credited. The last one is valued by the runners and outs that the scorer gave, even if it ended the game.
+- A table learns from one season's plays, and a season is a calendar year.
+- Nobody gets the credit for a steal or a wild pitch. Such a play feeds the table and has a value, but isn't an appearance.
+- A situation that no complete inning has had yet has no known worth. An appearance that starts or ends there is counted, adds no runs, and is reported as `unvalued`. That holds even for a grand slam, and it still helps its batter to qualify.
+- Plays in a half-inning that was cut short are still valued and credited. The last one is valued by the runners and outs that the scorer gave, even if it ended the game. So a walk-off is worth what it would be if the inning went on.
+- If two scorers submit the same play or half-inning, the later one stands, and neither is told.
+- A backward play that the first release saved stays, and is still valued and learned from. Any write to its half-inning gets 422 unless it leaves no such play. Nothing lists these plays.
 - A half-inning may start with runners on. A game's half-innings may be submitted in any order, and aren't checked against each other.
 - A scoresheet doesn't say which runner is which, so a play is accepted if there's any way for its runners to have made it.
 - A running play has to change the runners or the outs, and nobody bats against themselves.

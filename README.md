@@ -40,7 +40,7 @@ In another shell with the same `ADMIN_TOKEN`, enter a home run and three outs, a
 
 ## Routes
 
-Each takes a bearer token. A `club` reads, a `scorer` also keeps games and plays, and `staff` may do everything. `ADMIN_TOKEN` is the one token of account 1, which is staff. To end it, change the setting and restart. `GET /healthz` needs no token.
+Each takes a bearer token. A `club` reads, a `scorer` also keeps games and plays, and `staff` may do everything. `ADMIN_TOKEN` is the one token of account 1, which is staff. To end it, change the setting and restart. `GET /healthz` needs no token. It doesn't check the database, so it says 200 even while that's down.
 
 | Route | Role | What it does |
 |-|-|-|
@@ -63,6 +63,7 @@ Each takes a bearer token. A `club` reads, a `scorer` also keeps games and plays
 - **Lists** have up to 200 `items`, or `limit`. If there's a `next`, pass it as `after`. If new plays have moved a batter onto or off the pages of a leaderboard that you've already read, the next one gets 409 `leaderboard_changed`, so start again.
 - **A play** is as in the example. `:half` is `top` or `bottom`, and `runners` is `empty`, `first`, `second`, `third`, `first_second`, `first_third`, `second_third` or `loaded`. It may have a `description`. For a steal, a wild pitch or another play that doesn't end the batter's turn, add `"kind": "running"`.
 - **A play that can't have happened** gets 422, with a `code` and the reason.
+- **Retries.** Of two writes to a play or a half-inning, the later stands, so a late retry can undo a correction. To prevent that, send each write with an `idempotency-key` header that's new, such as a UUID, and retry with the same account, key, path and body. If the write was saved in the last day, the retry gets the first reply and changes nothing. If it wasn't, the retry counts as the later write. A correction needs a key of its own, or it gets 409 `key_reused`.
 
 ## What's proved, and what's only tested
 
@@ -92,5 +93,6 @@ There are two exceptions. The first release accepted runners who went backward, 
 - That no two teams or ballparks share a name, even if it's typed differently or sent twice at once.
 - That a leaderboard whose pages are read while plays arrive has each batter once, or gets 409.
 - That a play counts once through retries and races, and that two scorers who write at once neither contradict each other nor lose a play.
+- That a retry with its `idempotency-key` leaves a correction standing.
 
 slow/full_season.sh submits a major league's season, of 190,000 plays. On four cores that takes about 90 seconds, nearly half of it for the database's checks. A leaderboard of it takes under a second, and the other reports a third of a second or less.

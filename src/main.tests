@@ -39,6 +39,14 @@ fn add_account(name: Str, role: Role) -> TestClient {
 
 fn named(name: Str) -> Text { json.object().text("name", name).finish() }
 
+test "the health check doesn't check the database" {
+  with_server(() => {
+    set_peer("sql", :down)
+    expect admin().get("/teams").status() == 503
+    expect anonymous().get("/healthz").status() == 200
+  })
+}
+
 // ## Accounts
 
 test "only staff hand out tokens, and a new token ends the last one" {
@@ -332,6 +340,24 @@ test "a play counts once, though it's retried or several scorers send it at once
     _ = simulate(only: [:lost_reply], () => submit_play(scorer, 1, home_run(1)))
     expect submit_play(scorer, 1, home_run(1)).int_at("runs") == 1
     expect tasks.map_index(3, _ => submit_play(scorer, 2, home_run(2)).int_at("runs")) == [2, 2, 2]
+  })
+}
+
+test "a late retry undoes a correction, unless it repeats an idempotency key within a day" {
+  path = each("/games/1/innings/1/top", "/games/1/innings/1/top/plays/1")
+  body = if path.ends_with("top") { sheet([home_run(1)]) } else { json.encode(home_run(1)) }
+  with_game(scorer => {
+    keyed = scorer.with_header("idempotency-key", "the first play")
+    first = keyed.put(path, body)
+    expect first.status() == 200
+    expect submit_play(keyed, 1, home_run(3)).text_at("code") == "key_reused"
+
+    for (retrier, delay, batter) in [(keyed, 23h, 2), (scorer, 0s, 1), (keyed, 2h, 1)] {
+      expect submit_play(admin(), 1, home_run(2)).status() == 200
+      wait(delay)
+      expect retrier.put(path, body).body == first.body
+      expect scorer.get("/games/1/innings/1/top").body == sheet([home_run(batter)])
+    }
   })
 }
 

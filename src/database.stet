@@ -143,5 +143,13 @@ pub Migrations is db.Schema {
         alter table account add constraint admin_has_one_token check (id <> 1 or token_hash is null)
         """,
     ),
+    // An older build would count every game as regular, so it must not start.
+    db.step(
+      "add_game_stage",
+      """
+        alter table game add column stage text not null default 'regular'
+          constraint known_stage check (stage in ('regular', 'postseason', 'exhibition'))
+        """,
+    ).block_rollback(),
   ]
 }

@@ -21,7 +21,7 @@ pub const one_game: List<Sql> = [
 ]
 
 // The top has a walk, a home run and three outs. The bottom is cut short after a home run and two.
-const first_inning: Sql = """
+pub const first_inning: Sql = """
   insert into play values
     (1, 1, 'top', 1, 'batting', 1, 2, 'left', 0, 'empty', 0, 'first', 0, null, 2),
     (1, 1, 'top', 2, 'batting', 1, 2, 'left', 0, 'first', 0, 'empty', 2, null, 2),
@@ -96,6 +96,11 @@ test "a half-inning can be moved, shortened or cleared if it still hangs togethe
 
 test "nobody can be saved as batting against themselves" {
   expect outcomes(["update play set pitcher_id = batter_id"]) == [broke_check]
+}
+
+test "a game can't be saved with a misspelled stage, which no report would count" {
+  expect outcomes(["update game set stage = 'Regular'", "update game set stage = 'postseason'"])
+    == [broke_check, "saved"]
 }
 
 test "the admin's account can't be saved with a second token" {

@@ -22,15 +22,22 @@ pub fn add_routes(edit router: http.Router<Bearer>) {
 // A calendar year.
 pub type Season = Int where 1 <= it <= 9999
 
+// Each stage of a season is a competition of its own. Only regular games feed a table.
+pub type Stage = regular | postseason | exhibition
+pub Stage is Json
+pub Stage is Row
+
 // Postgres has no year 0.
 type GameDate = Date where it.year >= 1, "can't be in the year 0"
 
 // Tells apart the games of a doubleheader.
 type GameNumber = Int where 1 <= it <= 9
 
+// If there's no `stage`, a new game is regular, and a corrected one keeps the stage that it has.
 data NewGame is Json, Row {
   date: GameDate,
   number: GameNumber = 1,
+  stage: Stage? = none,
   ballpark_id: Int,
   home_team_id: Int,
   away_team_id: Int,
@@ -39,6 +46,7 @@ data NewGame is Json, Row {
 data Game is Json, Row {
   id: Int,
   season: Int,
+  stage: Stage,
   date: Date,
   number: Int,
   ballpark_id: Int,
@@ -46,11 +54,12 @@ data Game is Json, Row {
   away_team_id: Int,
 }
 
-data Filter is http.Query { season: Season? = none, team_id: Int? = none }
+data Filter is http.Query { season: Season? = none, stage: Stage? = none, team_id: Int? = none }
 
 fn list_games(_: SignedIn<Bearer>, filter: Filter, paging: Paging) -> Page<Game> {
   var rows = access.games()
   if filter.season is some(season) { rows = rows.where("season = {season}") }
+  if filter.stage is some(stage) { rows = rows.where("stage = {stage}") }
   if filter.team_id is some(id) { rows = rows.where("{id} in (home_team_id, away_team_id)") }
   db.page<Game>(rows, "date, number, id", paging.page())
 }
@@ -61,10 +70,12 @@ fn show_game(_: SignedIn<Bearer>, id: Int) -> Game {
 
 fn add_game(scorer: Scorer, edit tx: Tx, new: NewGame) -> Created<Game> {
   check_game(edit tx, new)
+  stage = new.stage else Stage.regular
   added = tx.execute_one<Game>("""
     insert into {access.games_for_scorer(scorer)}
-      (date, number, ballpark_id, home_team_id, away_team_id)
-    values ({new.date}, {new.number}, {new.ballpark_id}, {new.home_team_id}, {new.away_team_id})
+      (date, number, stage, ballpark_id, home_team_id, away_team_id)
+    values ({new.date}, {new.number}, {stage}, {new.ballpark_id}, {new.home_team_id},
+      {new.away_team_id})
     returning *
     """)
   Created(row.required(added))
@@ -74,8 +85,9 @@ fn correct_game(scorer: Scorer, edit tx: Tx, id: Int, new: NewGame) -> Game {
   check_game(edit tx, new)
   corrected = tx.execute_one<Game>("""
     update {access.games_for_scorer(scorer)}
-    set date = {new.date}, number = {new.number}, ballpark_id = {new.ballpark_id},
-      home_team_id = {new.home_team_id}, away_team_id = {new.away_team_id}
+    set date = {new.date}, number = {new.number}, stage = coalesce({new.stage}, stage),
+      ballpark_id = {new.ballpark_id}, home_team_id = {new.home_team_id},
+      away_team_id = {new.away_team_id}
     where id = {id}
     returning *
     """)

@@ -86,6 +86,7 @@ fn load_batters(edit tx: Tx, season: Season) -> List<Batter> {
 fn load_games_played(edit tx: Tx, season: Season) -> List<Matchup> {
   tx.all<Matchup>("""
     select home_team_id, away_team_id from {access.games()}
-    where season = {season} and exists (select 1 from {access.plays()} where play.game_id = game.id)
+    where season = {season} and stage = 'regular'
+      and exists (select 1 from {access.plays()} where play.game_id = game.id)
     """)
 }

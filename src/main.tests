@@ -14,6 +14,7 @@ import server/test_db
 import ./baseball { Hand, Kind, Outs, Play, Runners, RunsOnPlay, Situation }
 import ./model { Model, Place, Season, Trip, pick }
 import ./expectation
+import ./games { Stage }
 
 with scenarios
 
@@ -182,14 +183,21 @@ fn set_up_league() -> TestClient {
   add_account("scorer", :scorer)
 }
 
-fn game(date: Str, ballpark: Int = 1, home: Int = 1, away: Int = 2, number: Int = 1) -> Text {
-  json.object()
+fn game(
+  date: Str,
+  ballpark: Int = 1,
+  home: Int = 1,
+  away: Int = 2,
+  number: Int = 1,
+  stage: Str? = none,
+) -> Text {
+  fields = json.object()
     .text("date", date)
     .int("number", number)
     .int("ballpark_id", ballpark)
     .int("home_team_id", home)
     .int("away_team_id", away)
-    .finish()
+  if stage is some(word) { fields.text("stage", word).finish() } else { fields.finish() }
 }
 
 test "a scorer adds, corrects and removes a game" {
@@ -784,7 +792,7 @@ fn names_taken_by(pattern: Str) -> List<Text> {
   filters: List<Text> = ["ballpark_id", "month", "pitcher_hand"]
   match pattern {
     "/accounts" | "/teams" | "/ballparks" | "/players" | "/games/:game_id/plays" => paging
-    "/games" => paging + ["season", "team_id"]
+    "/games" => paging + ["season", "stage", "team_id"]
     "/seasons/:season/players/:player_id/plays" => paging + filters
     "/seasons/:season/leaderboard" => paging + filters + ["team_id"]
     else => []
@@ -804,6 +812,7 @@ const sample_queries: List<(Text, Text)> = [
   ("month", "2026-05"),
   ("pitcher_hand", "left"),
   ("season", "2025"),
+  ("stage", "postseason"),
   ("team_id", "3"),
   ("id", "2"),
   ("player_id", "2"),
@@ -849,6 +858,124 @@ test "an unknown name is the one that's reported, though a filter is bad or the 
     for path in ["/seasons/2026/leaderboard?month=April&x=1", "/games/9?x=1", "/games/nine?x=1"] {
       expect_refused(admin().get(path), "x")
     }
+  })
+}
+
+// ## Stages
+
+test "a game is regular unless it says otherwise, and keeps its stage until that's corrected" {
+  stage = each(Stage.all).name
+  with_server(() => {
+    scorer = set_up_league()
+    expect scorer.post("/games", game("2026-04-01")).text_at("stage") == "regular"
+    expect scorer.post("/games", game("2026-04-02", stage: stage)).text_at("stage") == stage
+    expect scorer.put("/games/1", game("2026-04-01", stage: stage)).text_at("stage") == stage
+
+    with_null = game("2026-04-03", stage: "?").replace(`"?"`, "null")
+    for body in [game("2026-04-03"), with_null] {
+      expect scorer.put("/games/1", body).text_at("stage") == stage
+    }
+
+    expect scorer.get("/games/1").text_at("stage") == stage
+    for other in Stage.all {
+      expect scorer.post("/games", game("2026-04-02", stage: other.name)).status() == 409
+    }
+  })
+}
+
+test "the list of games has every stage, unless it's asked for one" {
+  with_game(scorer => {
+    _ = scorer.post("/games", game("2026-10-01", stage: "postseason"))
+    _ = scorer.post("/games", game("2026-03-01", stage: "exhibition"))
+    expect column(scorer.get("/games"), "items", "stage") == `"exhibition" "regular" "postseason"`
+    for (stage, ids) in [
+      ("regular", "1"),
+      ("postseason", "2"),
+      ("exhibition", "3"),
+      ("", "3 1 2"),
+    ] {
+      expect column(scorer.get("/games?stage={stage}"), "items", "id") == ids
+    }
+  })
+}
+
+test "any other word for a stage is refused" {
+  with_game(scorer => {
+    for word in ["playoff", "Regular", ""] {
+      expect_refused(scorer.post("/games", game("2026-04-02", stage: word)), "stage")
+      expect_refused(scorer.put("/games/1", game("2026-04-01", stage: word)), "stage")
+    }
+
+    expect_refused(scorer.get("/games?stage=playoff"), "stage")
+  })
+}
+
+test "a game that was saved before there were stages is regular" {
+  inserts = database.one_game + [database.first_inning]
+  test_db.run(main, database.Migrations.steps[..13], inserts: inserts, () => {
+    expect admin().get("/games/1").text_at("stage") == "regular"
+    expect table_of(admin()).json_at("situations.0.expected_runs") == "1.0000"
+    expect leaders(admin(), "", "rank") == "1 2"
+  })
+}
+
+fn regular_reports(client: TestClient) -> List<Text> {
+  paths: List<Text> = [
+    "/seasons/2026/expectation",
+    "/seasons/2026/leaderboard",
+    "/seasons/2026/players/1/splits/ballpark",
+    "/seasons/2026/players/1/plays",
+    "/games/1/plays",
+  ]
+  paths.map(path => {
+    reply = client.get(path)
+    expect reply.status() == 200
+    copy reply.body
+  })
+}
+
+test "a game in another stage changes nothing in the regular season, unless it becomes regular" {
+  stage = each("postseason", "exhibition")
+  with_game(scorer => {
+    submit_slugfest(scorer)
+    before = regular_reports(scorer)
+
+    // As a regular game, it would give player 1 a new team, and their old team another game.
+    for (method, path, body) in [
+      ("POST", "/games", game("2026-10-01", 2, home: 2, away: 3, stage: stage)),
+      ("PUT", "/games/2/innings/1/top", sheet([home_run(1)] + three_outs(1))),
+      ("PUT", "/games/2/innings/1/top/plays/1", json.encode(home_run(5))),
+      ("PUT", "/games/2", game("2026-10-02", 2, home: 2, away: 3)),
+    ] {
+      expect scorer.call(method, path, body).status() is 200 | 201
+      expect regular_reports(scorer) == before
+    }
+
+    _ = scorer.put("/games/2", game("2026-10-02", 2, home: 2, away: 3, stage: "regular"))
+    for index, report in regular_reports(scorer) { expect report != before[index] }
+    _ = scorer.put("/games/2", game("2026-10-02", 2, home: 2, away: 3, stage: stage))
+    expect regular_reports(scorer) == before
+
+    submit(scorer, "/games/2/innings/1/top", [])
+    expect scorer.delete("/games/2").status() == 204
+    expect regular_reports(scorer) == before
+  })
+}
+
+test "a play in another stage is checked, and valued by a table that it doesn't feed" {
+  stage = each("postseason", "exhibition")
+  with_game(scorer => {
+    submit_first_inning(scorer)
+    _ = scorer.post("/games", game("2026-10-01", stage: stage))
+    expect scorer.put("/games/2/innings/1/top", sheet(three_outs(1)[1..])).status() == 422
+    submit(scorer, "/games/2/innings/1/top", three_outs(1))
+
+    listed = scorer.get("/games/2/plays")
+    expect column(listed, "items", "value") == "-0.5000 0.0000 0.0000"
+    expect column(listed, "items", "feeds_table") == "false false false"
+    expect listed.text_at("items.0.stage") == stage
+    expect scorer.get("/games/2/innings/1/top/plays/1").body == listed.json_at("items.0")
+    expect scorer.get("/games/1/plays").json_at("items.0.feeds_table") == "true"
   })
 }
 

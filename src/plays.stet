@@ -9,7 +9,7 @@ import server/http { SignedIn }
 import ./access { Bearer }
 import ./baseball { Hand, Play }
 import ./expectation { Runs, Table }
-import ./games { Season }
+import ./games { Season, Stage }
 import ./league { Paging }
 import ./scoring { Half, Inning, PlayColumns, PlayNumber }
 import ./seasons
@@ -24,6 +24,7 @@ pub fn add_routes(edit router: http.Router<Bearer>) {
 // A play, with when and where it was made. The team is the batter's.
 pub data PlayRow is Row {
   season: Int,
+  stage: Stage,
   date: Date,
   game_number: Int,
   game_id: Int,
@@ -39,8 +40,8 @@ pub data PlayRow is Row {
 
 fn all_plays() -> sql.Rows<PlayRow> {
   """
-    select play.*, game.season, game.date, game.number as game_number, game.ballpark_id,
-      case when half = 'top' then away_team_id else home_team_id end as team_id,
+    select play.*, game.season, game.stage, game.date, game.number as game_number,
+      game.ballpark_id, case when half = 'top' then away_team_id else home_team_id end as team_id,
       half = 'bottom' as is_bottom
     from {access.plays()} join {access.games()} on game.id = play.game_id
     """
@@ -56,7 +57,7 @@ pub data Filter is http.Query {
 // Leaderboards, splits and drill-downs all count these rows, so they agree on what an appearance
 // is.
 pub fn appearances(season: Season, filter: Filter = Filter {}) -> sql.Rows<PlayRow> {
-  var rows = all_plays().where("season = {season} and kind = 'batting'")
+  var rows = all_plays().where("season = {season} and stage = 'regular' and kind = 'batting'")
   if filter.ballpark_id is some(id) { rows = rows.where("ballpark_id = {id}") }
   if filter.month is some(month) { rows = rows.where("to_char(date, 'YYYY-MM') = {month}") }
   if filter.pitcher_hand is some(hand) { rows = rows.where("pitcher_hand = {hand}") }
@@ -65,6 +66,7 @@ pub fn appearances(season: Season, filter: Filter = Filter {}) -> sql.Rows<PlayR
 
 data ValuedPlay {
   game_id: Int,
+  stage: Stage,
   date: Date,
   ballpark_id: Int,
   team_id: Int,
@@ -84,6 +86,7 @@ fn PlayRow.valued(self, learned: Table) -> ValuedPlay {
   play = @columns.play()
   ValuedPlay {
     game_id: @game_id,
+    stage: @stage,
     date: @date,
     ballpark_id: @ballpark_id,
     team_id: @team_id,
@@ -94,7 +97,7 @@ fn PlayRow.valued(self, learned: Table) -> ValuedPlay {
     expected_before: learned.expected(play.before),
     expected_after: learned.expected(play.after),
     value: learned.value(play.before, play.after, play.runs),
-    feeds_table: @runs_to_end is not none,
+    feeds_table: @stage == :regular and @runs_to_end is not none,
   }
 }
 

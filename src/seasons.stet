@@ -1,5 +1,5 @@
-// Learns a season's expectation table from its plays. Nothing is cached, so a new or corrected play
-// shows in the next reply.
+// Learns a season's expectation table from its regular games. Nothing is cached, so a new or
+// corrected play shows in the next reply.
 import json { Json }
 import sql { Row }
 import server/db { Tx }
@@ -20,7 +20,7 @@ pub fn learn_table(edit tx: Tx, season: Season) -> Table {
   rows = tx.all<SampleRow>("""
     select outs_before, runners_before, count(*) as plays, coalesce(sum(runs_to_end), 0) as runs
     from {access.plays()} join {access.games()} on game.id = play.game_id
-    where game.season = {season} and runs_to_end is not null
+    where game.season = {season} and game.stage = 'regular' and runs_to_end is not null
     group by outs_before, runners_before
     """)
 

@@ -1,4 +1,4 @@
-// A season's batters, in order of their runs above expectation.
+// The batters of one stage of a season, in order of their runs above expectation.
 import error
 import sql { Row }
 import server/db { Page, Tx }
@@ -6,8 +6,8 @@ import server/http { SignedIn }
 import ./access { Bearer }
 import ./baseball { Outs, Runners, RunsOnPlay, Situation }
 import ./expectation { Table }
-import ./games { Season }
-import ./plays { Filter }
+import ./games { Season, Stage }
+import ./plays { Filter, InStage }
 import ./seasons
 import ./standings { Batter, Bookmark, Line, Matchup }
 import ./tally { Batch }
@@ -25,13 +25,15 @@ fn show_leaderboard(
   _: SignedIn<Bearer>,
   edit tx: Tx,
   season: Season,
+  asked: InStage,
   filter: Filter,
   wanted: Wanted,
 ) -> Page<Line> {
+  stage = asked.or_regular()
   league = standings.gather(
-    load_batters(edit tx, season),
-    load_batches(edit tx, season, filter),
-    load_games_played(edit tx, season),
+    load_batters(edit tx, season, stage),
+    load_batches(edit tx, season, stage, filter),
+    load_games_played(edit tx, season, stage),
   )
   standings.page(league, wanted.team_id, wanted.after, wanted.limit) catch _ {
     fail error.conflict("the order has changed, so start again", code: "leaderboard_changed")
@@ -55,19 +57,19 @@ fn Outcome.valued(self, learned: Table) -> Batch<Int> {
   Batch { category: @batter_id, value: learned.value(before, after, @runs), size: @times }
 }
 
-fn load_batches(edit tx: Tx, season: Season, filter: Filter) -> List<Batch<Int>> {
+fn load_batches(edit tx: Tx, season: Season, stage: Stage, filter: Filter) -> List<Batch<Int>> {
   learned = seasons.learn_table(edit tx, season)
   outcomes = tx.all<Outcome>("""
     select batter_id, outs_before, runners_before, outs_after, runners_after, runs,
       count(*) as times
-    from {plays.appearances(season, filter)}
+    from {plays.appearances(season, stage, filter)}
     group by batter_id, outs_before, runners_before, outs_after, runners_after, runs
     """)
 
   outcomes.map(outcome => outcome.valued(learned))
 }
 
-fn load_batters(edit tx: Tx, season: Season) -> List<Batter> {
+fn load_batters(edit tx: Tx, season: Season, stage: Stage) -> List<Batter> {
   tx.all<Batter>("""
     select player.id as player_id, player.name, batter.team_id, batter.team_ids,
       batter.season_appearances
@@ -75,7 +77,7 @@ fn load_batters(edit tx: Tx, season: Season) -> List<Batter> {
       select batter_id, count(*) as season_appearances, array_agg(distinct team_id) as team_ids,
         (array_agg(team_id order by
           date desc, game_number desc, game_id desc, inning desc, is_bottom desc))[1] as team_id
-      from {plays.appearances(season)}
+      from {plays.appearances(season, stage)}
       group by batter_id
     ) batter
     join {access.players()} on player.id = batter.batter_id
@@ -83,10 +85,10 @@ fn load_batters(edit tx: Tx, season: Season) -> List<Batter> {
 }
 
 // A game counts for both of its teams as soon as it has a play.
-fn load_games_played(edit tx: Tx, season: Season) -> List<Matchup> {
+fn load_games_played(edit tx: Tx, season: Season, stage: Stage) -> List<Matchup> {
   tx.all<Matchup>("""
     select home_team_id, away_team_id from {access.games()}
-    where season = {season} and stage = 'regular'
+    where season = {season} and stage = {stage}
       and exists (select 1 from {access.plays()} where play.game_id = game.id)
     """)
 }

@@ -789,11 +789,12 @@ test "a route's own filters and links still work, and the health check and write
 
 fn names_taken_by(pattern: Str) -> List<Text> {
   paging: List<Text> = ["after", "limit"]
-  filters: List<Text> = ["ballpark_id", "month", "pitcher_hand"]
+  filters: List<Text> = ["ballpark_id", "month", "pitcher_hand", "stage"]
   match pattern {
     "/accounts" | "/teams" | "/ballparks" | "/players" | "/games/:game_id/plays" => paging
     "/games" => paging + ["season", "stage", "team_id"]
     "/seasons/:season/players/:player_id/plays" => paging + filters
+    "/seasons/:season/players/:player_id/splits/:by" => ["stage"]
     "/seasons/:season/leaderboard" => paging + filters + ["team_id"]
     else => []
   }
@@ -906,7 +907,14 @@ test "any other word for a stage is refused" {
       expect_refused(scorer.put("/games/1", game("2026-04-01", stage: word)), "stage")
     }
 
-    expect_refused(scorer.get("/games?stage=playoff"), "stage")
+    for path in [
+      "/games",
+      "/seasons/2026/leaderboard",
+      "/seasons/2026/players/1/splits/month",
+      "/seasons/2026/players/1/plays",
+    ] {
+      expect_refused(scorer.get("{path}?stage=playoff"), "stage")
+    }
   })
 }
 
@@ -976,6 +984,45 @@ test "a play in another stage is checked, and valued by a table that it doesn't 
     expect listed.text_at("items.0.stage") == stage
     expect scorer.get("/games/2/innings/1/top/plays/1").body == listed.json_at("items.0")
     expect scorer.get("/games/1/plays").json_at("items.0.feeds_table") == "true"
+  })
+}
+
+test "each stage has its own appearances, teams, games and ranks" {
+  with_all_star_game(scorer => {
+    _ = scorer.put("/games/3", game("2026-04-03", 2, home: 4, away: 3, stage: "exhibition"))
+    expect board(scorer) == [
+      "1: player 1, 0.0000, team 1, 7 of 6 for 2",
+      "null: player 2, 1.0000, team 1, 1 of 6 for 2",
+    ]
+    expect board(scorer, "stage=regular") == board(scorer)
+    expect board(scorer, "stage=exhibition") == [
+      "1: player 3, -0.5000, team 3, 3 of 3 for 1",
+      "null: player 2, 2.0000, team 3, 2 of 3 for 1",
+    ]
+    expect board(scorer, "stage=exhibition&ballpark_id=1") == []
+    expect board(scorer, "stage=postseason") == []
+  })
+}
+
+test "a split links to the plays of its own stage" {
+  with_game(scorer => {
+    _ = scorer.post("/games", game("2026-04-02", stage: "postseason"))
+    _ = scorer.post("/games", game("2026-04-03", stage: "exhibition"))
+    for id in 1..=3 {
+      submit(scorer, "/games/{id}/innings/1/top", List.filled(id, home_run(1)))
+    }
+
+    for (stage, suffix, game_ids) in [
+      ("regular", "", "1"),
+      ("postseason", "&stage=postseason", "2 2"),
+      ("exhibition", "&stage=exhibition", "3 3 3"),
+    ] {
+      split = scorer.get("/seasons/2026/players/1/splits/month?stage={stage}")
+      link = split.text_at("categories.0.plays")
+      expect link == "/seasons/2026/players/1/plays?month=2026-04{suffix}"
+      expect column(scorer.get(link), "items", "game_id") == game_ids
+      expect split.int_at("total.appearances") == game_ids.words().count()
+    }
   })
 }
 

@@ -47,6 +47,11 @@ fn all_plays() -> sql.Rows<PlayRow> {
     """
 }
 
+// Says which of a season's competitions a report is about.
+pub data InStage is http.Query { stage: Stage? = none }
+
+pub fn InStage.or_regular(self) -> Stage { @stage else :regular }
+
 // Narrows appearances to one category of any of the splits.
 pub data Filter is http.Query {
   ballpark_id: Int? = none,
@@ -56,8 +61,8 @@ pub data Filter is http.Query {
 
 // Leaderboards, splits and drill-downs all count these rows, so they agree on what an appearance
 // is.
-pub fn appearances(season: Season, filter: Filter = Filter {}) -> sql.Rows<PlayRow> {
-  var rows = all_plays().where("season = {season} and stage = 'regular' and kind = 'batting'")
+pub fn appearances(season: Season, stage: Stage, filter: Filter = Filter {}) -> sql.Rows<PlayRow> {
+  var rows = all_plays().where("season = {season} and stage = {stage} and kind = 'batting'")
   if filter.ballpark_id is some(id) { rows = rows.where("ballpark_id = {id}") }
   if filter.month is some(month) { rows = rows.where("to_char(date, 'YYYY-MM') = {month}") }
   if filter.pitcher_hand is some(hand) { rows = rows.where("pitcher_hand = {hand}") }
@@ -132,11 +137,13 @@ fn list_appearances(
   edit tx: Tx,
   season: Season,
   player_id: Int,
+  asked: InStage,
   filter: Filter,
   paging: Paging,
 ) -> Page<ValuedPlay> {
   _ = league.find_player(edit tx, player_id)
-  valued_page(edit tx, season, appearances(season, filter).where("batter_id = {player_id}"), paging)
+  rows = appearances(season, asked.or_regular(), filter).where("batter_id = {player_id}")
+  valued_page(edit tx, season, rows, paging)
 }
 
 fn valued_page(

@@ -1,4 +1,4 @@
-// A player's season, split by ballpark, by month or by the pitcher's hand.
+// One stage of a player's season, split by ballpark, by month or by the pitcher's hand.
 import format { Flat }
 import json { Json }
 import sql { Row }
@@ -7,7 +7,7 @@ import server/http { SignedIn }
 import ./access { Bearer }
 import ./games { Season }
 import ./league { Player }
-import ./plays { PlayRow }
+import ./plays { InStage, PlayRow }
 import ./seasons
 import ./tally { Batch, Split, Tally }
 import ./reads
@@ -43,10 +43,14 @@ fn show_split(
   season: Season,
   player_id: Int,
   by: Dimension,
+  asked: InStage,
 ) -> SplitView {
   player = league.find_player(edit tx, player_id)
   learned = seasons.learn_table(edit tx, season)
-  rows = tx.all<PlayRow>("select * from {plays.appearances(season)} where batter_id = {player_id}")
+  stage = asked.or_regular()
+  rows = tx.all<PlayRow>(
+    "select * from {plays.appearances(season, stage)} where batter_id = {player_id}"
+  )
   split = Split.of(rows.map(row => {
     play = row.columns.play()
     Batch {
@@ -56,10 +60,11 @@ fn show_split(
   }))
 
   names = if by == :ballpark { ballpark_names(edit tx, rows) } else { Map<Text, Text>() }
+  in_stage = if stage == :regular { "" } else { "&stage={stage}" }
   categories = split.categories.map((category, counted) => Category {
     name: names.get(category) else category,
     tally: Flat(counted),
-    plays: "/seasons/{season}/players/{player_id}/plays?{by.filter}={category}",
+    plays: "/seasons/{season}/players/{player_id}/plays?{by.filter}={category}{in_stage}",
   })
 
   SplitView { player, total: split.total, categories: categories.sorted_by(one => one.name[..]) }

@@ -1,4 +1,5 @@
 // Makes a leaderboard's lines from a season's batters, their appearances and their teams' games.
+// Each stage is a competition of its own, so a season here is just one stage of it.
 import format { Flat }
 import json { Json }
 import sha256

@@ -7,8 +7,9 @@ pub type Runs = Decimal(4)
 // How many plays of complete half-innings began in one situation, and the runs that followed them.
 pub data Sample { plays: Int, runs: Int } where plays >= 1 and runs >= 0
 
-// One season's table. A situation that hasn't come up has no sample.
-pub data Table { samples: Map<Situation, Sample> }
+// The table that one season's regular games teach. A situation that hasn't come up has no sample.
+// A reply takes its `valued_by` from here, so that it names the table that was used.
+pub data Table { season: Int, samples: Map<Situation, Sample> }
 
 fn Sample.average(self) -> Runs {
   // It's within half a ten-thousandth of the exact average.

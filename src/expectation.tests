@@ -4,7 +4,7 @@ test "an average is rounded to four places" {
 }
 
 test "an empty table knows only that nothing follows the third out" {
-  (empty, runners) = (Table { samples: Map() }, each(baseball.Runners.all))
+  (empty, runners) = (Table { season: 2026, samples: Map() }, each(baseball.Runners.all))
   expect empty.expected(Situation { outs: 2, runners }) is none
   expect empty.expected(Situation { outs: 3, runners }) == 0.0
 }
@@ -13,6 +13,7 @@ test "a play is worth its change in expected runs plus the runs that scored" {
   (empty, on_first) =
     (Situation { outs: 0, runners: :empty }, Situation { outs: 0, runners: :first })
   learned = Table {
+    season: 2026,
     samples: Map.of_pairs([
       (empty, Sample { plays: 2, runs: 1 }),
       (on_first, Sample { plays: 10, runs: 9 }),

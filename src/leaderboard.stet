@@ -1,5 +1,7 @@
 // The batters of one stage of a season, in order of their runs above expectation.
 import error
+import format { Flat }
+import json { Json }
 import sql { Row }
 import server/db { Page, Tx }
 import server/http { SignedIn }
@@ -21,6 +23,8 @@ type PageSize = Int where 1 <= it <= 200
 
 data Wanted is http.Query { team_id: Int? = none, after: Bookmark? = none, limit: PageSize = 200 }
 
+data Leaderboard is Json { valued_by: Int, page: Flat<Page<Line>> }
+
 fn show_leaderboard(
   _: SignedIn<Bearer>,
   edit tx: Tx,
@@ -28,16 +32,19 @@ fn show_leaderboard(
   asked: InStage,
   filter: Filter,
   wanted: Wanted,
-) -> Page<Line> {
+) -> Leaderboard {
   stage = asked.or_regular()
+  learned = seasons.learn_table(edit tx, season)
   league = standings.gather(
     load_batters(edit tx, season, stage),
-    load_batches(edit tx, season, stage, filter),
+    load_outcomes(edit tx, season, stage, filter).map(outcome => outcome.valued(learned)),
     load_games_played(edit tx, season, stage),
   )
-  standings.page(league, wanted.team_id, wanted.after, wanted.limit) catch _ {
+  page = standings.page(league, wanted.team_id, wanted.after, wanted.limit) catch _ {
     fail error.conflict("the order has changed, so start again", code: "leaderboard_changed")
   }
+
+  Leaderboard { valued_by: learned.season, page: Flat(page) }
 }
 
 // A batter's appearances that all began and ended alike, and so have the same value.
@@ -57,16 +64,13 @@ fn Outcome.valued(self, learned: Table) -> Batch<Int> {
   Batch { category: @batter_id, value: learned.value(before, after, @runs), size: @times }
 }
 
-fn load_batches(edit tx: Tx, season: Season, stage: Stage, filter: Filter) -> List<Batch<Int>> {
-  learned = seasons.learn_table(edit tx, season)
-  outcomes = tx.all<Outcome>("""
+fn load_outcomes(edit tx: Tx, season: Season, stage: Stage, filter: Filter) -> List<Outcome> {
+  tx.all<Outcome>("""
     select batter_id, outs_before, runners_before, outs_after, runners_after, runs,
       count(*) as times
     from {plays.appearances(season, stage, filter)}
     group by batter_id, outs_before, runners_before, outs_after, runners_after, runs
     """)
-
-  outcomes.map(outcome => outcome.valued(learned))
 }
 
 fn load_batters(edit tx: Tx, season: Season, stage: Stage) -> List<Batter> {

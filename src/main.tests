@@ -1026,6 +1026,28 @@ test "a split links to the plays of its own stage" {
   })
 }
 
+// ## Borrowing a table
+
+// Returns the `valued_by` of each kind of reply that has one, for player 1's play in game 1.
+fn tables_named(client: TestClient) -> Set<Int> {
+  Set.of([
+    table_of(client).int_at("valued_by"),
+    client.get("/seasons/2026/leaderboard").int_at("valued_by"),
+    client.get("/seasons/2026/players/1/splits/month").int_at("valued_by"),
+    client.get("/seasons/2026/players/1/plays").int_at("items.0.valued_by"),
+    client.get("/games/1/plays").int_at("items.0.valued_by"),
+    client.get("/games/1/innings/1/top/plays/1").int_at("valued_by"),
+  ])
+}
+
+test "a season is valued by its own table, and its replies say so" {
+  with_game(scorer => {
+    expect scorer.get("/seasons/2026/leaderboard").body == `{"valued_by":2026,"items":[]}`
+    submit_first_inning(scorer)
+    expect tables_named(scorer) == Set.of([2026])
+  })
+}
+
 // ## Random seasons
 
 fn runs_json(units: Int?) -> Text {

@@ -82,6 +82,7 @@ data ValuedPlay {
   expected_before: Runs?,
   expected_after: Runs?,
   value: Runs?,
+  valued_by: Int,
   feeds_table: Bool,
 }
 
@@ -102,6 +103,7 @@ fn PlayRow.valued(self, learned: Table) -> ValuedPlay {
     expected_before: learned.expected(play.before),
     expected_after: learned.expected(play.after),
     value: learned.value(play.before, play.after, play.runs),
+    valued_by: learned.season,
     feeds_table: @stage == :regular and @runs_to_end is not none,
   }
 }

@@ -30,12 +30,12 @@ pub fn learn_table(edit tx: Tx, season: Season) -> Table {
     samples[situation] = Sample { plays: row.plays, runs: row.runs }
   }
 
-  Table { samples }
+  Table { season, samples }
 }
 
 data Entry { outs: Int, runners: Runners, plays: Int, runs: Int, expected_runs: Runs? }
 Entry is Json { writes_null = true }
-data TableView is Json { situations: List<Entry> }
+data TableView is Json { valued_by: Int, situations: List<Entry> }
 
 fn show_table(_: SignedIn<Bearer>, edit tx: Tx, season: Season) -> TableView {
   learned = learn_table(edit tx, season)
@@ -54,5 +54,5 @@ fn show_table(_: SignedIn<Bearer>, edit tx: Tx, season: Season) -> TableView {
     }
   }
 
-  TableView { situations }
+  TableView { valued_by: season, situations }
 }

@@ -35,7 +35,7 @@ fn Dimension.category_of(self, row: PlayRow) -> Text {
 
 // `plays` is the path that lists the category's plays.
 data Category is Json { name: Text, tally: Flat<Tally>, plays: Text }
-data SplitView is Json { player: Player, total: Tally, categories: List<Category> }
+data SplitView is Json { player: Player, valued_by: Int, total: Tally, categories: List<Category> }
 
 fn show_split(
   _: SignedIn<Bearer>,
@@ -67,7 +67,12 @@ fn show_split(
     plays: "/seasons/{season}/players/{player_id}/plays?{by.filter}={category}{in_stage}",
   })
 
-  SplitView { player, total: split.total, categories: categories.sorted_by(one => one.name[..]) }
+  SplitView {
+    player,
+    valued_by: learned.season,
+    total: split.total,
+    categories: categories.sorted_by(one => one.name[..]),
+  }
 }
 
 data BallparkName is Row { id: Int, name: Text }

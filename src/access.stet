@@ -141,3 +141,12 @@ pub fn plays() -> sql.Rows<Plays> { Plays.rows().read_only() }
 
 // package.stet lets only scoring.stet call this.
 pub fn plays_for_scorer(_: Scorer) -> sql.Writable<Plays, sql.Everyone> { Plays.rows() }
+
+pub type TableChoices {}
+TableChoices is tables.Shared { name = "table_choice" }
+
+pub fn table_choices() -> sql.Rows<TableChoices> { TableChoices.rows().read_only() }
+
+pub fn table_choices_for_staff(_: Staff) -> sql.Writable<TableChoices, sql.Everyone> {
+  TableChoices.rows()
+}

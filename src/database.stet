@@ -151,5 +151,10 @@ pub Migrations is db.Schema {
           constraint known_stage check (stage in ('regular', 'postseason', 'exhibition'))
         """,
     ).block_rollback(),
+    // A season with no row is valued by its own table.
+    db.step(
+      "create_table_choice",
+      "create table table_choice (season integer primary key, valued_by integer not null)",
+    ),
   ]
 }

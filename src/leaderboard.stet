@@ -34,7 +34,7 @@ fn show_leaderboard(
   wanted: Wanted,
 ) -> Leaderboard {
   stage = asked.or_regular()
-  learned = seasons.learn_table(edit tx, season)
+  learned = seasons.valuing_table(edit tx, season)
   league = standings.gather(
     load_batters(edit tx, season, stage),
     load_outcomes(edit tx, season, stage, filter).map(outcome => outcome.valued(learned)),

@@ -1048,6 +1048,87 @@ test "a season is valued by its own table, and its replies say so" {
   })
 }
 
+fn choose(client: TestClient, season: Int, valued_by: Int) -> Reply {
+  client.put("/seasons/{season}", json.object().int("valued_by", valued_by).finish())
+}
+
+// With nobody out, the bases empty is worth 0.5 in 2026, by game 1, and 1 in 2025, by game 2.
+fn with_two_seasons(scene: fn(TestClient)) {
+  with_game(scorer => {
+    submit_first_inning(scorer)
+    _ = scorer.post("/games", game("2025-06-01"))
+    submit(scorer, "/games/2/innings/1/top", [home_run(1), home_run(1)] + three_outs(1))
+    scene(scorer)
+  })
+}
+
+fn values_in_game(client: TestClient, id: Int) -> Text {
+  column(client.get("/games/{id}/plays"), "items", "value")
+}
+
+test "a borrowed table values every play, and nothing fills its gaps, until the borrowing ends" {
+  with_two_seasons(scorer => {
+    before = regular_reports(scorer)
+    own = table_of(scorer)
+    expect choose(admin(), 2026, 2025).body == `{"season":2026,"valued_by":2025}`
+    expect tables_named(scorer) == Set.of([2025])
+    expect values_in_game(scorer, 1) == "null null null 0.0000 0.0000 -1.0000 0.0000 0.0000"
+    expect scorer.get("/games/1/innings/1/bottom/plays/1").json_at("value") == "-1.0000"
+    expect scorer.get("/seasons/2026/players/1/splits/month").json_at("total")
+      == `{"appearances":2,"unvalued":1,"runs_above_expectation":0.0000}`
+
+    // The season still learns its own.
+    expect table_of(scorer).json_at("situations") == own.json_at("situations")
+    expect scorer.get("/games/1/plays").json_at("items.0.feeds_table") == "true"
+
+    expect choose(admin(), 2026, 2026).body == `{"season":2026,"valued_by":2026}`
+    expect regular_reports(scorer) == before
+  })
+}
+
+test "two seasons can borrow each other's tables, and follow corrections to them" {
+  with_two_seasons(scorer => {
+    expect choose(admin(), 2026, 2025).status() == 200
+    expect choose(admin(), 2025, 2026).status() == 200
+    expect leaders(scorer, "team_id=1", "runs_above_expectation") == "-1.0000"
+    expect values_in_game(scorer, 2) == "1.0000 1.0000 -0.5000 0.0000 0.0000"
+
+    submit(scorer, "/games/2/innings/1/top", List.filled(3, home_run(1)) + three_outs(1))
+    expect leaders(scorer, "team_id=1", "runs_above_expectation") == "-1.5000"
+
+    submit(scorer, "/games/2/innings/1/top", [])
+    expect values_in_game(scorer, 1) == List<Text>.filled(8, "null").join(" ")
+    expect choose(admin(), 2026, 2025).status() == 422
+    expect tables_named(scorer) == Set.of([2025])
+  })
+}
+
+test "a season can't be borrowed until it has a complete half-inning in a regular game" {
+  with_two_seasons(scorer => {
+    _ = choose(admin(), 2026, 2025)
+    _ = scorer.post("/games", game("2024-06-01"))
+    _ = scorer.post("/games", game("2024-10-01", stage: "postseason"))
+    submit(scorer, "/games/3/innings/1/top", three_outs(1)[..2])
+    submit(scorer, "/games/4/innings/1/top", three_outs(1))
+    for year in [1, 2024, 9999] {
+      refusal = choose(admin(), 2026, year)
+      expect refusal.status() == 422 and refusal.text_at("code") == "empty_table"
+    }
+
+    for year in [0, 10_000] {
+      expect_refused(choose(admin(), 2026, year), "valued_by")
+      expect choose(admin(), year, 2025).status() == 404
+    }
+
+    expect_refused(admin().put("/seasons/2026", "\{}"), "valued_by")
+    expect tables_named(scorer) == Set.of([2025])
+
+    submit(scorer, "/games/3/innings/1/top", three_outs(1))
+    expect choose(admin(), 2026, 2024).status() == 200
+    expect tables_named(scorer) == Set.of([2024])
+  })
+}
+
 // ## Random seasons
 
 fn runs_json(units: Int?) -> Text {
@@ -1316,6 +1397,7 @@ test "no write is saved if its token ends while it's on the way" {
     var writes: List<(Text, Text, Text)> = [
       ("POST", "/accounts", `{"name":"Bo","role":"staff"}`),
       ("POST", "/accounts/2/token", "\{}"),
+      ("PUT", "/seasons/2026", `{"valued_by":2026}`),
       ("POST", "/games", game("2026-04-03")),
       ("PUT", "/games/1", game("2026-04-03")),
       ("DELETE", "/games/2", "\{}"),

@@ -131,7 +131,7 @@ fn show_play(
     where game_id = {game_id} and inning = {inning} and half = {half} and number = {number}
     """)
   row = error.found(found)
-  row.valued(seasons.learn_table(edit tx, row.season))
+  row.valued(seasons.valuing_table(edit tx, row.season))
 }
 
 fn list_appearances(
@@ -154,7 +154,7 @@ fn valued_page(
   rows: sql.Rows<PlayRow>,
   paging: Paging,
 ) -> Page<ValuedPlay> {
-  learned = seasons.learn_table(edit tx, season)
+  learned = seasons.valuing_table(edit tx, season)
   page =
     tx.page<PlayRow>(rows, "date, game_number, game_id, inning, is_bottom, number", paging.page())
   Page { items: page.items.map(row => row.valued(learned)), next: page.next }

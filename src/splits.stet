@@ -46,7 +46,7 @@ fn show_split(
   asked: InStage,
 ) -> SplitView {
   player = league.find_player(edit tx, player_id)
-  learned = seasons.learn_table(edit tx, season)
+  learned = seasons.valuing_table(edit tx, season)
   stage = asked.or_regular()
   rows = tx.all<PlayRow>(
     "select * from {plays.appearances(season, stage)} where batter_id = {player_id}"

@@ -1129,6 +1129,170 @@ test "a season can't be borrowed until it has a complete half-inning in a regula
   })
 }
 
+// ## A whole year
+
+const ada = 1
+const bo = 2
+const cy = 3
+
+// Enters a game, and the top of its first inning, to which player 4 pitches.
+fn enter_game(scorer: TestClient, body: Str, plays: [Play]) {
+  id = scorer.post("/games", body).int_at("id")
+  submit(scorer, "/games/{id}/innings/1/top", plays.map(one => Play { ..one, pitcher_id: 4 }))
+}
+
+fn owls_at_elks(date: Str, ballpark: Int, stage: Str? = none) -> Text {
+  game(date, ballpark, home: 2, away: 1, stage: stage)
+}
+
+fn stars_at_comets(date: Str) -> Text { game(date, 2, home: 4, away: 3, stage: "exhibition") }
+
+fn expect_nobody_out(client: TestClient, season: Int, plays: Int, expected_runs: Str) {
+  learned = table_of(client, season)
+  expect learned.int_at("situations.0.plays") == plays
+  expect learned.json_at("situations.0.expected_runs") == expected_runs
+}
+
+fn play_exhibition(scorer: TestClient) {
+  enter_game(scorer, owls_at_elks("2025-06-01", 1), List.filled(2, home_run(ada)) + three_outs(ada))
+  enter_game(scorer, stars_at_comets("2026-03-01"), List.filled(3, home_run(bo)) + three_outs(bo))
+  expect scorer.get("/games/1").text_at("stage") == "regular"
+  expect_nobody_out(scorer, 2025, 3, "1.0000")
+  expect_nobody_out(scorer, 2026, 0, "null")
+  expect board(scorer) == []
+  expect board(scorer, "stage=exhibition") == ["1: player 2, 0.0000, team 3, 6 of 3 for 1"]
+
+  page = scorer.get("/seasons/2026/leaderboard?stage=exhibition")
+  expect page.int_at("items.0.appearances") == 6 and page.int_at("items.0.unvalued") == 6
+  expect page.int_at("valued_by") == 2026
+}
+
+fn expect_exhibition_valued_by_2025(client: TestClient) {
+  page = client.get("/seasons/2026/leaderboard?stage=exhibition")
+  expect page.json_at("items.0.runs_above_expectation") == "2.0000"
+  expect page.int_at("items.0.unvalued") == 0 and page.int_at("valued_by") == 2025
+
+  listed = client.get("/games/2/plays")
+  for (field, value) in [
+    ("stage", `"exhibition"`),
+    ("valued_by", "2025"),
+    ("feeds_table", "false"),
+  ] {
+    expect column(listed, "items", field) == List<Text>.filled(6, value).join(" ")
+  }
+}
+
+fn borrow_last_table(scorer: TestClient) {
+  expect choose(admin(), 2026, 2025).status() == 200
+  expect_exhibition_valued_by_2025(scorer)
+  kill()
+  start([])
+  expect_exhibition_valued_by_2025(scorer)
+}
+
+fn play_opening_day(scorer: TestClient) {
+  enter_game(scorer, owls_at_elks("2026-04-01", 1, "regular"), [home_run(bo)] + three_outs(ada))
+  expect board(scorer) == [
+    "1: player 1, -1.0000, team 1, 3 of 3 for 1",
+    "null: player 2, 1.0000, team 1, 1 of 3 for 1",
+  ]
+  expect leaders(scorer, "stage=exhibition", "team_id") == "3"
+  expect_nobody_out(scorer, 2026, 2, "0.5000")
+  expect table_of(scorer).int_at("valued_by") == 2025
+
+  expect choose(admin(), 2026, 2026).status() == 200
+  expect leaders(scorer, "", "runs_above_expectation") == "-0.5000 1.0000"
+  expect leaders(scorer, "stage=exhibition", "runs_above_expectation") == "2.5000"
+}
+
+fn play_postseason(scorer: TestClient) {
+  before = regular_reports(scorer)
+  plays = List.filled(2, home_run(cy)) + three_outs(ada)
+  enter_game(scorer, owls_at_elks("2026-10-01", 2, "postseason"), plays)
+  expect regular_reports(scorer) == before
+  expect leaders(scorer, "", "team_games") == "1 1"
+  expect board(scorer, "stage=postseason") == [
+    "1: player 1, -0.5000, team 1, 3 of 3 for 1",
+    "null: player 3, 2.0000, team 1, 2 of 3 for 1",
+  ]
+
+  path = "/seasons/2026/players/{ada}/splits/ballpark"
+  expect column(scorer.get(path), "categories", "name") == `"North"`
+  split = scorer.get("{path}?stage=postseason")
+  expect column(split, "categories", "name") == `"South"`
+  listed = scorer.get(split.text_at("categories.0.plays"))
+  expect column(listed, "items", "game_id") == "4 4 4"
+  expect column(listed, "items", "after.outs") == "1 2 3"
+
+  expect column(scorer.get("/games?season=2026"), "items", "id") == "2 3 4"
+  expect column(scorer.get("/games?season=2026&stage=postseason"), "items", "id") == "4"
+}
+
+fn make_postseason_game_regular(scorer: TestClient) {
+  expect scorer.put("/games/4", owls_at_elks("2026-10-02", 2)).text_at("stage") == "postseason"
+  expect scorer.put("/games/4", owls_at_elks("2026-10-02", 2, "regular")).status() == 200
+  expect_nobody_out(scorer, 2026, 5, "0.8000")
+  expect board(scorer)[0] == "1: player 1, -1.6000, team 1, 6 of 6 for 2"
+  expect board(scorer, "stage=postseason") == []
+  expect leaders(scorer, "stage=exhibition", "runs_above_expectation") == "2.2000"
+}
+
+fn expect_next_spring_valued_by_2026(client: TestClient) {
+  page = client.get("/seasons/2027/leaderboard?stage=exhibition")
+  expect page.int_at("items.0.player_id") == cy and page.int_at("valued_by") == 2026
+  expect page.json_at("items.0.runs_above_expectation") == "-0.8000"
+}
+
+fn borrow_from_a_borrower(scorer: TestClient) {
+  expect choose(admin(), 2026, 2025).status() == 200
+  expect choose(admin(), 2027, 2026).status() == 200
+  enter_game(scorer, stars_at_comets("2027-03-01"), three_outs(cy))
+  expect board(scorer)[0] == "1: player 1, -2.0000, team 1, 6 of 6 for 2"
+  expect_next_spring_valued_by_2026(scorer)
+}
+
+fn empty_borrowed_table(scorer: TestClient) {
+  expect scorer.put("/games/1", owls_at_elks("2025-06-01", 1, "exhibition")).status() == 200
+  expect board(scorer)[0] == "1: player 1, 0.0000, team 1, 6 of 6 for 2"
+  page = scorer.get("/seasons/2026/leaderboard")
+  expect page.int_at("items.0.unvalued") == 6 and page.int_at("valued_by") == 2025
+  expect_next_spring_valued_by_2026(scorer)
+
+  refusal = choose(admin(), 2027, 2025)
+  expect refusal.status() == 422 and refusal.text_at("code") == "empty_table"
+  expect_next_spring_valued_by_2026(scorer)
+  expect choose(admin(), 2030, 2030).status() == 200
+}
+
+fn expect_mistakes_refused(scorer: TestClient) {
+  for client in [scorer, add_account("club", :club)] {
+    expect choose(client, 2026, 2026).status() == 403
+  }
+
+  expect scorer.post("/games", owls_at_elks("2026-04-01", 1, "postseason")).status() == 409
+  expect_refused(scorer.post("/games", owls_at_elks("2026-10-03", 1, "playoff")), "stage")
+  expect_refused(scorer.get("/seasons/2026/leaderboard?stage=playoff"), "stage")
+  expect_refused(scorer.get("/seasons/2026/expectation?stage=regular"), "stage")
+}
+
+test "a league goes from one spring's exhibitions, through the postseason, to the next spring" {
+  with_server(() => {
+    for name in ["Owls", "Elks", "Stars", "Comets"] { _ = admin().post("/teams", named(name)) }
+    for name in ["North", "South"] { _ = admin().post("/ballparks", named(name)) }
+    for name in ["Ada", "Bo", "Cy", "Di"] { _ = admin().post("/players", named(name)) }
+    scorer = add_account("scorer", :scorer)
+
+    play_exhibition(scorer)
+    borrow_last_table(scorer)
+    play_opening_day(scorer)
+    play_postseason(scorer)
+    make_postseason_game_regular(scorer)
+    borrow_from_a_borrower(scorer)
+    empty_borrowed_table(scorer)
+    expect_mistakes_refused(scorer)
+  })
+}
+
 // ## Random seasons
 
 fn runs_json(units: Int?) -> Text {

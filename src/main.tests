@@ -1331,31 +1331,44 @@ fn line_json(leader: model.Leader) -> Text {
   "\{{fields.join(",")}}"
 }
 
+// The regular season is asked for by leaving its name out.
+fn query_for(season: Season, filters: [Text]) -> Text {
+  stage: List<Text> = if season.stage == "regular" { [] } else { ["stage={season.stage}"] }
+  (stage + filters).join("&")
+}
+
 fn expect_leaderboard(client: TestClient, season: Season, filters: [Text], team: Int) {
   leaders = season.leaders(filters)
-  path = "/seasons/{season.year}/leaderboard?{filters.join("&")}"
+  path = "/seasons/{season.year}/leaderboard?{query_for(season, filters)}"
   expect all_items(client, path, 3) == leaders.map(line_json)
   expect all_items(client, "{path}&team_id={team}", 1)
     == leaders.filter(leader => leader.team == team).map(line_json)
 }
 
-fn expect_plays(client: TestClient, path: Str, trips: [Trip]) {
-  values = all_items(client, path, 8).map(item => json.parse(item).at("value").json())
+fn expect_plays(client: TestClient, season: Season, path: Str, trips: [Trip]) {
+  items = all_items(client, path, 8)
+  values = items.map(item => json.parse(item).at("value").json())
   expect values == trips.map(trip => runs_json(trip.value))
+  for item in items {
+    shown = json.parse(item)
+    expect shown.at("stage").text() == season.stage
+    expect shown.at("valued_by").int() == season.valued_by
+  }
 }
 
 fn expect_split(client: TestClient, season: Season, batter: Int, by: Str) {
   trips = season.trips().filter(trip => trip.batter == batter)
-  split = client.get("/seasons/{season.year}/players/{batter}/splits/{by}")
+  split = client.get("/seasons/{season.year}/players/{batter}/splits/{by}?{query_for(season, [])}")
+  expect split.int_at("valued_by") == season.valued_by
   expect split.json_at("total") == "\{{tally_fields(trips)}}"
 
   var counted = 0
   for index in 0..split.int_at("categories.size") {
     link = split.text_at("categories.{index}.plays")
     query: Text = link.cut('?').1 else panic("a category's link has a query")
-    own = trips.filter(trip => trip.categories.has(query))
+    own = trips.filter(trip => trip.categories.has(query.cut('&').0))
     expect split.json_at("categories.{index}").contains(",{tally_fields(own)},")
-    expect_plays(client, link, own)
+    expect_plays(client, season, link, own)
     counted += own.size
   }
 
@@ -1419,11 +1432,13 @@ fn send_single_plays(scorer: TestClient, edit rng: Rng, edit record: Model) {
   }
 }
 
-// This may move a game's plays to another season, month, ballpark or team.
+// This may move a game's plays to another season, month, ballpark or team. It names no stage.
 fn send_corrected_game(scorer: TestClient, edit rng: Rng, edit record: Model) {
+  saved = pick(edit rng, record.games)
   corrected = model.Game {
     ..pick(edit rng, schedule()),
-    id: pick(edit rng, record.games).id,
+    id: saved.id,
+    stage: saved.stage,
     date: pick(edit rng, schedule()).date,
     ballpark: 1 + rng.below(2),
   }
@@ -1434,8 +1449,12 @@ fn send_corrected_game(scorer: TestClient, edit rng: Rng, edit record: Model) {
 
 fn expect_season(client: TestClient, edit rng: Rng, season: Season) {
   learned = table_of(client, season.year)
+  expect learned.int_at("valued_by") == season.valued_by
+  expect client.get("/seasons/{season.year}/leaderboard?{query_for(season, [])}")
+      .int_at("valued_by")
+    == season.valued_by
   for index in 0..24 {
-    worth = season.worth(at(index / 8, Runners.all[index % 8]))
+    worth = season.own_worth(at(index / 8, Runners.all[index % 8]))
     expect learned.json_at("situations.{index}.expected_runs") == runs_json(worth)
   }
 
@@ -1459,7 +1478,8 @@ fn expect_season(client: TestClient, edit rng: Rng, season: Season) {
   filters = pick(edit rng, combinations)
   expect_plays(
     client,
-    "/seasons/{season.year}/players/{chosen.batter}/plays?{filters.join("&")}",
+    season,
+    "/seasons/{season.year}/players/{chosen.batter}/plays?{query_for(season, filters)}",
     trips.filter(trip => trip.batter == chosen.batter and trip.passes(filters)),
   )
 
@@ -1483,6 +1503,42 @@ test "two random seasons, with corrections, agree with a plain model" (seed: u64
 
     for place, plays in record.plays { expect scorer.get(path_of(place)).body == sheet(plays) }
     for year in [2026, 2027] { expect_season(scorer, edit rng, record.season(year)) }
+  })
+}
+
+fn send_stage(scorer: TestClient, edit rng: Rng, edit record: Model) {
+  one = model.Game { ..pick(edit rng, record.games), stage: pick(edit rng, model.stages) }
+  body = game(one.date, one.ballpark, one.home, one.away, one.number, one.stage)
+  expect scorer.put("/games/{one.id}", body).status() == 200
+  expect record.correct(one)
+}
+
+// 2025 never has a game.
+fn send_choice(edit rng: Rng, edit record: Model) {
+  year = pick(edit rng, [2026, 2027])
+  chosen = pick(edit rng, [2025, 2026, 2027])
+  status = choose(admin(), year, chosen).status()
+  if record.choose(year, chosen) { expect status == 200 } else { expect status == 422 }
+}
+
+test "two random seasons, with stages and borrowed tables, agree with a plain model" (seed: u64) {
+  set_time_limit(5m)
+  with_server(() => {
+    scorer = set_up_league()
+    var rng = random.new(seed), record = enter_schedule(scorer)
+    for _ in 0..12 + rng.below(36) {
+      match rng.below(10) {
+        0 => send_corrected_game(scorer, edit rng, edit record)
+        1 => send_single_plays(scorer, edit rng, edit record)
+        2 | 3 => send_stage(scorer, edit rng, edit record)
+        4 | 5 => send_choice(edit rng, edit record)
+        else => send_half_inning(scorer, edit rng, edit record)
+      }
+    }
+
+    for year in [2026, 2027] {
+      for stage in model.stages { expect_season(scorer, edit rng, record.season(year, stage)) }
+    }
   })
 }
 

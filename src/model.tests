@@ -3,9 +3,26 @@
 import random { Rng }
 import ./baseball { Hand, Kind, Play, Runners, RunsOnPlay, Situation }
 
-pub data Game { id: Int, date: Text, number: Int, ballpark: Int, home: Int, away: Int }
+pub const stages: List<Text> = ["regular", "postseason", "exhibition"]
+
+pub data Game {
+  id: Int,
+  date: Text,
+  number: Int,
+  ballpark: Int,
+  home: Int,
+  away: Int,
+  stage: Text = "regular",
+}
+
 pub data Place { game_id: Int, inning: Int, is_bottom: Bool }
-pub data Model { games: List<Game>, plays: Map<Place, List<Play>> = Map() }
+
+// `borrowed` has the year that each borrowing year is valued by.
+pub data Model {
+  games: List<Game>,
+  plays: Map<Place, List<Play>> = Map(),
+  borrowed: Map<Int, Int> = Map(),
+}
 
 // Returns false if the change would make two games the same.
 pub fn Model.correct(edit self, game: Game) -> Bool {
@@ -31,17 +48,49 @@ pub fn Model.put(edit self, place: Place, index: Size, play: Play) -> Bool {
   true
 }
 
-// ## One season
+// Returns false if the chosen year has nothing to lend.
+pub fn Model.choose(edit self, year: Int, chosen: Int) -> Bool {
+  if chosen == year {
+    _ = @borrowed.swap_remove(year)
+    return true
+  }
+
+  can_lend = @turns(chosen, "regular").any(turn => turn.plays.any(play => play.after.outs == 3))
+  if can_lend { @borrowed[year] = chosen }
+  can_lend
+}
+
+// ## One stage of a season
 
 data Turn { game: Game, inning: Int, is_bottom: Bool, plays: List<Play> }
-pub type Season { pub year: Int, turns: List<Turn> }
+
+pub type Season {
+  pub year: Int,
+  pub stage: Text,
+  pub valued_by: Int,
+  turns: List<Turn>,
+  own_lessons: List<Turn>,      // What the year's own table learns from.
+  valuing_lessons: List<Turn>,  // What the table that values its plays learns from.
+}
 
 // `categories` has a query for each split's category, as in "month=2026-04".
 pub data Trip { batter: Int, team: Int, categories: List<Text>, value: Int? }
 
 pub fn Trip.passes(self, filters: [Text]) -> Bool { filters.all(filter => @categories.has(filter)) }
 
-pub fn Model.season(self, year: Int) -> Season {
+pub fn Model.season(self, year: Int, stage: Str = "regular") -> Season {
+  valued_by = @borrowed.get(year) else year
+  Season {
+    year,
+    stage,
+    valued_by,
+    turns: @turns(year, stage),
+    own_lessons: @turns(year, "regular"),
+    valuing_lessons: @turns(valued_by, "regular"),
+  }
+}
+
+fn Model.turns(self, year: Int, stage: Str) -> List<Turn> {
   var turns = @plays.map((place, plays) => {
     Turn {
       game: @games[place.game_id - 1],
@@ -51,19 +100,21 @@ pub fn Model.season(self, year: Int) -> Season {
     }
   })
 
-  turns.retain(turn => turn.game.date.starts_with("{year}"))
+  turns.retain(turn => turn.game.date.starts_with("{year}") and turn.game.stage == stage)
   turns.sort_by(turn => {
     (turn.game.date[..], turn.game.number, turn.game.id, turn.inning, turn.is_bottom)
   })
 
-  Season { year, turns }
+  turns
 }
 
-pub fn Season.worth(self, situation: Situation) -> Int? {
+pub fn Season.own_worth(self, situation: Situation) -> Int? { worth(@own_lessons, situation) }
+
+fn worth(lessons: [Turn], situation: Situation) -> Int? {
   if situation.outs == 3 { return 0 }
 
   var times = 0, runs = 0
-  for turn in @turns {
+  for turn in lessons {
     if not turn.plays.any(play => play.after.outs == 3) { continue }
     var still_to_score = turn.plays.sum(play => play.runs)
     for play in turn.plays {
@@ -80,7 +131,8 @@ pub fn Season.worth(self, situation: Situation) -> Int? {
 }
 
 fn Season.value(self, play: Play) -> Int? {
-  play.runs * 10_000 + (try @worth(play.after)) - (try @worth(play.before))
+  before = try worth(@valuing_lessons, play.before)
+  play.runs * 10_000 + (try worth(@valuing_lessons, play.after)) - before
 }
 
 // Every trip to the plate, in the order that they happened.

@@ -413,6 +413,15 @@ test "a correction and a next play that fit together are both saved" {
   })
 }
 
+test "a correction that names no stage doesn't undo one that changes it at the same time" {
+  set_time_limit(5m)
+  with_one_home_run(scorer => {
+    bodies = [game("2026-10-01", stage: "postseason"), game("2026-10-02")]
+    expect race(index => scorer.put("/games/1", bodies[index])) == [200, 200]
+    expect scorer.get("/games/1").text_at("stage") == "postseason"
+  })
+}
+
 test "a backward play that the first release saved survives an upgrade, and can be corrected" {
   backward: Sql = """
     insert into play
@@ -1126,6 +1135,45 @@ test "a season can't be borrowed until it has a complete half-inning in a regula
     submit(scorer, "/games/3/innings/1/top", three_outs(1))
     expect choose(admin(), 2026, 2024).status() == 200
     expect tables_named(scorer) == Set.of([2024])
+  })
+}
+
+test "a report that's read as staff switch tables is all of one table, and names that one" {
+  path = each(
+    "/seasons/2026/leaderboard",
+    "/seasons/2026/players/4/splits/month",
+    "/seasons/2026/players/4/plays",
+  )
+  with_two_seasons(scorer => {
+    own = copy scorer.get(path).body
+    _ = choose(admin(), 2026, 2025)
+    borrowed = copy scorer.get(path).body
+
+    // The database is slowed, and each side in turn gets a head start, so that the switch is saved
+    // between each two of the report's statements.
+    set_peer("sql", :slow(10ms))
+    var seen = Set<Text>()
+    for head_start in -16..=16 {
+      expect choose(admin(), 2026, 2025).status() == 200
+      [switched, report] = tasks.map_index(2, index => {
+        wait(10ms * max(if index == 0 { -head_start } else { head_start }, 0))
+        if index == 0 { choose(admin(), 2026, 2026) } else { scorer.get(path) }
+      }) else panic("there are two tasks")
+
+      expect switched.status() == 200
+      seen.add(report.body)
+    }
+
+    expect own != borrowed and seen == Set.of([own, borrowed])
+  })
+}
+
+test "staff who make a season's first choice at once are each answered as if alone" {
+  with_two_seasons(scorer => {
+    set_peer("sql", :slow(10ms))
+    statuses = tasks.map([2025, 2024, 2025], year => choose(admin(), 2026, year).status())
+    expect statuses == [200, 422, 200]
+    expect tables_named(scorer) == Set.of([2025])
   })
 }
 

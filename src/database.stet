@@ -156,5 +156,8 @@ pub Migrations is db.Schema {
       "create_table_choice",
       "create table table_choice (season integer primary key, valued_by integer not null)",
     ),
+    // Until Postgres has sampled the new column, it supposes that few games are regular, and picks
+    // a plan that takes three times as long to learn a table.
+    db.step("analyze_game_stage", "analyze game").ignorable(),
   ]
 }

@@ -1,6 +1,6 @@
 #!/usr/bin/env python3
-"""Has several scorers submit a season to the built server at once, checks what it makes of that,
-and then sends the largest request that it allows. The argument is the number of days to play."""
+"""Has several scorers submit a year's games to the built server at once, checks what it makes of
+them, and then sends the largest request that it allows. The argument is the regular season's days."""
 import collections, concurrent.futures, datetime, decimal, http.client, json, os, random
 import secrets, subprocess, sys, time
 
@@ -56,12 +56,13 @@ def random_plays(rng, team, pitcher):
     return plays
 
 
-def score_game(day, home, away):
+def score_game(stage, day, home, away):
     """Submits a game whose last half-inning is cut short, and returns its half-innings."""
     rng = random.Random(day * TEAMS + home)
     date = datetime.date(2026, 4, 1) + datetime.timedelta(day)
     game = call("POST", "/games", {
-        "date": str(date), "ballpark_id": home, "home_team_id": home, "away_team_id": away})
+        "date": str(date), "stage": stage, "ballpark_id": home, "home_team_id": home,
+        "away_team_id": away})
     halves = []
     for inning in range(1, 10):
         for half, batting, fielding in [("top", away, home), ("bottom", home, away)]:
@@ -73,17 +74,20 @@ def score_game(day, home, away):
     return halves
 
 
-def submit_season():
+def set_up_league():
     for number in range(TEAMS):
         call("POST", "/teams", {"name": f"Team {number}"})
         call("POST", "/ballparks", {"name": f"Park {number}"})
     for number in range(TEAMS * LINEUP):
         call("POST", "/players", {"name": f"Player {number}"})
 
+
+def submit_games(stage, days):
+    """The days are counted from 2026's opening day."""
     games = []
-    for day in range(DAYS):
+    for day in days:
         teams = random.Random(day).sample(range(1, TEAMS + 1), TEAMS)
-        games += [(day, home, away) for home, away in zip(teams[::2], teams[1::2])]
+        games += [(stage, day, home, away) for home, away in zip(teams[::2], teams[1::2])]
     started = time.monotonic()
     with concurrent.futures.ThreadPoolExecutor(TEAMS // 2) as scorers:
         halves = [half for game in scorers.map(lambda game: score_game(*game), games) for half in game]
@@ -91,7 +95,8 @@ def submit_season():
     return halves
 
 
-def check_season(halves):
+def check_table(season, halves):
+    """Returns what each situation is worth."""
     followed = collections.defaultdict(list)
     for plays in halves:
         if plays[-1]["after"]["outs"] == 3:
@@ -99,10 +104,13 @@ def check_season(halves):
                 followed[tuple(play["before"].values())].append(sum(p["runs"] for p in plays[at:]))
     worth = {situation: round(decimal.Decimal(sum(runs)) / len(runs), 4)
              for situation, runs in followed.items()}
-    for entry in timed("/seasons/2026/expectation")["situations"]:
+    for entry in timed(f"/seasons/{season}/expectation")["situations"]:
         assert entry["expected_runs"] == worth.get((entry["outs"], entry["runners"])), entry
 
-    worth.update({(3, runners): 0 for runners in RUNNERS.values()})
+    return worth | {(3, runners): 0 for runners in RUNNERS.values()}
+
+
+def check_reports(stage, days, halves, worth):
     appearances, runs = collections.Counter(), collections.Counter()
     for play in (play for plays in halves for play in plays):
         before, after = (worth.get(tuple(play[side].values())) for side in ("before", "after"))
@@ -110,9 +118,9 @@ def check_season(halves):
         if before is not None and after is not None:
             runs[play["batter_id"]] += after - before + play["runs"]
 
-    board = all_items("/seasons/2026/leaderboard")
+    board = all_items(f"/seasons/2026/leaderboard?stage={stage}")
     assert sorted(line["player_id"] for line in board) == sorted(appearances)
-    qualified = [player for player in appearances if appearances[player] >= int(3.1 * DAYS + 0.5)]
+    qualified = [player for player in appearances if appearances[player] >= int(3.1 * days + 0.5)]
     assert 0 < len(qualified) < len(board)
     for line in board:
         player = line["player_id"]
@@ -123,11 +131,25 @@ def check_season(halves):
 
     leader = board[0]["player_id"]
     for by in ["ballpark", "month", "pitcher_hand"]:
-        categories = timed(f"/seasons/2026/players/{leader}/splits/{by}")["categories"]
+        categories = timed(f"/seasons/2026/players/{leader}/splits/{by}?stage={stage}")["categories"]
         assert sum(category["appearances"] for category in categories) == appearances[leader]
         assert sum(category["runs_above_expectation"] for category in categories) == runs[leader]
         plays = all_items(categories[0]["plays"])
         assert len(plays) == categories[0]["appearances"]
+
+
+def check_year():
+    last_year = submit_games("regular", [-365])
+    exhibition = submit_games("exhibition", range(-2, 0))
+    regular = submit_games("regular", range(DAYS))
+    postseason = submit_games("postseason", range(DAYS, DAYS + 2))
+    for season, lessons in [(2025, last_year), (2026, regular)]:
+        call("PUT", "/seasons/2026", {"valued_by": season})
+        worth = check_table(season, lessons)
+        check_reports("exhibition", 2, exhibition, worth)
+        check_reports("regular", DAYS, regular, worth)
+        check_reports("postseason", 2, postseason, worth)
+    call("PUT", "/seasons/2025", {"valued_by": 2026})
     timed("/seasons/2026/leaderboard?month=2026-04&pitcher_hand=left")
     timed("/games/1/plays")
 
@@ -160,7 +182,8 @@ with open("server.log", "w") as log:
         [os.environ["PROGRAM"]], env={**os.environ, "ADMIN_TOKEN": TOKEN}, stdout=log, stderr=log)
     try:
         wait_for(server)
-        check_season(submit_season())
+        set_up_league()
+        check_year()
         check_largest_request()
     finally:
         server.terminate()

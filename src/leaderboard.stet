@@ -33,6 +33,16 @@ fn show_leaderboard(
   filter: Filter,
   wanted: Wanted,
 ) -> Leaderboard {
+  // Every value comes from the one table that the reply names.
+  claim seasons.valuing_table.calls.size <= 1
+  claim before Table.value(used, _, _, _) {
+    any seasons.valuing_table(_, year) returned found { year == season and identical(found, used) }
+  }
+
+  claim if succeeds {
+    any seasons.valuing_table returned used { result.valued_by == used.season }
+  }
+
   stage = asked.or_regular()
   learned = seasons.valuing_table(edit tx, season)
   league = standings.gather(

@@ -89,6 +89,10 @@ data ValuedPlay {
 ValuedPlay is Json { writes_null = true }
 
 fn PlayRow.valued(self, learned: Table) -> ValuedPlay {
+  claim result.is_valued_by(learned)
+  claim result.stage == @stage
+  claim if @stage != :regular or @runs_to_end is none { not result.feeds_table }
+
   play = @columns.play()
   ValuedPlay {
     game_id: @game_id,
@@ -106,6 +110,14 @@ fn PlayRow.valued(self, learned: Table) -> ValuedPlay {
     valued_by: learned.season,
     feeds_table: @stage == :regular and @runs_to_end is not none,
   }
+}
+
+spec fn ValuedPlay.is_valued_by(self, learned: Table) -> Bool {
+  play = @play.value
+  @valued_by == learned.season
+    and @expected_before == learned.expected(play.before)
+    and @expected_after == learned.expected(play.after)
+    and @value == learned.value(play.before, play.after, play.runs)
 }
 
 fn list_game_plays(
@@ -126,6 +138,10 @@ fn show_play(
   half: Half,
   number: PlayNumber,
 ) -> ValuedPlay {
+  claim if succeeds {
+    any seasons.valuing_table returned used { result.is_valued_by(used) }
+  }
+
   found = tx.one<PlayRow>("""
     select * from {all_plays()}
     where game_id = {game_id} and inning = {inning} and half = {half} and number = {number}
@@ -154,6 +170,12 @@ fn valued_page(
   rows: sql.Rows<PlayRow>,
   paging: Paging,
 ) -> Page<ValuedPlay> {
+  claim if succeeds {
+    any seasons.valuing_table(_, year) returned used {
+      year == season and every item in result.items { item.is_valued_by(used) }
+    }
+  }
+
   learned = seasons.valuing_table(edit tx, season)
   page =
     tx.page<PlayRow>(rows, "date, game_number, game_id, inning, is_bottom, number", paging.page())

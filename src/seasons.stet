@@ -21,6 +21,8 @@ data SampleRow is Row { outs_before: Outs, runners_before: Runners, plays: Int, 
 
 // This is private so that a report can't value plays by a table that staff have set aside.
 fn learn_table(edit tx: Tx, season: Season) -> Table {
+  claim if succeeds { result.season == season }
+
   rows = tx.all<SampleRow>("""
     select outs_before, runners_before, count(*) as plays, coalesce(sum(runs_to_end), 0) as runs
     from {access.plays()} join {access.games()} on game.id = play.game_id
@@ -45,6 +47,10 @@ fn valued_by(edit tx: Tx, season: Season) -> Season {
 
 // Returns the table that values all of a season's plays, in every stage.
 pub fn valuing_table(edit tx: Tx, season: Season) -> Table {
+  claim if succeeds {
+    any valued_by(_, year) returned chosen { year == season and result.season == chosen }
+  }
+
   lender = valued_by(edit tx, season)
   learn_table(edit tx, lender)
 }

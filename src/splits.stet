@@ -5,6 +5,7 @@ import sql { Row }
 import server/db { Tx }
 import server/http { SignedIn }
 import ./access { Bearer }
+import ./expectation { Table }
 import ./games { Season }
 import ./league { Player }
 import ./plays { InStage, PlayRow }
@@ -45,6 +46,16 @@ fn show_split(
   by: Dimension,
   asked: InStage,
 ) -> SplitView {
+  // Every value comes from the one table that the reply names.
+  claim seasons.valuing_table.calls.size <= 1
+  claim before Table.value(used, _, _, _) {
+    any seasons.valuing_table(_, year) returned found { year == season and identical(found, used) }
+  }
+
+  claim if succeeds {
+    any seasons.valuing_table returned used { result.valued_by == used.season }
+  }
+
   player = league.find_player(edit tx, player_id)
   learned = seasons.valuing_table(edit tx, season)
   stage = asked.or_regular()

@@ -2,7 +2,7 @@
 
 An HTTP service on Postgres that learns how many runs each situation in a baseball game is worth, and ranks batters by how much their plays improved those situations.
 
-A situation is the runners and the outs. Its *expected runs* are the average that scored from there to the third out, over the season's complete half-innings. A play's *value* is the expected runs after it, minus those before it, plus the runs that scored. A batter's *runs above expectation* are the sum of their appearances' values. All of these have four decimal places, and follow each new or corrected play at once.
+A situation is the runners and the outs. Its *expected runs* are the average that scored from there to the third out, over the complete half-innings of a season's regular games. A play's *value* is the expected runs after it, minus those before it, plus the runs that scored. A batter's *runs above expectation* are the sum of their appearances' values. All of these have four decimal places, and follow each new or corrected play at once.
 
 ## Running it
 
@@ -38,29 +38,66 @@ In another shell with the same `ADMIN_TOKEN`, enter a home run and three outs, a
     api /accounts --json '{"name": "Owls front office", "role": "club"}'
     api /accounts/2/token -X POST
 
+## A year, for staff
+
+A game's `stage` is `exhibition`, `regular` or `postseason`. Only regular games feed a table, so the others can't change the official figures. Each stage has its own leaderboard, splits and plays, and one table values all three. This goes on from the example above, into 2027.
+
+1. **Before spring, borrow last year's table,** since a new season's own starts empty. The choice is saved, and can be made before there are any games.
+
+        api /seasons/2027 -X PUT --json '{"valued_by": 2026}'
+
+   That gets 422 `empty_table`, and changes nothing, if 2026 has no complete half-inning in a regular game. It's always 2026's own table, even if 2026 is borrowing another, and it follows corrections to 2026's games. A play in a situation that it lacks is unvalued.
+2. **In spring, have scorers enter games as exhibitions.** Their plays are submitted and checked like any others.
+
+        api /games --json '{"date": "2027-03-01", "stage": "exhibition", "ballpark_id": 1, "home_team_id": 1, "away_team_id": 2}'
+        api '/seasons/2027/leaderboard?stage=exhibition'
+
+3. **From opening day, leave `stage` out.** A game or a report that doesn't say is the regular season's.
+
+        api /games --json '{"date": "2027-04-01", "ballpark_id": 1, "home_team_id": 1, "away_team_id": 2}'
+        api /seasons/2027/leaderboard
+
+4. **Switch once the season's own table has enough plays.** The expectation route always shows that own table, and a play's `feeds_table` refers to it too. Choosing the season itself ends the borrowing, and revalues all of its plays, in every stage.
+
+        api /seasons/2027/expectation
+        api /seasons/2027 -X PUT --json '{"valued_by": 2027}'
+
+5. **In the fall, have scorers enter games as postseason.** If one went in as regular, correct it, which moves all of its plays at once. A correction that leaves `stage` out keeps it.
+
+        api /games --json '{"date": "2027-10-01", "ballpark_id": 1, "home_team_id": 1, "away_team_id": 2}'
+        api /games/4 -X PUT --json '{"date": "2027-10-01", "stage": "postseason", "ballpark_id": 1, "home_team_id": 1, "away_team_id": 2}'
+        api '/games?season=2027&stage=postseason'
+        api '/seasons/2027/players/1/splits/ballpark?stage=postseason'
+
+A leaderboard's page, a split, each valued play and the expectation table have `valued_by`, the season whose table values the one that was asked about. If a choice is made while you're reading a list's pages, the later ones name the new table.
+
+**Upgrading from a release without stages.** Its games become regular. It would count every game as regular, so stop its copies before anyone enters another kind. It won't start again on the upgraded database.
+
 ## Routes
 
 Each takes a bearer token. A `club` reads, a `scorer` also keeps games and plays, and `staff` may do everything. `ADMIN_TOKEN` is the one token of account 1, which is staff. To end it, change the setting and restart. `GET /healthz` needs no token. It doesn't check the database, so it says 200 even while that's down.
 
 | Route | Role | What it does |
 |-|-|-|
-| `GET /seasons/:season/expectation` | club | The 24 situations, each with its sample and its expected runs |
-| `GET /seasons/:season/leaderboard` | club | Ranked batters, and then those who don't qualify, whose `rank` is null. Takes the filters below, and `team_id` |
-| `GET /seasons/:season/players/:id/splits/:by` | club | A player's total and its parts, by `ballpark`, `month` or `pitcher_hand`. Each part has the path of its `plays` |
-| `GET /seasons/:season/players/:id/plays` | club | A player's appearances, with their values. Takes the filters below |
+| `GET /seasons/:season/expectation` | club | The season's own table: the 24 situations, each with its sample and its expected runs |
+| `PUT /seasons/:season` | staff | Chooses the table that values the season, with `{"valued_by": 2025}` |
+| `GET /seasons/:season/leaderboard` | club | Ranked batters, and then those who don't qualify, whose `rank` is null. Takes `stage`, the filters below, and `team_id` |
+| `GET /seasons/:season/players/:id/splits/:by` | club | A player's total and its parts, by `ballpark`, `month` or `pitcher_hand`. Each part has the path of its `plays`. Takes `stage` |
+| `GET /seasons/:season/players/:id/plays` | club | A player's appearances, with their values. Takes `stage` and the filters below |
 | `GET /games/:id/plays` | club | All of a game's plays, with their values |
 | `GET /games/:id/innings/:inning/:half/plays/:number` | club | One play, with its value |
 | `GET /games/:id/innings/:inning/:half` | club | A half-inning as it was submitted |
 | `PUT /games/:id/innings/:inning/:half/plays/:number` | scorer | Adds the next play, or corrects an earlier one |
 | `PUT /games/:id/innings/:inning/:half` | scorer | Replaces a half-inning with `{"plays": […]}`. An empty list clears it |
-| `GET /games`, `GET /games/:id` | club | Games. The list takes `season` and `team_id` |
+| `GET /games`, `GET /games/:id` | club | Games. The list takes `season`, `stage` and `team_id` |
 | `POST /games`, `PUT` or `DELETE /games/:id` | scorer | Enters, corrects or removes a game. A doubleheader's second has `"number": 2` |
 | `GET /teams`, `/ballparks`, `/players`, `/players/:id` | club | Ids and names |
 | `POST /teams`, `PUT /teams/:id`, and the same for ballparks and players | staff | Adds or renames one |
 | `GET` or `POST /accounts`, `POST /accounts/:id/token` | staff | Lists or adds accounts, or issues a token, which ends the account's last one |
 
-- **Filters** are `ballpark_id=1`, `month=2026-04` and `pitcher_hand=left`, and can be combined. An empty one, as in `month=`, filters nothing. If a GET's query has a name that its route doesn't take, even with an empty value, it gets 400 with that name as the `field`. A split and the expectation table take none.
-- **Lists** have up to 200 `items`, or `limit`. If there's a `next`, pass it as `after`. If new plays have moved a batter onto or off the pages of a leaderboard that you've already read, the next one gets 409 `leaderboard_changed`, so start again.
+- **Filters** are `ballpark_id=1`, `month=2026-04` and `pitcher_hand=left`, and can be combined. An empty one, as in `month=`, filters nothing. If a GET's query has a name that its route doesn't take, even with an empty value, it gets 400 with that name as the `field`. A split takes only `stage`, and the expectation table takes nothing.
+- **`stage`** is `regular`, `postseason` or `exhibition`, and any other word gets 400. If it's missing or empty, a report is the regular season's, and the list of games has every stage.
+- **Lists** have up to 200 `items`, or `limit`, which can't be empty. If there's a `next`, pass it as `after`. If new plays have moved a batter onto or off the pages of a leaderboard that you've already read, the next one gets 409 `leaderboard_changed`, so start again.
 - **A play** is as in the example. `:half` is `top` or `bottom`, and `runners` is `empty`, `first`, `second`, `third`, `first_second`, `first_third`, `second_third` or `loaded`. It may have a `description`. For a steal, a wild pitch or another play that doesn't end the batter's turn, add `"kind": "running"`.
 - **A play that can't have happened** gets 422, with a `code` and the reason.
 - **Retries.** Of two writes to a play or a half-inning, the later stands, so a late retry can undo a correction. To prevent that, send each write with an `idempotency-key` header that's new, such as a UUID, and retry with the same account, key, path and body. If the write was saved in the last day, the retry gets the first reply and changes nothing. If it wasn't, the retry counts as the later write. A correction needs a key of its own, or it gets 409 `key_reused`.
@@ -71,6 +108,7 @@ Each takes a bearer token. A `club` reads, a `scorer` also keeps games and plays
 - A half-inning passes the check of its plays just when it hangs together: it starts with nobody out, each play starts where the last one ended, and nothing follows the third out. The batter and the runners are all accounted for, though any may be left out after the third out. Whoever ends up on a base can have got there without going backward. A running play changes the runners or the outs, and nobody bats against themselves.
 - The rows that are made for a half-inning have its plays, game, inning and half, and are numbered from 1. If it has no third out, they have no runs for the table to learn from. In a complete one, the runs that followed a play are its own and those of every later play.
 - Expected runs are their sample's average, to the nearest ten-thousandth, and zero after the third out. A play's value is its change in expected runs plus its runs.
+- Every value in a leaderboard's page, a split or a valued play is worked out from one table, and `valued_by` names the season that it was learned for. A play that isn't in a regular game has `feeds_table` false.
 - Each category of a split has just its own appearances, runs and `unvalued`, and the categories add up exactly to the total, which counts each appearance that it's given once.
 - A leaderboard is added up by the same code, so each line has just its own batter's appearances and runs, and the most games that any of their teams is in.
 - A player gets a rank just when they have 3.1 appearances a game, rounded, for every one of their teams. The rank is taken among the whole league, whichever team or page is shown. More runs always mean a better rank, and equal runs share one.
@@ -81,12 +119,15 @@ The proofs start from the rows that a query returned, and end at the records tha
 
 **Checked by the database at each commit,** whichever route or program writes:
 - The saved plays of a half-inning hang together, as above, and are numbered from 1 with no gaps.
-- A saved play has runs for the table just when its half-inning has a third out, and they're the runs that followed it.
+- A saved play has runs for the table just when its half-inning has a third out, and they're the runs that followed it. That's so in every stage, and the table's query leaves out the games that aren't regular.
+- A game's stage is one of the three.
 
-There are two exceptions. The first release accepted runners who went backward, and such a play stays until a scorer corrects it. And the database doesn't check words such as `top` or `first_third`, so if another program misspells one, the reports that read it get 500.
+There are two exceptions. The first release accepted runners who went backward, and such a play stays until a scorer corrects it. And the database doesn't check a play's words, such as `top` or `first_third`, so if another program misspells one, the reports that read it get 500.
 
 **Only tested:**
-- What the queries find: the table's samples, a player's appearances, the teams that they've batted for, the latest of those, and the games that have been played. So is what a handler passes from those to the proved code, which includes choosing an appearance's category and looking up its value, and putting a single play in its place. Two random seasons, with corrected games and plays, are compared with a plain model, and test/season.py checks the built server's answers.
+- What the queries find: the table's samples, a player's appearances, the teams that they've batted for, the latest of those, and the games that have been played. So is what a handler passes from those to the proved code, which includes choosing an appearance's category and looking up its value, and putting a single play in its place. Two random seasons, with corrected games and plays, stages and borrowed tables, are compared with a plain model, and test/season.py checks the built server's answers.
+- That a postseason or exhibition game changes no table and nothing in a regular season, and that each stage's reports count just its own games.
+- That the table which values a season is the one that staff chose, that an empty one is refused, and that the choice survives a restart. A report that's read during a switch is all of one table.
 - Which bases a name such as `first_third` stands for. Every play that can be written is compared with a model that moves one runner at a time, both in the service's check and in the database's.
 - That a token signs in its own account, that the second look refuses one that has ended, that each role can do only what's listed above, and that a token is never stored, logged or shown again.
 - That every GET but `/healthz` either uses a name in its query or refuses it. The test finds the routes by itself.
@@ -95,4 +136,4 @@ There are two exceptions. The first release accepted runners who went backward, 
 - That a play counts once through retries and races, and that two scorers who write at once neither contradict each other nor lose a play.
 - That a retry with its `idempotency-key` leaves a correction standing.
 
-slow/full_season.sh submits a major league's season, of 190,000 plays. On four cores that takes about 90 seconds, nearly half of it for the database's checks. A leaderboard of it takes under a second, and the other reports a third of a second or less.
+slow/full_season.sh submits a major league's season, of 190,000 plays, with a few exhibition and postseason games, and checks it under a borrowed table and its own. On four cores that takes about 100 seconds, nearly half of it for the database's checks. A leaderboard of it takes under a second, and the other reports a third of a second or less.

@@ -1584,9 +1584,9 @@ test "two random seasons, with stages and borrowed tables, agree with a plain mo
       }
     }
 
-    for year in [2026, 2027] {
-      for stage in model.stages { expect_season(scorer, edit rng, record.season(year, stage)) }
-    }
+    // Reading the reports takes most of the time, so each run reads one year's.
+    year = pick(edit rng, [2026, 2027])
+    for stage in model.stages { expect_season(scorer, edit rng, record.season(year, stage)) }
   })
 }
 

@@ -108,7 +108,7 @@ Each takes a bearer token. A `club` reads, a `scorer` also keeps games and plays
 - A half-inning passes the check of its plays just when it hangs together: it starts with nobody out, each play starts where the last one ended, and nothing follows the third out. The batter and the runners are all accounted for, though any may be left out after the third out. Whoever ends up on a base can have got there without going backward. A running play changes the runners or the outs, and nobody bats against themselves.
 - The rows that are made for a half-inning have its plays, game, inning and half, and are numbered from 1. If it has no third out, they have no runs for the table to learn from. In a complete one, the runs that followed a play are its own and those of every later play.
 - Expected runs are their sample's average, to the nearest ten-thousandth, and zero after the third out. A play's value is its change in expected runs plus its runs.
-- Every value in a leaderboard's page, a split or a valued play is worked out from one table, and `valued_by` names the season that it was learned for. A play that isn't in a regular game has `feeds_table` false.
+- A valued play's expected runs and value come from the table that its `valued_by` names, and a page of plays has one table. A leaderboard's page or a split looks up values in one table alone, the one that it names. A play that isn't in a regular game has `feeds_table` false.
 - Each category of a split has just its own appearances, runs and `unvalued`, and the categories add up exactly to the total, which counts each appearance that it's given once.
 - A leaderboard is added up by the same code, so each line has just its own batter's appearances and runs, and the most games that any of their teams is in.
 - A player gets a rank just when they have 3.1 appearances a game, rounded, for every one of their teams. The rank is taken among the whole league, whichever team or page is shown. More runs always mean a better rank, and equal runs share one.

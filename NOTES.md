@@ -1,7 +1,7 @@
 # Notes
 
 ## Open questions
-None.
+- Should a low `min_appearances` rank a batter who has too few appearances for their team's games? Its ticket says that "exactly that many is enough", but SPEC.md and rule 4 give such a batter no rank, and none of the ticket's cases has one. For now rule 4 stands, so a club can raise the bar but can't lower it.
 
 ## Rules that must always hold
 1. An inning that was cut short before the third out never feeds the expectation table.
@@ -14,6 +14,8 @@ None.
 8. Entering, correcting or removing a postseason or exhibition game or its plays never changes a table, or any value, total or rank of a regular season, unless the game becomes regular.
 9. Every value in a reply comes from the one table that its `valued_by` names. The expectation route values no play: it shows the season's own table, whichever its `valued_by` names.
 10. Only staff choose the table that values a season.
+11. A batter with fewer appearances on a board than its `min_appearances` never has a rank on it.
+12. `min_appearances` never changes who is listed, or anybody's appearances or runs.
 
 ## Other rules
 - A game's `stage` is `regular`, `postseason` or `exhibition`. A game that doesn't say, or that was saved before there were stages, is regular. A correction that leaves `stage` out keeps it, and one that changes it moves all of the game's plays at once. A null `stage` counts as left out. Any other word, in a game or a query, gets 400.
@@ -28,10 +30,12 @@ None.
 - A batter's `team_id`, on a line and as a filter, is the team that they last batted for in that season.
 - A GET's unknown name is reported after 401 and 403, but ahead of a bad value or a 404 for what its path names. Names are compared exactly, once they're decoded. An empty name, as in `?=1`, gets 400 with no `field`. Writes and `/healthz` ignore their query.
 - An empty `limit` gets 400, since it isn't a filter. Every other name that a route takes may be empty.
-- A filtered leaderboard ranks by the runs within the filter, but the whole season decides who qualifies, and the table is still the whole season's. A player with no appearance within the filter isn't listed.
+- A filtered leaderboard ranks by the runs within the filter, but the whole season decides who has enough appearances for their `team_games`, and the table is still the whole season's. A player with no appearance within the filter isn't listed.
+- A leaderboard's `min_appearances` is a second bar for a rank, which a line's `appearances` have to reach. They're those within the stage and the filters, valued or not. It's a whole number from 0 to 9999, and 0 is the same as leaving it out or empty.
+- `min_appearances` doesn't change a line's `required_appearances`, which is the bar for its `season_appearances`. Nor does `next` remember it, so each page's request has to repeat it, as with a filter.
 - `team_id` only hides a leaderboard's other lines, so its ranks are still the league's.
 - Each page of a list shows the record as it then is, so a leaderboard's earlier pages may have older runs and ranks, or another `valued_by`. In a list of games or plays, a game that's given a new date or number between pages can be missed or repeated.
-- Tied players share a rank, as in 1, 2, 2, 4, and are listed by id. Those with no rank are listed by their runs.
+- Tied players share a rank, as in 1, 2, 2, 4, and are listed by id. Those with no rank are listed by their runs, whichever bar they missed, and take no place from anybody else.
 - A table learns from one season's regular games, and a season is a calendar year. Plays in other games are checked and valued in the same way, and have `feeds_table` false.
 - Nobody gets the credit for a steal or a wild pitch. Such a play feeds the table as any other would, and has a value, but isn't an appearance.
 - A situation that the table has no plays for has no known worth. An appearance that starts or ends there is counted, adds no runs, and is reported as `unvalued`. That holds even for a grand slam, and it still helps its batter to qualify.

@@ -20,8 +20,14 @@ pub fn add_routes(edit router: http.Router<Bearer>) {
 }
 
 type PageSize = Int where 1 <= it <= 200
+type MinAppearances = Int where 0 <= it <= 9999
 
-data Wanted is http.Query { team_id: Int? = none, after: Bookmark? = none, limit: PageSize = 200 }
+data Wanted is http.Query {
+  min_appearances: MinAppearances? = none,
+  team_id: Int? = none,
+  after: Bookmark? = none,
+  limit: PageSize = 200,
+}
 
 data Leaderboard is Json { valued_by: Int, page: Flat<Page<Line>> }
 
@@ -50,7 +56,10 @@ fn show_leaderboard(
     load_outcomes(edit tx, season, stage, filter).map(outcome => outcome.valued(learned)),
     load_games_played(edit tx, season, stage),
   )
-  page = standings.page(league, wanted.team_id, wanted.after, wanted.limit) catch _ {
+  min_appearances = wanted.min_appearances else 0
+  page = standings.page(
+    league, min_appearances, wanted.team_id, wanted.after, wanted.limit,
+  ) catch _ {
     fail error.conflict("the order has changed, so start again", code: "leaderboard_changed")
   }
 

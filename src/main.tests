@@ -752,6 +752,50 @@ test "a player who bats in both halves of an inning belongs to the home team, wh
   })
 }
 
+test "a minimum of appearances doesn't rank a batter who has too few for their team's games" {
+  with_all_star_game(scorer => {
+    for least in 0..=3 {
+      expect board(scorer, "min_appearances={least}") == board(scorer)
+    }
+
+    expect board(scorer, "ballpark_id=2&min_appearances=2") == board(scorer, "ballpark_id=2")
+
+    // Those with no rank are listed by their runs, whichever bar they missed.
+    expect board(scorer, "min_appearances=4") == [
+      "1: player 1, -0.4286, team 1, 7 of 6 for 2",
+      "null: player 2, 3.0000, team 3, 3 of 6 for 2",
+      "null: player 3, -0.7143, team 3, 3 of 3 for 1",
+    ]
+  })
+}
+
+test "unvalued appearances count toward a minimum, and steals don't" {
+  with_game(scorer => {
+    steal = play(1, at(0, :first), at(0, :second), kind: :running)
+    cut_short = [home_run(1), home_run(1), play(1, at(0), at(0, :first)), steal]
+    submit(scorer, "/games/1/innings/1/top", cut_short)
+    expect leaders(scorer, "min_appearances=3", "unvalued") == "3"
+    expect leaders(scorer, "min_appearances=3", "rank") == "1"
+    expect leaders(scorer, "min_appearances=4", "rank") == "null"
+  })
+}
+
+test "a minimum of appearances is one whole number from 0 to 9999" {
+  with_all_star_game(scorer => {
+    expect leaders(scorer, "min_appearances=0", "rank") == "1 2 null"
+    expect leaders(scorer, "min_appearances=9999", "rank") == "null null null"
+    for bad in [
+      "-1", "10000", "99999999999999999999", "4.0", "1e1", "0x4", "%204", "4,5", "null",
+      "4&min_appearances=5",
+    ] {
+      expect_refused(
+        scorer.get("/seasons/2026/leaderboard?min_appearances={bad}"),
+        "min_appearances",
+      )
+    }
+  })
+}
+
 // ## Queries
 
 fn expect_refused(reply: Reply, name: Str) {
@@ -804,7 +848,7 @@ fn names_taken_by(pattern: Str) -> List<Text> {
     "/games" => paging + ["season", "stage", "team_id"]
     "/seasons/:season/players/:player_id/plays" => paging + filters
     "/seasons/:season/players/:player_id/splits/:by" => ["stage"]
-    "/seasons/:season/leaderboard" => paging + filters + ["team_id"]
+    "/seasons/:season/leaderboard" => paging + filters + ["min_appearances", "team_id"]
     else => []
   }
 }
@@ -819,6 +863,7 @@ const sample_queries: List<(Text, Text)> = [
   ("after", "x"),
   ("limit", "1"),
   ("ballpark_id", "2"),
+  ("min_appearances", "4"),
   ("month", "2026-05"),
   ("pitcher_hand", "left"),
   ("season", "2025"),

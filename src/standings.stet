@@ -33,7 +33,7 @@ pub fn gather(batters: [Batter], batches: [Batch<Int>], games: [Matchup]) -> Lis
 
   // Batting for a side that has played little never makes up for too few appearances with another.
   claim every standing in result {
-    qualifies(standing) == every team_id in standing.batter.team_ids {
+    has_enough_for_games(standing) == every team_id in standing.batter.team_ids {
       10 * standing.batter.season_appearances + 5 > 31 * games_of(team_id, games)
     }
   }
@@ -82,6 +82,7 @@ fn Standing.contender(self) -> Contender {
   Contender {
     season_appearances: @batter.season_appearances,
     team_games: @team_games,
+    appearances: @tally.appearances,
     runs: @tally.runs_above_expectation,
   }
 }
@@ -130,8 +131,14 @@ fn Bookmark.below(standings: [Standing]) -> Bookmark {
 pub data Reordered {}
 
 // Returns up to `limit` lines. `team_id` only hides lines, so the ranks are the whole league's.
-pub fn page(league: [Standing], team_id: Int?, after: Bookmark?, limit: Size) -> Page<Line> {
-  spec all = listed(league, team_id)
+pub fn page(
+  league: [Standing],
+  min_appearances: Int,
+  team_id: Int?,
+  after: Bookmark?,
+  limit: Size,
+) -> Page<Line> {
+  spec all = listed(league, min_appearances, team_id)
   spec skipped = after?.lines else 0
   claim fails == (after is some(mark) and mark != Bookmark.below(all.first_items(skipped)))
   claim if succeeds { result.items.size == min(limit, all.size - skipped) }
@@ -145,7 +152,7 @@ pub fn page(league: [Standing], team_id: Int?, after: Bookmark?, limit: Size) ->
   }
 
   claim if succeeds {
-    every at, line in result.items { shows(line, all[skipped + at], league) }
+    every at, line in result.items { shows(line, all[skipped + at], league, min_appearances) }
   }
 
   // Going down the page, a rank never gets better, and nobody who has one follows anyone who
@@ -158,38 +165,44 @@ pub fn page(league: [Standing], team_id: Int?, after: Bookmark?, limit: Size) ->
     }
   }
 
-  shown = listed(league, team_id)
+  shown = listed(league, min_appearances, team_id)
   start = after?.lines else 0
   if after is some(mark) and mark != Bookmark.below(shown.first_items(start)) { fail Reordered {} }
 
   field = league.map(standing => standing.contender())
   end = min(start + limit, shown.size)
   Page {
-    items: shown[start..end].map(standing => standing.line(field)),
+    items: shown[start..end].map(standing => standing.line(field, min_appearances)),
     next: if end < shown.size { Bookmark.below(shown[..end]).text() } else { none },
   }
 }
 
 // Every page is a part of this one list.
-fn listed(league: [Standing], team_id: Int?) -> List<Standing> {
+fn listed(league: [Standing], min_appearances: Int, team_id: Int?) -> List<Standing> {
   claim is_permutation(result, league.filter(standing => is_on(team_id, standing)))
   claim every below in 0..result.size {
-    every above in 0..below { may_precede(result[above], result[below]) }
+    every above in 0..below { may_precede(result[above], result[below], min_appearances) }
   }
 
   league
     .filter(standing => team_id is none or team_id == standing.batter.team_id)
     .sorted_by(standing => {
       contender = standing.contender()
-      (not contender.is_qualified(), -contender.runs.units, standing.batter.player_id)
+      (
+        not contender.is_qualified(min_appearances),
+        -contender.runs.units,
+        standing.batter.player_id,
+      )
     })
 }
 
-fn Standing.line(self, field: [Contender]) -> Line {
-  claim (result.rank is not none) == (result.season_appearances >= result.required_appearances)
+fn Standing.line(self, field: [Contender], min_appearances: Int) -> Line {
+  claim (result.rank is not none)
+    == (result.season_appearances >= result.required_appearances
+      and result.tally.value.appearances >= min_appearances)
 
   Line {
-    rank: @contender().rank_among(field),
+    rank: @contender().rank_among(field, min_appearances),
     player_id: @batter.player_id,
     name: @batter.name,
     team_id: @batter.team_id,
@@ -206,17 +219,23 @@ spec fn is_on(team_id: Int?, standing: Standing) -> Bool {
   if team_id is some(id) { standing.batter.team_id == id } else { true }
 }
 
-spec fn qualifies(standing: Standing) -> Bool {
+spec fn has_enough_for_games(standing: Standing) -> Bool {
   10 * standing.batter.season_appearances + 5 > 31 * standing.team_games
+}
+
+spec fn qualifies(standing: Standing, min_appearances: Int) -> Bool {
+  has_enough_for_games(standing) and standing.tally.appearances >= min_appearances
 }
 
 spec fn units_of(standing: Standing) -> Int { standing.tally.runs_above_expectation.units }
 
-spec fn rank_in(league: [Standing], standing: Standing) -> Int {
-  1 + league.count(other => qualifies(other) and units_of(other) > units_of(standing))
+spec fn rank_in(league: [Standing], standing: Standing, min_appearances: Int) -> Int {
+  1 + league.count(
+    other => qualifies(other, min_appearances) and units_of(other) > units_of(standing)
+  )
 }
 
-spec fn shows(line: Line, standing: Standing, league: [Standing]) -> Bool {
+spec fn shows(line: Line, standing: Standing, league: [Standing], min_appearances: Int) -> Bool {
   line.player_id == standing.batter.player_id
     and line.name == standing.batter.name
     and line.team_id == standing.batter.team_id
@@ -224,14 +243,17 @@ spec fn shows(line: Line, standing: Standing, league: [Standing]) -> Bool {
     and line.season_appearances == standing.batter.season_appearances
     and line.team_games == standing.team_games
     and if line.rank is some(rank) {
-      qualifies(standing) and rank == rank_in(league, standing)
+      qualifies(standing, min_appearances) and rank == rank_in(league, standing, min_appearances)
     } else {
-      not qualifies(standing)
+      not qualifies(standing, min_appearances)
     }
 }
 
-spec fn may_precede(above: Standing, below: Standing) -> Bool {
-  if qualifies(above) != qualifies(below) { return qualifies(above) }
+spec fn may_precede(above: Standing, below: Standing, min_appearances: Int) -> Bool {
+  if qualifies(above, min_appearances) != qualifies(below, min_appearances) {
+    return qualifies(above, min_appearances)
+  }
+
   if units_of(above) != units_of(below) { return units_of(above) > units_of(below) }
   above.batter.player_id <= below.batter.player_id
 }

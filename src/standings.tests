@@ -7,7 +7,7 @@ fn batter(player_id: Int, team_id: Int, season_appearances: Size) -> Batter {
 fn worth(player_id: Int, runs: Runs) -> Batch<Int> { Batch { category: player_id, value: runs } }
 
 // Team 1 has played twice, so its players need six appearances, and team 2's need three. Player 6
-// has none in the category that's being shown.
+// has none in the category that's being shown, player 3 has two, and the others have one.
 fn league() -> List<Standing> {
   gather(
     [
@@ -24,19 +24,24 @@ fn league() -> List<Standing> {
 }
 
 // Returns each line's rank and player, as in "1:5", and then the lines before the next page.
-fn summary(team_id: Int?, skipped: Size, limit: Size) -> Text {
-  shown = page(league(), team_id, Bookmark.below(listed(league(), team_id)[..skipped]), limit)
+fn summary(min_appearances: Int, team_id: Int?, skipped: Size, limit: Size) -> Text {
+  after = Bookmark.below(listed(league(), min_appearances, team_id)[..skipped])
+  shown = page(league(), min_appearances, team_id, after, limit)
   lines = shown.items.map(line => "{line.rank.map(rank => "{rank}") else "-"}:{line.player_id}")
   next = shown.next.map(text => Bookmark.read(text) else panic("`next` is a bookmark"))
   (lines + [next.map(mark => "{mark.lines}") else "end"]).join(" ")
 }
 
 test summary {
-  none, 0, 5 => "1:5 2:2 2:3 4:1 -:4 end"
-  none, 0, 2 => "1:5 2:2 2"
-  none, 2, 2 => "2:3 4:1 4"
-  none, 5, 2 => "end"
-  1, 0, 5    => "2:3 4:1 -:4 end"
-  1, 1, 1    => "4:1 2"
-  3, 0, 5    => "end"
+  0, none, 0, 5 => "1:5 2:2 2:3 4:1 -:4 end"
+  0, none, 0, 2 => "1:5 2:2 2"
+  0, none, 2, 2 => "2:3 4:1 4"
+  0, none, 5, 2 => "end"
+  0, 1, 0, 5    => "2:3 4:1 -:4 end"
+  0, 1, 1, 1    => "4:1 2"
+  0, 3, 0, 5    => "end"
+  1, none, 0, 5 => "1:5 2:2 2:3 4:1 -:4 end"
+  2, none, 0, 5 => "1:3 -:4 -:5 -:2 -:1 end"
+  2, 1, 1, 1    => "-:4 2"
+  3, none, 0, 5 => "-:4 -:5 -:2 -:3 -:1 end"
 }

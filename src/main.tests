@@ -1386,6 +1386,136 @@ test "a league goes from one spring's exhibitions, through the postseason, to th
   })
 }
 
+// ## A club's own minimum
+
+const dee = 4
+
+// A whole half-inning by one batter, to whom player 5 pitches.
+fn turn(batter: Int, home_runs: Size) -> List<Play> {
+  plays = List.filled(home_runs, home_run(batter)) + three_outs(batter)
+  plays.map(one => Play { ..one, pitcher_id: 5 })
+}
+
+// Enters a game, in which the Owls have one turn in each inning.
+fn enter_turns(scorer: TestClient, body: Str, turns: [List<Play>]) {
+  id = scorer.post("/games", body).int_at("id")
+  for index, plays in turns { submit(scorer, "/games/{id}/innings/{index + 1}/top", plays) }
+}
+
+fn with_turns_at_two_ballparks(scene: fn(TestClient)) {
+  with_server(() => {
+    for name in ["Owls", "Elks"] { _ = admin().post("/teams", named(name)) }
+    for name in ["North", "South"] { _ = admin().post("/ballparks", named(name)) }
+    for name in ["Ada", "Bo", "Cy", "Dee", "Eli"] { _ = admin().post("/players", named(name)) }
+    scorer = add_account("scorer", :scorer)
+
+    at_north = [turn(ada, 1), turn(ada, 0), turn(bo, 2), turn(cy, 1)]
+    enter_turns(scorer, owls_at_elks("2026-04-01", 1), at_north)
+    submit(scorer, "/games/1/innings/1/bottom", turn(dee, 1))
+    submit(scorer, "/games/1/innings/2/bottom", turn(dee, 0))
+    enter_turns(scorer, owls_at_elks("2026-05-01", 2), [turn(bo, 0), turn(cy, 1)])
+    scene(scorer)
+  })
+}
+
+// Returns each line's rank, batter, runs and appearances, as in "1: Bo, 1.5000 in 5".
+fn lines_for(client: TestClient, query: Str) -> List<Text> {
+  json.parse(client.get("/seasons/2026/leaderboard?{query}").body).at("items").items().map(line => {
+    result = "{line.at("runs_above_expectation").json()} in {line.at("appearances").int()}"
+    "{line.at("rank").json()}: {line.at("name").text()}, {result}"
+  })
+}
+
+test "a minimum that's empty, or that everyone just reaches, changes nothing" {
+  with_turns_at_two_ballparks(scorer => {
+    for minimum in ["", "&min_appearances=", "&min_appearances=4"] {
+      expect lines_for(scorer, "ballpark_id=1{minimum}") == [
+        "1: Bo, 1.5000 in 5",
+        "2: Cy, 0.5000 in 4",
+        "3: Ada, 0.0000 in 7",
+        "3: Dee, 0.0000 in 7",
+      ]
+    }
+  })
+}
+
+test "a batter who falls short of the minimum comes last, and takes nobody's place" {
+  with_turns_at_two_ballparks(scorer => {
+    expect lines_for(scorer, "ballpark_id=1&min_appearances=5") == [
+      "1: Bo, 1.5000 in 5",
+      "2: Ada, 0.0000 in 7",
+      "2: Dee, 0.0000 in 7",
+      "null: Cy, 0.5000 in 4",
+    ]
+    expect lines_for(scorer, "ballpark_id=1&min_appearances=5&team_id=2") == ["2: Dee, 0.0000 in 7"]
+  })
+}
+
+test "a leaderboard with a minimum has pages" {
+  with_turns_at_two_ballparks(scorer => {
+    first = "ballpark_id=1&min_appearances=6&limit=3"
+    expect lines_for(scorer, first)
+      == ["1: Ada, 0.0000 in 7", "1: Dee, 0.0000 in 7", "null: Bo, 1.5000 in 5"]
+
+    next = scorer.get("/seasons/2026/leaderboard?{first}").text_at("next")
+    expect lines_for(scorer, "{first}&after={next}") == ["null: Cy, 0.5000 in 4"]
+    last = scorer.get("/seasons/2026/leaderboard?{first}&after={next}")
+    expect json.parse(last.body).at("next").opt_text() is none
+
+    // Without the minimum, the page would repeat Dee and skip Cy.
+    expect scorer.get("/seasons/2026/leaderboard?ballpark_id=1&after={next}").status() == 409
+  })
+}
+
+test "a minimum needs no filter, may leave nobody with a rank, and lasts for one request" {
+  with_turns_at_two_ballparks(scorer => {
+    for (query, ranks) in [
+      ("min_appearances=8", "1 1 null null"),
+      ("min_appearances=9", "null null null null"),
+      ("", "1 1 3 3"),
+    ] {
+      expect scorer.get("/seasons/2026/leaderboard?{query}").status() == 200
+      expect leaders(scorer, query, "rank") == ranks
+      expect leaders(scorer, query, "player_id") == "{bo} {cy} {ada} {dee}"
+      expect leaders(scorer, query, "runs_above_expectation") == "1.0000 1.0000 0.0000 0.0000"
+      expect leaders(scorer, query, "appearances") == "8 8 7 7"
+    }
+  })
+}
+
+test "a minimum counts within the stage and every filter, and follows a corrected game" {
+  with_turns_at_two_ballparks(scorer => {
+    enter_turns(scorer, owls_at_elks("2026-10-01", 1, "postseason"), [turn(ada, 0), turn(bo, 1)])
+    expect lines_for(scorer, "stage=postseason&min_appearances=4")
+      == ["1: Bo, 0.5000 in 4", "null: Ada, -0.5000 in 3"]
+
+    expect scorer.put("/games/2", owls_at_elks("2026-05-01", 1)).status() == 200
+    expect lines_for(scorer, "ballpark_id=1&min_appearances=6")
+      == ["1: Bo, 1.0000 in 8", "1: Cy, 1.0000 in 8", "3: Ada, 0.0000 in 7", "3: Dee, 0.0000 in 7"]
+    expect lines_for(scorer, "ballpark_id=1&min_appearances=6&month=2026-04") == [
+      "1: Ada, 0.0000 in 7",
+      "1: Dee, 0.0000 in 7",
+      "null: Bo, 1.5000 in 5",
+      "null: Cy, 0.5000 in 4",
+    ]
+  })
+}
+
+test "a bad minimum is refused, and so is one that's sent to another route" {
+  with_turns_at_two_ballparks(scorer => {
+    for path in [
+      "/seasons/2026/leaderboard?min_appearances=-1",
+      "/seasons/2026/leaderboard?min_appearances=2.5",
+      "/seasons/2026/leaderboard?min_appearances=many",
+      "/seasons/2026/leaderboard?min_appearances=10000",
+      "/seasons/2026/players/1/splits/month?min_appearances=5",
+      "/seasons/2026/players/1/plays?min_appearances=5",
+    ] {
+      expect_refused(scorer.get(path), "min_appearances")
+    }
+  })
+}
+
 // ## Random seasons
 
 fn runs_json(units: Int?) -> Text {

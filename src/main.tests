@@ -1560,9 +1560,16 @@ fn query_for(season: Season, filters: [Text]) -> Text {
   (stage + filters).join("&")
 }
 
-fn expect_leaderboard(client: TestClient, season: Season, filters: [Text], team: Int) {
-  leaders = season.leaders(filters)
-  path = "/seasons/{season.year}/leaderboard?{query_for(season, filters)}"
+fn expect_leaderboard(
+  client: TestClient,
+  season: Season,
+  filters: [Text],
+  team: Int,
+  minimum: Int? = none,
+) {
+  leaders = season.leaders(filters, minimum)
+  bar = minimum.map(least => "&min_appearances={least}") else ""
+  path = "/seasons/{season.year}/leaderboard?{query_for(season, filters)}{bar}"
   expect all_items(client, path, 3) == leaders.map(line_json)
   expect all_items(client, "{path}&team_id={team}", 1)
     == leaders.filter(leader => leader.team == team).map(line_json)
@@ -1699,12 +1706,16 @@ fn expect_season(client: TestClient, edit rng: Rng, season: Season) {
   }
 
   filters = pick(edit rng, combinations)
+  own = trips.filter(trip => trip.batter == chosen.batter and trip.passes(filters))
   expect_plays(
     client,
     season,
     "/seasons/{season.year}/players/{chosen.batter}/plays?{query_for(season, filters)}",
-    trips.filter(trip => trip.batter == chosen.batter and trip.passes(filters)),
+    own,
   )
+
+  // That trip's batter either just reaches the minimum or just misses it.
+  expect_leaderboard(client, season, filters, chosen.team, own.size + rng.below(2))
 
   for by in ["ballpark", "month", "pitcher_hand"] {
     expect_split(client, season, 1 + rng.below(4), by)

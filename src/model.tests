@@ -168,8 +168,12 @@ pub data Leader {
   rank: Int? = none,
 }
 
+fn Leader.falls_short(self, minimum: Int?) -> Bool {
+  @season_trips < @needed or (minimum is some(least) and @shown.size < least)
+}
+
 // Each filter is a query, as in "month=2026-04".
-pub fn Season.leaders(self, filters: [Text]) -> List<Leader> {
+pub fn Season.leaders(self, filters: [Text], minimum: Int? = none) -> List<Leader> {
   var leaders = List<Leader>()
   for batter, own in @trips().group_by(trip => trip.batter) {
     team = own[own.size - 1].team
@@ -180,9 +184,9 @@ pub fn Season.leaders(self, filters: [Text]) -> List<Leader> {
   }
 
   leaders.retain(leader => not leader.shown.is_empty())
-  leaders.sort_by(one => (one.season_trips < one.needed, -runs_of(one.shown), one.batter))
+  leaders.sort_by(one => (one.falls_short(minimum), -runs_of(one.shown), one.batter))
   for at in 0..leaders.size {
-    if leaders[at].season_trips < leaders[at].needed { break }
+    if leaders[at].falls_short(minimum) { break }
     is_tied = at > 0 and runs_of(leaders[at].shown) == runs_of(leaders[at - 1].shown)
     leaders[at].rank = if is_tied { leaders[at - 1].rank } else { at + 1 }
   }

@@ -49,6 +49,13 @@ fn show_leaderboard(
     any seasons.valuing_table returned used { result.valued_by == used.season }
   }
 
+  // Nobody who has fewer appearances than the reader asked for is shown with a rank.
+  claim if succeeds and wanted.min_appearances is some(least) {
+    every line in result.page.value.items {
+      if line.tally.value.appearances < least { line.rank is none }
+    }
+  }
+
   stage = asked.or_regular()
   learned = seasons.valuing_table(edit tx, season)
   league = standings.gather(

@@ -196,6 +196,11 @@ fn listed(league: [Standing], min_appearances: Int, team_id: Int?) -> List<Stand
     })
 }
 
+// A minimum never changes who is listed, or anybody's appearances or runs.
+pub proof fn minimum_only_reorders(league: [Standing], team_id: Int?, one: Int, other: Int) {
+  claim is_permutation(listed(league, one, team_id), listed(league, other, team_id))
+}
+
 fn Standing.line(self, field: [Contender], min_appearances: Int) -> Line {
   claim (result.rank is not none)
     == (result.season_appearances >= result.required_appearances

@@ -2,7 +2,7 @@
 """Has several scorers submit a year's games to the built server at once, checks what it makes of
 them, and then sends the largest request that it allows. The argument is the regular season's days."""
 import collections, concurrent.futures, datetime, decimal, http.client, json, os, random
-import secrets, subprocess, sys, time
+import secrets, statistics, subprocess, sys, time
 
 DAYS = int(sys.argv[1]) if len(sys.argv) > 1 else 4
 TEAMS, LINEUP = 30, 15
@@ -110,6 +110,19 @@ def check_table(season, halves):
     return worth | {(3, runners): 0 for runners in RUNNERS.values()}
 
 
+def check_board(query, appearances, runs, qualified):
+    """Returns the lines."""
+    board = all_items(f"/seasons/2026/leaderboard?{query}")
+    assert sorted(line["player_id"] for line in board) == sorted(appearances)
+    for line in board:
+        player = line["player_id"]
+        rank = 1 + sum(runs[other] > runs[player] for other in qualified)
+        assert line["appearances"] == appearances[player], line
+        assert line["runs_above_expectation"] == runs[player], line
+        assert line["rank"] == (rank if player in qualified else None), line
+    return board
+
+
 def check_reports(stage, days, halves, worth):
     appearances, runs = collections.Counter(), collections.Counter()
     for play in (play for plays in halves for play in plays):
@@ -118,16 +131,12 @@ def check_reports(stage, days, halves, worth):
         if before is not None and after is not None:
             runs[play["batter_id"]] += after - before + play["runs"]
 
-    board = all_items(f"/seasons/2026/leaderboard?stage={stage}")
-    assert sorted(line["player_id"] for line in board) == sorted(appearances)
     qualified = [player for player in appearances if appearances[player] >= int(3.1 * days + 0.5)]
+    board = check_board(f"stage={stage}", appearances, runs, qualified)
     assert 0 < len(qualified) < len(board)
-    for line in board:
-        player = line["player_id"]
-        rank = 1 + sum(runs[other] > runs[player] for other in qualified)
-        assert line["appearances"] == appearances[player], line
-        assert line["runs_above_expectation"] == runs[player], line
-        assert line["rank"] == (rank if player in qualified else None), line
+    for least in [1, statistics.median_high(appearances[player] for player in qualified), 9999]:
+        ranked = [player for player in qualified if appearances[player] >= least]
+        check_board(f"stage={stage}&min_appearances={least}", appearances, runs, ranked)
 
     leader = board[0]["player_id"]
     for by in ["ballpark", "month", "pitcher_hand"]:

@@ -38,6 +38,11 @@ In another shell with the same `ADMIN_TOKEN`, enter a home run and three outs, a
     api /accounts --json '{"name": "Owls front office", "role": "club"}'
     api /accounts/2/token -X POST
 
+To keep a few lucky swings off the top of a leaderboard, say how many appearances a rank takes. Ada has four at North Field, so the first of these ranks her, and the second lists her with a null `rank`:
+
+    api '/seasons/2026/leaderboard?ballpark_id=1&min_appearances=4'
+    api '/seasons/2026/leaderboard?ballpark_id=1&min_appearances=100'
+
 ## A year, for staff
 
 A game's `stage` is `exhibition`, `regular` or `postseason`. Only regular games feed a table, so the others can't change the official figures. Each stage has its own leaderboard, splits and plays, and one table values all three. This goes on from the example above, into 2027.
@@ -81,7 +86,7 @@ Each takes a bearer token. A `club` reads, a `scorer` also keeps games and plays
 |-|-|-|
 | `GET /seasons/:season/expectation` | club | The season's own table: the 24 situations, each with its sample and its expected runs |
 | `PUT /seasons/:season` | staff | Chooses the table that values the season, with `{"valued_by": 2025}` |
-| `GET /seasons/:season/leaderboard` | club | Ranked batters, and then those who don't qualify, whose `rank` is null. Takes `stage`, the filters below, and `team_id` |
+| `GET /seasons/:season/leaderboard` | club | Ranked batters, and then those who don't qualify, whose `rank` is null. Takes `stage`, the filters below, `team_id` and `min_appearances` |
 | `GET /seasons/:season/players/:id/splits/:by` | club | A player's total and its parts, by `ballpark`, `month` or `pitcher_hand`. Each part has the path of its `plays`. Takes `stage` |
 | `GET /seasons/:season/players/:id/plays` | club | A player's appearances, with their values. Takes `stage` and the filters below |
 | `GET /games/:id/plays` | club | All of a game's plays, with their values |
@@ -97,6 +102,7 @@ Each takes a bearer token. A `club` reads, a `scorer` also keeps games and plays
 
 - **Filters** are `ballpark_id=1`, `month=2026-04` and `pitcher_hand=left`, and can be combined. An empty one, as in `month=`, filters nothing. If a GET's query has a name that its route doesn't take, even with an empty value, it gets 400 with that name as the `field`. A split takes only `stage`, and the expectation table takes nothing.
 - **`stage`** is `regular`, `postseason` or `exhibition`, and any other word gets 400. If it's missing or empty, a report is the regular season's, and the list of games has every stage.
+- **`min_appearances`** is how many `appearances` a batter needs for a rank, within the leaderboard's stage and filters. It's a whole number from 0 to 9999, and asks for nothing if it's missing or empty. A batter still needs their `required_appearances` in the season too, so it can only raise the bar. Those who fall short are listed with the unranked, and take nobody's place. Send it with every page.
 - **Lists** have up to 200 `items`, or `limit`, which can't be empty. If there's a `next`, pass it as `after`. If new plays have moved a batter onto or off the pages of a leaderboard that you've already read, the next one gets 409 `leaderboard_changed`, so start again.
 - **A play** is as in the example. `:half` is `top` or `bottom`, and `runners` is `empty`, `first`, `second`, `third`, `first_second`, `first_third`, `second_third` or `loaded`. It may have a `description`. For a steal, a wild pitch or another play that doesn't end the batter's turn, add `"kind": "running"`.
 - **A play that can't have happened** gets 422, with a `code` and the reason.
@@ -111,7 +117,8 @@ Each takes a bearer token. A `club` reads, a `scorer` also keeps games and plays
 - A valued play's expected runs and value come from the table that its `valued_by` names, and a page of plays has one table. A leaderboard's page or a split looks up values in one table alone, the one that it names. A play that isn't in a regular game has `feeds_table` false.
 - Each category of a split has just its own appearances, runs and `unvalued`, and the categories add up exactly to the total, which counts each appearance that it's given once.
 - A leaderboard is added up by the same code, so each line has just its own batter's appearances and runs, and the most games that any of their teams is in.
-- A player gets a rank just when they have 3.1 appearances a game, rounded, for every one of their teams. The rank is taken among the whole league, whichever team or page is shown. More runs always mean a better rank, and equal runs share one.
+- A player gets a rank just when they have 3.1 appearances a game, rounded, for every one of their teams, and their line has at least `min_appearances`. The rank is taken among all in the league who have one, whichever team or page is shown. More runs always mean a better rank, and equal runs share one.
+- Whatever `min_appearances` a request gives, no line of its reply has fewer appearances and a rank. Given the same batters and totals, every minimum lists the same ones, with the same appearances and runs.
 - A leaderboard's lines come in order of rank, and then those with no rank. While the record doesn't change, its pages are consecutive parts of one list, which has each of its batters once.
 - Every route but `GET /healthz` asks for a token. Each write looks its token up again, in the transaction that saves it.
 
@@ -126,6 +133,7 @@ There are two exceptions. The first release accepted runners who went backward, 
 
 **Only tested:**
 - What the queries find: the table's samples, a player's appearances, the teams that they've batted for, the latest of those, and the games that have been played. So is what a handler passes from those to the proved code, which includes choosing an appearance's category and looking up its value, and putting a single play in its place. Two random seasons, with corrected games and plays, stages and borrowed tables, are compared with a plain model, and test/season.py checks the built server's answers.
+- That `min_appearances` is read from the query and refused if it's out of range, that the queries find the same rows whatever it is, and that the bar used is no higher than the one that was asked for. The random seasons try it at and just above a batter's appearances.
 - That a postseason or exhibition game changes no table and nothing in a regular season, and that each stage's reports count just its own games.
 - That the table which values a season is the one that staff chose, that an empty one is refused, and that the choice survives a restart. A report that's read during a switch is all of one table.
 - Which bases a name such as `first_third` stands for. Every play that can be written is compared with a model that moves one runner at a time, both in the service's check and in the database's.

@@ -111,32 +111,39 @@ Each takes a bearer token. A `club` reads, a `scorer` also keeps games and plays
 ## What's proved, and what's only tested
 
 **Proved,** for every input on which the calculation finishes:
-- A half-inning passes the check of its plays just when it hangs together: it starts with nobody out, each play starts where the last one ended, and nothing follows the third out. The batter and the runners are all accounted for, though any may be left out after the third out. Whoever ends up on a base can have got there without going backward. A running play changes the runners or the outs, and nobody bats against themselves.
-- The rows that are made for a half-inning have its plays, game, inning and half, and are numbered from 1. If it has no third out, they have no runs for the table to learn from. In a complete one, the runs that followed a play are its own and those of every later play.
-- Expected runs are their sample's average, to the nearest ten-thousandth, and zero after the third out. A play's value is its change in expected runs plus its runs.
-- A valued play's expected runs and value come from the table that its `valued_by` names, and a page of plays has one table. A leaderboard's page or a split looks up values in one table alone, the one that it names. A play that isn't in a regular game has `feeds_table` false.
-- Each category of a split has just its own appearances, runs and `unvalued`, and the categories add up exactly to the total, which counts each appearance that it's given once.
-- A leaderboard is added up by the same code, so each line has just its own batter's appearances and runs, and the most games that any of their teams is in.
-- A player gets a rank just when they have 3.1 appearances a game, rounded, for every one of their teams, and their line has at least `min_appearances`. The rank is taken among all in the league who have one, whichever team or page is shown. More runs always mean a better rank, and equal runs share one.
-- Whatever `min_appearances` a request gives, no line of its reply has fewer appearances and a rank. Given the same batters and totals, every minimum lists the same ones, with the same appearances and runs.
-- A leaderboard's lines come in order of rank, and then those with no rank. While the record doesn't change, its pages are consecutive parts of one list, which has each of its batters once.
-- Every route but `GET /healthz` asks for a token. Each write looks its token up again, in the transaction that saves it.
+- **Which plays are accepted.** A half-inning passes the check of its plays just when all of this holds:
+  - It starts with nobody out, each play starts where the last one ended, and nothing follows the third out.
+  - The batter and each runner end up on base, out or home, though any may be left out after the third out.
+  - Whoever ends up on a base can have got there without going backward.
+  - A running play changes the runners or the outs, and nobody bats against themselves.
+- **What's saved.** The rows that are made for a half-inning have its plays, game, inning and half, and are numbered from 1.
+- **Innings cut short.** If there's no third out, no play is given runs for the table to learn from. Otherwise each is given its own runs and those of every later play. That the table then leaves out the plays with none is only tested.
+- **Values.** Expected runs are their sample's average, to the nearest ten-thousandth, and zero after the third out. A play's value is its change in expected runs plus its runs. It has no value if the table lacks either situation.
+- **One table for each reply.** A play, a page of plays, a split or a leaderboard's page takes values from one table alone, the one that its `valued_by` names. A play that isn't in a regular game has `feeds_table` false.
+- **Splits.** Each category has just its own appearances, runs and `unvalued`. The categories add up exactly to the total, which counts each appearance once.
+- **A leaderboard's lines.** Each has just its own batter's appearances and runs. Its `team_games` is the most games that any of that batter's teams has played.
+- **Who has a rank.** A batter has one just when they meet two bars. Their `season_appearances` come to 3.1 for each of their `team_games`, rounded, and their `appearances` reach `min_appearances`.
+- **Which rank.** It's taken among all in the league who have one, whichever team or page is shown. More runs always mean a better rank, and equal runs share one.
+- **`min_appearances`.** No line of a reply has a rank with fewer appearances than its request asked for. Given the same batters and totals, every minimum lists the same ones, with the same appearances and runs.
+- **A leaderboard's pages.** Lines come in order of rank, and then those with no rank. While the record and the rest of the query stay the same, the pages are consecutive parts of one list, which has each batter once. That passing `next` as `after` leads to the following page is only tested.
+- **Tokens.** Every route but `GET /healthz` asks for one. Each write calls the check of its token again, in the transaction that saves it. What that check accepts is only tested.
 
-The proofs start from the rows that a query returned, and end at the records that a reply or an insert is made from. They say nothing of what SQL does.
+The proofs cover the calculations, and most of the way to and from them is only tested: reading a request, finding and saving rows with SQL, handing those to a calculation, and copying its answer into the reply. So, for example, a split is proved to add up the appearances that it's given. That those are all of the player's, each with the right value, and that the reply shows the sums, is tested.
 
 **Checked by the database at each commit,** whichever route or program writes:
 - The saved plays of a half-inning hang together, as above, and are numbered from 1 with no gaps.
 - A saved play has runs for the table just when its half-inning has a third out, and they're the runs that followed it. That's so in every stage, and the table's query leaves out the games that aren't regular.
 - A game's stage is one of the three.
 
-There are two exceptions. The first release accepted runners who went backward, and such a play stays until a scorer corrects it. And the database doesn't check a play's words, such as `top` or `first_third`, so if another program misspells one, the reports that read it get 500.
+There are two exceptions. The first release accepted runners who went backward, and such a play stays until a scorer corrects it. And the database doesn't check a play's words, such as `top` or `first_third`. If another program misspells one, some reports get 500, and others give a wrong answer with no warning, such as a leaderboard that leaves the play out or has its batter on the other team.
 
 **Only tested:**
-- What the queries find: the table's samples, a player's appearances, the teams that they've batted for, the latest of those, and the games that have been played. So is what a handler passes from those to the proved code, which includes choosing an appearance's category and looking up its value, and putting a single play in its place. Two random seasons, with corrected games and plays, stages and borrowed tables, are compared with a plain model, and test/season.py checks the built server's answers.
+- What the queries find: the table's samples, a player's appearances, the teams that they've batted for, the latest of those, and the games that have been played.
+- The way to and from the proved code. That includes saving a play in the place that its path names, choosing an appearance's category, looking up its value, and showing the table, a split's sums and a leaderboard's pages. For this and the queries, two random seasons, with corrected games and plays, stages and borrowed tables, are compared with a plain model, and test/season.py checks the built server's answers.
 - That `min_appearances` is read from the query and refused if it's out of range, that the queries find the same rows whatever it is, and that the bar used is no higher than the one that was asked for. The random seasons try it at and just above a batter's appearances.
 - That a postseason or exhibition game changes no table and nothing in a regular season, and that each stage's reports count just its own games.
 - That the table which values a season is the one that staff chose, that an empty one is refused, and that the choice survives a restart. A report that's read during a switch is all of one table.
-- Which bases a name such as `first_third` stands for. Every play that can be written is compared with a model that moves one runner at a time, both in the service's check and in the database's.
+- Which bases a name such as `first_third` stands for, and how many runners that is. Every play that can be written is compared with a model that moves one runner at a time, both in the service's check and in the database's.
 - That a token signs in its own account, that the second look refuses one that has ended, that each role can do only what's listed above, and that a token is never stored, logged or shown again.
 - That every GET but `/healthz` either uses a name in its query or refuses it. The test finds the routes by itself.
 - That no two teams or ballparks share a name, even if it's typed differently or sent twice at once.

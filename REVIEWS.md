@@ -1,5 +1,34 @@
 # Reviews
 
+## 2027-01-07, at 9e51b65
+
+**No bug was found.** This review looked where the one below didn't.
+
+### For the owner to decide
+Each of these was seen, and could hurt a user. None is in the list below, which still stands.
+
+1. **A caught stealing that ends an inning is charged to the batter if `kind` is left out.** Send a `running` play from two outs and `first` to three outs and `empty`. Then correct it to add a `description`, without `kind`. That gets 200, and the batter now has an appearance. With nobody out, the same slip gets 422.
+2. **Restoring a backup brings back tokens that were ended.** Take a `pg_dump`, replace a scorer's token, and restore. The ended token can write again, and its replacement gets 401. README.md says nothing of backups. The step in `stet doc SQL-OPERATIONS.backups` doesn't help, since this database has no `st_origin`.
+3. **Ending a member of staff's token doesn't end the tokens that they issued.** They issue one for a scorer's account, and then their own is replaced. The one that they issued still writes, and `GET /accounts` doesn't show who issued it or when.
+4. **A postseason that runs into January belongs to the next season.** A postseason game on 2027-01-05 is missing from 2026's postseason. Unless 2027 has borrowed a table, its board there ranks a batter with two home runs and one with none both 1, with 0.0000.
+5. **A half-inning that's sent again to another inning counts twice.** The top of the 1st was also sent as the top of the 11th, in a game with no 3rd to 10th. That got 200, and its batter went from 4 appearances to 8.
+6. **A copy from before stages gives wrong ranks for as long as it's left running.** README.md says to stop it, but nothing enforces that. After one exhibition half-inning was entered through the new copy, the old one ranked its batter first in the regular season.
+7. **A filter in a GET's body is ignored.** The leaderboard with `{"min_appearances": 100}` as its body gets 200, and ranks a batter who has 8. README.md puts filters in the query, but rule 7 in NOTES.md speaks of any that a read "was given".
+8. **An `ADMIN_TOKEN` that ends in a newline locks the admin out,** as one that's read from a file might. The server starts, and the token gets 401.
+
+### What was tried
+All of it was on built servers and Postgres 15.
+- **Upgrades** from five earlier releases (8253476, 812b4c2, 9353b59, 60aee37 and 9930b74). Each kept serving reads and writes while two new copies started at once. Its reports then matched those of a new database, and its accounts' tokens and idempotency keys still worked. A token that had been issued for the admin was ended, and the four releases without stages wouldn't start again.
+- **Backward plays** that the first release saved survived an upgrade and a restore, and could be corrected.
+- **Backups** in both of `pg_dump`'s usual formats gave the same reports once restored, and the database's checks still held.
+- **Answers after corrections:** 6,000 random writes, with steals, double plays, doubleheaders, borrowed tables, and games that were removed or moved between years, stages and teams. At 2,004 points, a leaderboard's pages, a split and its links matched a separate model.
+- **A database that's down, silent or locked:** every write got 503 within 30 seconds, none was saved late, and a good token never got 401.
+- **Live scoring:** 15 and 60 scorers, with their own tokens and a key for each play, on two copies. Every write succeeded at the first try. Expired keys were removed.
+- **Input:** about 90 odd bodies, paths, headers and names, and a body that was cut off. No malformed body cleared a half-inning. Every command in README.md's examples gave what it says.
+- **Size:** a major league's reports took at most 1.3 seconds with Postgres's statistics stale or missing. A leaderboard of 667,000 plays took about 3 seconds, for 120 teams or 300, and 16 at once all succeeded. One of 1.6 million plays and 15,000 players took 8 seconds. Of ten of those at once, four got 504 and one got 500.
+
+Not tried: another version of Postgres, a pooler, or a failover.
+
 ## 2027-01-07, at 20f3bf5
 
 **No bug was found through the service's routes.**

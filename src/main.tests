@@ -269,7 +269,8 @@ fn three_outs(batter: Int, hand: Hand = :right) -> List<Play> {
 
 fn home_run(batter: Int, hand: Hand = :right) -> Play { play(batter, at(0), at(0), 1, hand) }
 
-fn sheet(plays: [Play]) -> Text { "\{\"plays\":{json.encode(plays)}}" }
+fn sheet(plays: [Play]) -> Text { sheet_of(plays.map(one => json.encode(one))) }
+fn sheet_of(bodies: [Text]) -> Text { "\{\"plays\":[{bodies.join(",")}]}" }
 
 fn submit(scorer: TestClient, path: Str, plays: [Play]) {
   expect scorer.put(path, sheet(plays)).status() == 200
@@ -1392,9 +1393,10 @@ const dee = 4
 
 // A whole half-inning by one batter, to whom player 5 pitches.
 fn turn(batter: Int, home_runs: Size) -> List<Play> {
-  plays = List.filled(home_runs, home_run(batter)) + three_outs(batter)
-  plays.map(one => Play { ..one, pitcher_id: 5 })
+  (List.filled(home_runs, home_run(batter)) + three_outs(batter)).map(against_eli)
 }
+
+fn against_eli(one: Play) -> Play { Play { ..one, pitcher_id: 5, pitcher_hand: :left } }
 
 // Enters a game, in which the Owls have one turn in each inning.
 fn enter_turns(scorer: TestClient, body: Str, turns: [List<Play>]) {
@@ -1402,13 +1404,17 @@ fn enter_turns(scorer: TestClient, body: Str, turns: [List<Play>]) {
   for index, plays in turns { submit(scorer, "/games/{id}/innings/{index + 1}/top", plays) }
 }
 
-fn with_turns_at_two_ballparks(scene: fn(TestClient)) {
+fn with_owls_and_elks(scene: fn(TestClient)) {
   with_server(() => {
     for name in ["Owls", "Elks"] { _ = admin().post("/teams", named(name)) }
     for name in ["North", "South"] { _ = admin().post("/ballparks", named(name)) }
     for name in ["Ada", "Bo", "Cy", "Dee", "Eli"] { _ = admin().post("/players", named(name)) }
-    scorer = add_account("scorer", :scorer)
+    scene(add_account("scorer", :scorer))
+  })
+}
 
+fn with_turns_at_two_ballparks(scene: fn(TestClient)) {
+  with_owls_and_elks(scorer => {
     at_north = [turn(ada, 1), turn(ada, 0), turn(bo, 2), turn(cy, 1)]
     enter_turns(scorer, owls_at_elks("2026-04-01", 1), at_north)
     submit(scorer, "/games/1/innings/1/bottom", turn(dee, 1))
@@ -1419,8 +1425,9 @@ fn with_turns_at_two_ballparks(scene: fn(TestClient)) {
 }
 
 // Returns each line's rank, batter, runs and appearances, as in "1: Bo, 1.5000 in 5".
-fn lines_for(client: TestClient, query: Str) -> List<Text> {
-  json.parse(client.get("/seasons/2026/leaderboard?{query}").body).at("items").items().map(line => {
+fn lines_for(client: TestClient, query: Str, season: Int = 2026) -> List<Text> {
+  page = client.get("/seasons/{season}/leaderboard?{query}")
+  json.parse(page.body).at("items").items().map(line => {
     result = "{line.at("runs_above_expectation").json()} in {line.at("appearances").int()}"
     "{line.at("rank").json()}: {line.at("name").text()}, {result}"
   })
@@ -1513,6 +1520,61 @@ test "a bad minimum is refused, and so is one that's sent to another route" {
     ] {
       expect_refused(scorer.get(path), "min_appearances")
     }
+  })
+}
+
+// ## A play with no kind
+
+fn without_kind(one: Play) -> Text { json.encode(one).replace("\"kind\":\"{one.kind}\",", "") }
+fn with_null_kind(one: Play) -> Text { json.encode(one).replace("\"{one.kind}\"", "null") }
+
+fn two_outs_and_a_single() -> List<Play> {
+  [play(ada, at(0), at(1)), play(ada, at(1), at(2)), play(cy, at(2), at(2, :first))].map(
+    against_eli
+  )
+}
+
+fn caught_stealing() -> Play { against_eli(play(dee, at(2, :first), at(3), kind: :running)) }
+
+fn expect_kind_needed(reply: Reply) {
+  expect reply.status() == 422 and reply.text_at("code") == "kind_needed"
+}
+
+test "a caught stealing for the third out isn't charged to the batter by leaving out its kind" {
+  with_owls_and_elks(scorer => {
+    path = "/games/1/innings/1/top"
+    saved = two_outs_and_a_single() + [caught_stealing()]
+    enter_turns(scorer, owls_at_elks("2025-04-01", 1), [saved])
+
+    described = Play { ..caught_stealing(), description: "Caught at second" }
+    expect_kind_needed(scorer.put("{path}/plays/4", without_kind(described)))
+    expect_kind_needed(scorer.put("{path}/plays/4", with_null_kind(caught_stealing())))
+    for plays in [saved, [against_eli(home_run(bo))] + saved] {
+      expect_kind_needed(scorer.put(path, sheet_of(plays.map(without_kind))))
+    }
+
+    expect scorer.get(path).body == sheet(saved)
+    expect lines_for(scorer, "", 2025) == ["null: Ada, 0.0000 in 2", "null: Cy, 0.0000 in 1"]
+
+    expect submit_play(scorer, 4, described).status() == 200
+    expect submit_play(scorer, 4, Play { ..described, kind: :batting }).status() == 200
+    expect lines_for(scorer, "", 2025).has("null: Dee, 0.0000 in 1")
+  })
+}
+
+test "a third out needs a kind to take a steal's place, but not to follow it" {
+  with_owls_and_elks(scorer => {
+    path = "/games/1/innings/1/top"
+    steal = against_eli(play(dee, at(2, :first), at(2, :second), kind: :running))
+    enter_turns(scorer, owls_at_elks("2025-04-01", 1), [two_outs_and_a_single() + [steal]])
+    expect_kind_needed(scorer.put("{path}/plays/4", without_kind(caught_stealing())))
+
+    strikeout = against_eli(play(dee, at(2, :second), at(3)))
+    expect scorer.put("{path}/plays/5", without_kind(strikeout)).status() == 200
+    bodies =
+      two_outs_and_a_single().map(without_kind) + [json.encode(steal), without_kind(strikeout)]
+    expect scorer.put(path, sheet_of(bodies)).status() == 200
+    expect lines_for(scorer, "", 2025).has("null: Dee, 0.0000 in 1")
   })
 }
 

@@ -1578,6 +1578,87 @@ test "a third out needs a kind to take a steal's place, but not to follow it" {
   })
 }
 
+// A play, and whether its scorer says what kind it is.
+data Draft { play: Play, has_kind: Bool }
+
+fn Draft.body(self, edit rng: Rng) -> Text {
+  if @has_kind { return json.encode(@play) }
+  if rng.below(2) == 0 { without_kind(@play) } else { with_null_kind(@play) }
+}
+
+fn Draft.spelled_out(self) -> Play {
+  if @has_kind { @play } else { Play { ..@play, kind: :batting } }
+}
+
+// A running play before the third out mostly keeps its kind, since it's impossible without it.
+fn random_draft(edit rng: Rng, one: Play) -> Draft {
+  is_steal = one.kind == :running and one.after.outs < 3
+  Draft { play: one, has_kind: if is_steal { rng.below(8) > 0 } else { rng.below(2) == 0 } }
+}
+
+fn saved_plays(client: TestClient, half: Str) -> List<Play> {
+  json.decode<List<Play>>(client.get("/games/1/innings/1/{half}").json_at("plays"))
+}
+
+// Sends a half-inning, or the play at `index`, to the top of the inning. Unless that needs a kind,
+// it has to do just what it does in the bottom with every kind spelled out.
+fn send_drafts(scorer: TestClient, edit rng: Rng, drafts: [Draft], index: Size?) {
+  saved = saved_plays(scorer, "top")
+  var bodies = List<Text>(), needs_kind = false
+  for offset, draft in drafts {
+    bodies.push(draft.body(edit rng))
+    if not draft.has_kind
+        and model.needs_kind(saved, index else offset, draft.play, is_whole_half: index is none) {
+      needs_kind = true
+    }
+  }
+
+  plays = drafts.map(draft => draft.spelled_out())
+  (suffix, body, spelled_out) = match index {
+    some(at) => ("/plays/{at + 1}", copy bodies[0], json.encode(plays[0]))
+    none => ("", sheet_of(bodies), sheet(plays))
+  }
+
+  reply = scorer.put("/games/1/innings/1/top{suffix}", body)
+  now_saved = saved_plays(scorer, "top")
+
+  // Whatever the rule is, only a scorer who says so makes a runner's third out a batter's.
+  if saved.any(one => one.after.outs == 3 and one.kind == :running)
+      and now_saved.any(one => one.after.outs == 3 and one.kind == :batting) {
+    expect drafts.any(draft => draft.has_kind and draft.play.after.outs == 3)
+  }
+
+  if needs_kind {
+    expect_kind_needed(reply)
+  } else {
+    expect reply.body == scorer.put("/games/1/innings/1/bottom{suffix}", spelled_out).body
+  }
+
+  expect now_saved == saved_plays(scorer, "bottom")
+}
+
+test "a play with no kind is batting, unless it's a third out that replaces a running play" (
+  seed: u64,
+) {
+  set_time_limit(5m)
+  with_game(scorer => {
+    var rng = random.new(seed)
+    for _ in 0..30 {
+      saved = saved_plays(scorer, "top")
+      index = max(saved.size - rng.below(3), 0)
+      before = if index == 0 { model.random_start(edit rng) } else { saved[index - 1].after }
+      (plays, at): (List<Play>, Size?) = match rng.below(5) {
+        0 => (copy saved, none)
+        1 if index < saved.size => ([saved[index]], index)
+        2 if before.outs < 3 => ([model.random_play(edit rng, before, running_odds: 2)], index)
+        else => (model.random_plays(edit rng, running_odds: 2), none)
+      }
+
+      send_drafts(scorer, edit rng, plays.map(one => random_draft(edit rng, one)), at)
+    }
+  })
+}
+
 // ## Random seasons
 
 fn runs_json(units: Int?) -> Text {

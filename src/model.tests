@@ -48,6 +48,14 @@ pub fn Model.put(edit self, place: Place, index: Size, play: Play) -> Bool {
   true
 }
 
+// Says whether a play that has no kind is refused at this index. A write of one play replaces only
+// what's saved under its number.
+pub fn needs_kind(saved: [Play], index: Size, play: Play, is_whole_half: Bool) -> Bool {
+  own = saved.get(index)
+  third_out = if is_whole_half { saved.first_where(one => one.after.outs == 3) } else { none }
+  play.after.outs == 3 and (own?.kind == Kind.running or third_out?.kind == Kind.running)
+}
+
 // Returns false if the chosen year has nothing to lend.
 pub fn Model.choose(edit self, year: Int, chosen: Int) -> Bool {
   if chosen == year {
@@ -248,9 +256,10 @@ pub fn endings(kind: Kind, before: Situation) -> List<Ending> {
 
 pub fn pick<T: Copy>(edit rng: Rng, choices: [T]) -> T { choices[rng.below(choices.size)] }
 
-// The batters are the players 1 to 4.
-pub fn random_play(edit rng: Rng, before: Situation) -> Play {
-  kind: Kind = if before.runners != :empty and rng.below(6) == 0 { :running } else { :batting }
+// The batters are the players 1 to 4. With runners on, one play in `running_odds` is theirs.
+pub fn random_play(edit rng: Rng, before: Situation, running_odds: Size = 6) -> Play {
+  is_running = before.runners != :empty and rng.below(running_odds) == 0
+  kind: Kind = if is_running { :running } else { :batting }
   ending = pick(edit rng, endings(kind, before))
   Play {
     kind,
@@ -272,11 +281,11 @@ pub fn random_start(edit rng: Rng) -> Situation {
 }
 
 // About one half-inning in three is cut short.
-pub fn random_plays(edit rng: Rng) -> List<Play> {
+pub fn random_plays(edit rng: Rng, running_odds: Size = 6) -> List<Play> {
   var plays = List<Play>(), before = random_start(edit rng)
   most = if rng.below(3) == 0 { rng.below(5) } else { 30 }
   while before.outs < 3 and plays.size < most {
-    play = random_play(edit rng, before)
+    play = random_play(edit rng, before, running_odds)
     before = play.after
     plays.push(play)
   }

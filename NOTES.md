@@ -16,6 +16,7 @@
 10. Only staff choose the table that values a season.
 11. A batter with fewer appearances on a board than its `min_appearances` never has a rank on it.
 12. `min_appearances` never changes who is listed, or anybody's appearances or runs.
+13. Leaving out `kind` never turns a saved running third out into an appearance.
 
 ## Other rules
 - A game's `stage` is `regular`, `postseason` or `exhibition`. A game that doesn't say, or that was saved before there were stages, is regular. A correction that leaves `stage` out keeps it, and one that changes it moves all of the game's plays at once. A null `stage` counts as left out. Any other word, in a game or a query, gets 400.
@@ -40,6 +41,8 @@
 - Nobody gets the credit for a steal or a wild pitch. Such a play feeds the table as any other would, and has a value, but isn't an appearance.
 - A situation that the table has no plays for has no known worth. An appearance that starts or ends there is counted, adds no runs, and is reported as `unvalued`. That holds even for a grand slam, and it still helps its batter to qualify.
 - Plays in a half-inning that was cut short are still valued and credited. The last one is valued by the runners and outs that the scorer gave, even if it ended the game. So a walk-off is worth what it would be if the inning went on.
+- A null `kind` counts as left out. A write of one play replaces only the play under its number, so that's the only one that can earn it `kind_needed`. That refusal comes ahead of any other 422.
+- Only a third out needs a `kind`. A play that doesn't end the half-inning is batting without one, even if it replaces a running third out, and so is a third out that's sent after its half-inning was cleared.
 - If two scorers submit the same play or half-inning, the later one stands, and neither is told.
 - A backward play that the first release saved stays, and is still valued and learned from. Any write to its half-inning gets 422 unless it leaves no such play. Nothing lists these plays.
 - A half-inning may start with runners on. A game's half-innings may be submitted in any order, and aren't checked against each other.

@@ -40,7 +40,7 @@ pub type Description = Text where it.char_count() <= 200
 
 // The hand is the play's and not the pitcher's, since a few pitchers use both.
 pub data Play is Json {
-  kind: Kind = :batting,
+  kind: Kind,
   batter_id: Int,
   pitcher_id: Int,
   pitcher_hand: Hand,

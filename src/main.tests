@@ -1578,6 +1578,24 @@ test "a third out needs a kind to take a steal's place, but not to follow it" {
   })
 }
 
+test "a play with no kind that can't replace the third out is refused for what's wrong with it" {
+  with_owls_and_elks(scorer => {
+    path = "/games/1/innings/1/top"
+    saved = two_outs_and_a_single() + [caught_stealing()]
+    enter_turns(scorer, owls_at_elks("2025-04-01", 1), [saved])
+
+    fourth_out = without_kind(against_eli(play(dee, at(3), at(3))))
+    for (suffix, body, code) in [
+      ("/plays/5", without_kind(caught_stealing()), "does_not_follow"),
+      ("/plays/3", without_kind(against_eli(play(cy, at(2), at(3)))), "does_not_follow"),
+      ("/plays/5", copy fourth_out, "after_third_out"),
+      ("", sheet_of(saved.map(one => json.encode(one)) + [fourth_out]), "after_third_out"),
+    ] {
+      expect scorer.put("{path}{suffix}", body).text_at("code") == code
+    }
+  })
+}
+
 // A play, and whether its scorer says what kind it is.
 data Draft { play: Play, has_kind: Bool }
 

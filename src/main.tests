@@ -1677,6 +1677,56 @@ test "a play with no kind is batting, unless it's a third out that replaces a ru
   })
 }
 
+// ## A leaderboard's next
+
+// Ada and Dee have four appearances in 2026, and Bo and Cy have eight.
+fn with_two_sluggers(scene: fn(TestClient)) {
+  with_owls_and_elks(scorer => {
+    turns = [turn(ada, 1), turn(bo, 5), turn(cy, 5), turn(dee, 1)]
+    enter_turns(scorer, owls_at_elks("2026-04-01", 1), turns)
+    scene(scorer)
+  })
+}
+
+fn next_for(client: TestClient, query: Str) -> Text {
+  client.get("/seasons/2026/leaderboard?{query}").text_at("next")
+}
+
+test "a later page can't rank batters under the first page's minimum, or be another board's" {
+  with_two_sluggers(scorer => {
+    expect lines_for(scorer, "min_appearances=8&limit=2")
+      == ["1: Bo, 3.0000 in 8", "1: Cy, 3.0000 in 8"]
+
+    next = next_for(scorer, "min_appearances=8&limit=2")
+    for (season, query) in [
+      (2026, "limit=2"),
+      (2026, "min_appearances=7"),
+      (2026, "min_appearances=8&month=2026-04"),
+      (2026, "min_appearances=8&ballpark_id=1"),
+      (2026, "min_appearances=8&pitcher_hand=left"),
+      (2026, "min_appearances=8&team_id=1"),
+      (2026, "min_appearances=8&stage=postseason"),
+      (2025, "min_appearances=8"),
+    ] {
+      expect_refused(scorer.get("/seasons/{season}/leaderboard?{query}&after={next}"), "after")
+    }
+  })
+}
+
+test "a board's next is good for any query that means the same, until plays reorder the board" {
+  with_two_sluggers(scorer => {
+    next = next_for(scorer, "min_appearances=8&limit=2")
+    expect lines_for(scorer, "limit=1&stage=regular&month=&min_appearances=8&after={next}")
+      == ["null: Ada, -1.0000 in 4"]
+    expect lines_for(scorer, "min_appearances=0&after={next_for(scorer, "limit=2")}")
+      == ["3: Ada, -1.0000 in 4", "3: Dee, -1.0000 in 4"]
+
+    submit(scorer, "/games/1/innings/2/top", [])
+    stale = scorer.get("/seasons/2026/leaderboard?min_appearances=8&limit=2&after={next}")
+    expect stale.status() == 409 and stale.text_at("code") == "leaderboard_changed"
+  })
+}
+
 // ## Random seasons
 
 fn runs_json(units: Int?) -> Text {

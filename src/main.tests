@@ -1727,6 +1727,64 @@ test "a board's next is good for any query that means the same, until plays reor
   })
 }
 
+// For each part of a query, the values that it's tried with. Those in one inner list mean the same.
+const board_parts: List<(Text, List<List<Text>>)> = [
+  ("stage", [["", "regular"], ["postseason"], ["exhibition"]]),
+  ("ballpark_id", [[""], ["1"], ["2"]]),
+  ("month", [[""], ["2026-04", "2026%2D04"], ["2027-04"]]),
+  ("pitcher_hand", [[""], ["left"], ["right"]]),
+  ("team_id", [[""], ["1"], ["2"]]),
+  ("min_appearances", [["", "0"], ["1"], ["2"]]),
+]
+
+// `meanings` has an index into each of `board_parts`' lists.
+data Asked { season: Int, meanings: List<Size> }
+
+fn Asked.random_path(self, edit rng: Rng) -> Text {
+  var params = List<Text>()
+  for at, (name, meanings) in board_parts {
+    value = pick(edit rng, meanings[@meanings[at]])
+    if value != "" or rng.below(2) == 0 { params.push("{name}={value}") }
+  }
+
+  rng.shuffle(edit params)
+  "/seasons/{@season}/leaderboard?{params.join("&")}"
+}
+
+test "a next is good for just the board that it came from, however that's asked for" (seed: u64) {
+  // A filter that's added later has to be tried here too.
+  expect (board_parts.map(part => copy part.0) + ["after", "limit"]).sorted()
+    == names_taken_by("/seasons/:season/leaderboard").sorted()
+
+  set_time_limit(5m)
+  with_owls_and_elks(scorer => {
+    // Many boards list the same batters, so that their order can't tell the boards apart.
+    for day, stage in model.stages {
+      enter_turns(scorer, owls_at_elks("2026-04-0{day + 1}", 1, stage), [turn(ada, 1), turn(bo, 0)])
+    }
+
+    var rng = random.new(seed)
+    for _ in 0..40 {
+      meanings =
+        List.filled_by<Size>(board_parts.size, at => rng.below(if at == 0 { 3 } else { 2 }))
+      first = Asked { season: 2026, meanings }
+      next = scorer.get("{first.random_path(edit rng)}&limit=1").text_at("next")
+
+      var second = copy first
+      for _ in 0..rng.below(3) { second.meanings[rng.below(meanings.size)] = rng.below(3) }
+      if rng.below(4) == 0 { rng.shuffle(edit second.meanings) }
+      if rng.below(8) == 0 { second.season = 2027 }
+
+      reply = scorer.get("{second.random_path(edit rng)}&limit={1 + rng.below(3)}&after={next}")
+      if second == first {
+        expect column(reply, "items", "player_id") == "{bo}"
+      } else {
+        expect_refused(reply, "after")
+      }
+    }
+  })
+}
+
 // ## Random seasons
 
 fn runs_json(units: Int?) -> Text {

@@ -102,8 +102,9 @@ Each takes a bearer token. A `club` reads, a `scorer` also keeps games and plays
 
 - **Filters** are `ballpark_id=1`, `month=2026-04` and `pitcher_hand=left`, and can be combined. An empty one, as in `month=`, filters nothing. If a GET's query has a name that its route doesn't take, even with an empty value, it gets 400 with that name as the `field`. A split takes only `stage`, and the expectation table takes nothing.
 - **`stage`** is `regular`, `postseason` or `exhibition`, and any other word gets 400. If it's missing or empty, a report is the regular season's, and the list of games has every stage.
-- **`min_appearances`** is how many `appearances` a batter needs for a rank, within the leaderboard's stage and filters. It's a whole number from 0 to 9999, and asks for nothing if it's missing or empty. A batter still needs their `required_appearances` in the season too, so it can only raise the bar. Those who fall short are listed with the unranked, and take nobody's place. Send it with every page.
-- **Lists** have up to 200 `items`, or `limit`, which can't be empty. If there's a `next`, pass it as `after`. If new plays have moved a batter onto or off the pages of a leaderboard that you've already read, the next one gets 409 `leaderboard_changed`, so start again.
+- **`min_appearances`** is how many `appearances` a batter needs for a rank, within the leaderboard's stage and filters. It's a whole number from 0 to 9999, and asks for nothing if it's missing or empty. A batter still needs their `required_appearances` in the season too, so it can only raise the bar. Those who fall short are listed with the unranked, and take nobody's place.
+- **Lists** have up to 200 `items`, or `limit`, which can't be empty. If there's a `next`, pass it as `after`.
+- **A leaderboard's `next`** is good only for the board that it came from, so send the same season, `stage`, filters, `team_id` and `min_appearances` with every page. With any other, it gets 400 with `after` as the `field`. `limit` may change, and so may the query's order, empty values and spelled-out defaults. If new plays have moved a batter onto or off the pages that you've already read, the next one gets 409 `leaderboard_changed`, so start again.
 - **A play** is as in the example. `:half` is `top` or `bottom`, and `runners` is `empty`, `first`, `second`, `third`, `first_second`, `first_third`, `second_third` or `loaded`. It may have a `description`. For a steal, a wild pitch or another play that doesn't end the batter's turn, add `"kind": "running"`. A play with no `kind` is `batting`.
 - **Scorers, always give the `kind` when a runner makes the third out,** as when they're caught stealing. Without it, a new third out can't be told from a strikeout, so it gets 200, and the batter is charged with an appearance. Only a correction can be caught. A third out with no `kind` gets 422 `kind_needed`, and changes nothing, if it would replace a running play: either the one that's saved under its number, or the half-inning's saved third out.
 - **A play that can't have happened** gets 422, with a `code` and the reason.
@@ -127,7 +128,7 @@ Each takes a bearer token. A `club` reads, a `scorer` also keeps games and plays
 - **Who has a rank.** A batter has one just when they meet two bars. Their `season_appearances` come to 3.1 for each of their `team_games`, rounded, and their `appearances` reach `min_appearances`.
 - **Which rank.** It's taken among all in the league who have one, whichever team or page is shown. More runs always mean a better rank, and equal runs share one.
 - **`min_appearances`.** No line of a reply has a rank with fewer appearances than its request asked for. Given the same batters and totals, every minimum lists the same ones, with the same appearances and runs.
-- **A leaderboard's pages.** Lines come in order of rank, and then those with no rank. While the record and the rest of the query stay the same, the pages are consecutive parts of one list, which has each batter once. That passing `next` as `after` leads to the following page is only tested.
+- **A leaderboard's pages.** Lines come in order of rank, and then those with no rank. While the record and the rest of the query stay the same, the pages are consecutive parts of one list, which has each batter once. Each `next` has its board's 64-bit digest, and an `after` with any other is refused. That passing `next` as `after` leads to the following page, and that two queries have the same digest just when they mean the same, are only tested.
 - **Tokens.** Every route but `GET /healthz` asks for one. Each write calls the check of its token again, in the transaction that saves it. What that check accepts is only tested.
 
 The proofs cover the calculations, and most of the way to and from them is only tested: reading a request, finding and saving rows with SQL, handing those to a calculation, and copying its answer into the reply. So, for example, a split is proved to add up the appearances that it's given. That those are all of the player's, each with the right value, and that the reply shows the sums, is tested.

@@ -11,7 +11,7 @@ import ./expectation { Table }
 import ./games { Season, Stage }
 import ./plays { Filter, InStage }
 import ./seasons
-import ./standings { Batter, Bookmark, Line, Matchup }
+import ./standings { Batter, Board, Bookmark, Line, Matchup }
 import ./tally { Batch }
 import ./reads
 
@@ -57,17 +57,27 @@ fn show_leaderboard(
   }
 
   stage = asked.or_regular()
+  board = Board {
+    season,
+    stage,
+    filter,
+    team_id: wanted.team_id,
+    min_appearances: wanted.min_appearances else 0,
+  }
+
   learned = seasons.valuing_table(edit tx, season)
   league = standings.gather(
     load_batters(edit tx, season, stage),
     load_outcomes(edit tx, season, stage, filter).map(outcome => outcome.valued(learned)),
     load_games_played(edit tx, season, stage),
   )
-  min_appearances = wanted.min_appearances else 0
-  page = standings.page(
-    league, min_appearances, wanted.team_id, wanted.after, wanted.limit,
-  ) catch _ {
-    fail error.conflict("the order has changed, so start again", code: "leaderboard_changed")
+  page = standings.page(league, board, wanted.after, wanted.limit) catch e {
+    fail match e {
+      :from_another_board =>
+        error.with_field(error.bad_request("is for another leaderboard's pages"), "after")
+      :reordered =>
+        error.conflict("the order has changed, so start again", code: "leaderboard_changed")
+    }
   }
 
   Leaderboard { valued_by: learned.season, page: Flat(page) }

@@ -605,7 +605,15 @@ test "the leaderboard ranks those who qualify, and lists the rest after them" {
     next = scorer.get("/seasons/2026/leaderboard?limit=2").text_at("next")
     expect leaders(scorer, "after={next}", "rank") == "2 null"
     expect leaders(scorer, "after=", "rank") == "1 2 2 null"
-    for (after, status) in [("2", 400), ("-1-0", 400), ("2-0", 409), ("9-0", 409)] {
+    own = next.cut_last('-').1 else panic("a next ends with its board")
+    for (after, status) in [
+      ("2", 400),
+      ("2-0", 400),
+      ("2-0-0", 400),
+      ("-1-0-{own}", 400),
+      ("2-0-{own}", 409),
+      ("9-0-{own}", 409),
+    ] {
       expect scorer.get("/seasons/2026/leaderboard?after={after}").status() == status
     }
   })
@@ -1470,7 +1478,7 @@ test "a leaderboard with a minimum has pages" {
     expect json.parse(last.body).at("next").opt_text() is none
 
     // Without the minimum, the page would repeat Dee and skip Cy.
-    expect scorer.get("/seasons/2026/leaderboard?ballpark_id=1&after={next}").status() == 409
+    expect_refused(scorer.get("/seasons/2026/leaderboard?ballpark_id=1&after={next}"), "after")
   })
 }
 

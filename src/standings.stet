@@ -5,6 +5,8 @@ import json { Json }
 import sha256
 import sql { Row }
 import server/db { Page }
+import ./games { Season, Stage }
+import ./plays { Filter }
 import ./ranking { Contender }
 import ./tally { Batch, Split, Tally }
 
@@ -102,57 +104,76 @@ pub data Line {
 
 pub Line is Json { writes_null = true }
 
-// How far a reader has got: the number of lines that they've had, and a digest of whose they were.
-// Any play can reorder a leaderboard, so a number alone could skip one batter and repeat another.
-pub data Bookmark { lines: Size, batters: u64 }
+// Which leaderboard a reader is asking for. Its defaults are filled in, so that queries which mean
+// the same have the same Board.
+pub data Board is Json {
+  season: Season,
+  stage: Stage,
+  filter: Filter,
+  team_id: Int?,
+  min_appearances: Int,
+}
+
+fn Board.digest(self) -> u64 { digest_of(json.encode(self)) }
+
+fn digest_of(text: Str) -> u64 {
+  sha256.sha256(text).be64(0) else panic("a digest has 32 bytes")
+}
+
+// How far a reader has got: the number of lines that they've had, and digests of whose they were
+// and of their board. Any play can reorder a leaderboard, so a number alone could skip one batter
+// and repeat another.
+pub data Bookmark { lines: Size, batters: u64, board: u64 }
 
 pub Bookmark is Shown {
-  fn text(self) -> Text { "{@lines}-{@batters}" }
+  fn text(self) -> Text { "{@lines}-{@batters}-{@board}" }
 }
 
 pub Bookmark is FromText {
   misfit = "must be the value of next from an earlier page"
   fn read(text: Str) -> Bookmark? {
-    (lines, batters) = text.cut('-')
-    Bookmark { lines: try Size.of(try lines.to_int()), batters: try (try batters).to_u64() }
+    [lines, batters, board] = text.split('-').list() else return none
+    Bookmark {
+      lines: try Size.of(try lines.to_int()),
+      batters: try batters.to_u64(),
+      board: try board.to_u64(),
+    }
   }
 }
 
 // The batters' order among themselves doesn't matter, since it can't affect the later pages.
-fn Bookmark.below(standings: [Standing]) -> Bookmark {
-  claim result.lines == standings.size
+fn Bookmark.below(standings: [Standing], board: Board) -> Bookmark {
+  claim result.lines == standings.size and result.board == board.digest()
 
   ids = standings.map(standing => standing.batter.player_id).sorted()
-  digest = sha256.sha256("{ids}")
-  Bookmark { lines: standings.size, batters: digest.be64(0) else panic("a digest has 32 bytes") }
+  Bookmark { lines: standings.size, batters: digest_of("{ids}"), board: board.digest() }
 }
 
-// The lines above a bookmark are no longer those of the batters that its reader has had.
-pub data Reordered {}
+// A bookmark is `reordered` if the lines above it are no longer those of the batters that its
+// reader has had.
+pub type BadBookmark = from_another_board | reordered
 
 // Returns up to `limit` lines. `team_id` only hides lines, so the ranks are the whole league's.
-pub fn page(
-  league: [Standing],
-  min_appearances: Int,
-  team_id: Int?,
-  after: Bookmark?,
-  limit: Size,
-) -> Page<Line> {
-  spec all = listed(league, min_appearances, team_id)
+pub fn page(league: [Standing], board: Board, after: Bookmark?, limit: Size) -> Page<Line> {
+  spec all = listed(league, board.min_appearances, board.team_id)
   spec skipped = after?.lines else 0
-  claim fails == (after is some(mark) and mark != Bookmark.below(all.first_items(skipped)))
+  claim fails == (after is some(mark) and mark != Bookmark.below(all.first_items(skipped), board))
+  claim (fails BadBookmark.from_another_board)
+    == (after is some(mark) and mark.board != board.digest())
   claim if succeeds { result.items.size == min(limit, all.size - skipped) }
   claim if succeeds {
     result.next
       == if skipped + limit < all.size {
-        some(Bookmark.below(all[..skipped + limit]).text())
+        some(Bookmark.below(all[..skipped + limit], board).text())
       } else {
         none
       }
   }
 
   claim if succeeds {
-    every at, line in result.items { shows(line, all[skipped + at], league, min_appearances) }
+    every at, line in result.items {
+      shows(line, all[skipped + at], league, board.min_appearances)
+    }
   }
 
   // Going down the page, a rank never gets better, and nobody who has one follows anyone who
@@ -165,15 +186,19 @@ pub fn page(
     }
   }
 
-  shown = listed(league, min_appearances, team_id)
+  shown = listed(league, board.min_appearances, board.team_id)
   start = after?.lines else 0
-  if after is some(mark) and mark != Bookmark.below(shown.first_items(start)) { fail Reordered {} }
+  if after is some(mark) {
+    current = Bookmark.below(shown.first_items(start), board)
+    if mark.board != current.board { fail BadBookmark.from_another_board }
+    if mark != current { fail BadBookmark.reordered }
+  }
 
   field = league.map(standing => standing.contender())
   end = min(start + limit, shown.size)
   Page {
-    items: shown[start..end].map(standing => standing.line(field, min_appearances)),
-    next: if end < shown.size { Bookmark.below(shown[..end]).text() } else { none },
+    items: shown[start..end].map(standing => standing.line(field, board.min_appearances)),
+    next: if end < shown.size { Bookmark.below(shown[..end], board).text() } else { none },
   }
 }
 

@@ -25,8 +25,9 @@ fn league() -> List<Standing> {
 
 // Returns each line's rank and player, as in "1:5", and then the lines before the next page.
 fn summary(min_appearances: Int, team_id: Int?, skipped: Size, limit: Size) -> Text {
-  after = Bookmark.below(listed(league(), min_appearances, team_id)[..skipped])
-  shown = page(league(), min_appearances, team_id, after, limit)
+  board = Board { season: 2026, stage: :regular, filter: Filter {}, team_id, min_appearances }
+  after = Bookmark.below(listed(league(), min_appearances, team_id)[..skipped], board)
+  shown = page(league(), board, after, limit)
   lines = shown.items.map(line => "{line.rank.map(rank => "{rank}") else "-"}:{line.player_id}")
   next = shown.next.map(text => Bookmark.read(text) else panic("`next` is a bookmark"))
   (lines + [next.map(mark => "{mark.lines}") else "end"]).join(" ")

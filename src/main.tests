@@ -1793,6 +1793,75 @@ test "a next is good for just the board that it came from, however that's asked 
   })
 }
 
+// ## Unvalued appearances
+
+fn spring_lines(client: TestClient, query: Str = "") -> List<Text> {
+  lines_for(client, "stage=exhibition{query}", 2027)
+}
+
+fn borrow_a_table_in_spring(scorer: TestClient) {
+  enter_turns(scorer, owls_at_elks("2027-03-01", 1, "exhibition"), [turn(ada, 2), turn(bo, 0)])
+  expect spring_lines(scorer) == ["null: Ada, 0.0000 in 5", "null: Bo, 0.0000 in 3"]
+
+  expect choose(admin(), 2027, 2026).status() == 200
+  expect spring_lines(scorer) == ["1: Ada, 0.3000 in 5", "2: Bo, -1.7000 in 3"]
+}
+
+// The borrowed table has no situation with a runner on.
+fn play_beyond_the_table(scorer: TestClient) {
+  stranding = [
+    play(cy, at(0, :second), at(1, :second)),
+    play(cy, at(1, :second), at(2, :second)),
+    play(cy, at(2, :second), at(3, :second)),
+  ]
+  double_play = [
+    play(dee, at(0), at(0, :first)),
+    play(dee, at(0, :first), at(2)),
+    play(dee, at(2), at(3)),
+  ]
+  submit(scorer, "/games/2/innings/3/top", stranding.map(against_eli))
+  submit(scorer, "/games/2/innings/4/top", double_play.map(against_eli))
+
+  for minimum in ["", "&min_appearances=3"] {
+    expect spring_lines(scorer, minimum) == [
+      "1: Ada, 0.3000 in 5",
+      "2: Dee, 0.0000 in 3",
+      "3: Bo, -1.7000 in 3",
+      "null: Cy, 0.0000 in 3",
+    ]
+  }
+
+  page = scorer.get("/seasons/2027/leaderboard?stage=exhibition")
+  expect column(page, "items", "unvalued") == "0 2 0 3"
+}
+
+test "a batter has no rank until one of their appearances has a value, or once none has" {
+  with_two_sluggers(scorer => {
+    submit(scorer, "/games/1/innings/2/top", [])
+    borrow_a_table_in_spring(scorer)
+    play_beyond_the_table(scorer)
+
+    expect scorer.put("/games/1", owls_at_elks("2026-04-01", 1, "exhibition")).status() == 200
+    expect spring_lines(scorer) == [
+      "null: Ada, 0.0000 in 5",
+      "null: Bo, 0.0000 in 3",
+      "null: Cy, 0.0000 in 3",
+      "null: Dee, 0.0000 in 3",
+    ]
+  })
+}
+
+test "a valued appearance outside a board's filter doesn't earn a rank on it" {
+  with_game(scorer => {
+    submit(scorer, "/games/1/innings/1/top", three_outs(1))
+    submit(scorer, "/games/1/innings/2/top", three_outs(2, :left))
+    submit(scorer, "/games/1/innings/3/top", [play(1, at(0), at(0, :third), hand: :left)])
+    expect lines_for(scorer, "") == ["1: Player 1, 0.0000 in 4", "1: Player 2, 0.0000 in 3"]
+    expect lines_for(scorer, "pitcher_hand=left")
+      == ["1: Player 2, 0.0000 in 3", "null: Player 1, 0.0000 in 1"]
+  })
+}
+
 // ## Random seasons
 
 fn runs_json(units: Int?) -> Text {

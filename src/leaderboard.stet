@@ -56,6 +56,13 @@ fn show_leaderboard(
     }
   }
 
+  // Nor is anybody whose total says nothing, because none of their appearances has a value.
+  claim if succeeds {
+    every line in result.page.value.items {
+      if line.tally.value.unvalued == line.tally.value.appearances { line.rank is none }
+    }
+  }
+
   stage = asked.or_regular()
   board = Board {
     season,

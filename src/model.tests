@@ -177,7 +177,9 @@ pub data Leader {
 }
 
 fn Leader.falls_short(self, minimum: Int?) -> Bool {
-  @season_trips < @needed or (minimum is some(least) and @shown.size < least)
+  @season_trips < @needed
+    or (minimum is some(least) and @shown.size < least)
+    or @shown.all(trip => trip.value is none)
 }
 
 // Each filter is a query, as in "month=2026-04".

@@ -124,14 +124,15 @@ def check_board(query, appearances, runs, qualified):
 
 
 def check_reports(stage, days, halves, worth):
-    appearances, runs = collections.Counter(), collections.Counter()
+    appearances, runs, valued = collections.Counter(), collections.Counter(), set()
     for play in (play for plays in halves for play in plays):
         before, after = (worth.get(tuple(play[side].values())) for side in ("before", "after"))
         appearances[play["batter_id"]] += 1
         if before is not None and after is not None:
             runs[play["batter_id"]] += after - before + play["runs"]
+            valued.add(play["batter_id"])
 
-    qualified = [player for player in appearances if appearances[player] >= int(3.1 * days + 0.5)]
+    qualified = [player for player in valued if appearances[player] >= int(3.1 * days + 0.5)]
     board = check_board(f"stage={stage}", appearances, runs, qualified)
     assert 0 < len(qualified) < len(board)
     for least in [1, statistics.median_high(appearances[player] for player in qualified), 9999]:

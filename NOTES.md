@@ -18,6 +18,7 @@
 12. `min_appearances` never changes who is listed, or anybody's appearances or runs.
 13. Leaving out `kind` never turns a saved running third out into an appearance.
 14. A leaderboard's pages, followed by `next`, all belong to one board.
+15. A batter with no valued appearance on a board never has a rank on it.
 
 ## Other rules
 - A game's `stage` is `regular`, `postseason` or `exhibition`. A game that doesn't say, or that was saved before there were stages, is regular. A correction that leaves `stage` out keeps it, and one that changes it moves all of the game's plays at once. A null `stage` counts as left out. Any other word, in a game or a query, gets 400.
@@ -41,7 +42,7 @@
 - Tied players share a rank, as in 1, 2, 2, 4, and are listed by id. Those with no rank are listed by their runs, whichever bar they missed, and take no place from anybody else.
 - A table learns from one season's regular games, and a season is a calendar year. Plays in other games are checked and valued in the same way, and have `feeds_table` false.
 - Nobody gets the credit for a steal or a wild pitch. Such a play feeds the table as any other would, and has a value, but isn't an appearance.
-- A situation that the table has no plays for has no known worth. An appearance that starts or ends there is counted, adds no runs, and is reported as `unvalued`. That holds even for a grand slam, and it still helps its batter to qualify.
+- A situation that the table has no plays for has no known worth. An appearance that starts or ends there is counted, adds no runs, and is reported as `unvalued`. That holds even for a grand slam, and it still counts toward `required_appearances` and `min_appearances`.
 - Plays in a half-inning that was cut short are still valued and credited. The last one is valued by the runners and outs that the scorer gave, even if it ended the game. So a walk-off is worth what it would be if the inning went on.
 - A null `kind` counts as left out. A write of one play replaces only the play under its number, so that's the only one that can earn it `kind_needed`. That refusal comes ahead of any other 422.
 - Only a third out needs a `kind`. A play that doesn't end the half-inning is batting without one, even if it replaces a running third out, and so is a third out that's sent after its half-inning was cleared.

@@ -47,7 +47,7 @@ To keep a few lucky swings off the top of a leaderboard, say how many appearance
 
 A game's `stage` is `exhibition`, `regular` or `postseason`. Only regular games feed a table, so the others can't change the official figures. Each stage has its own leaderboard, splits and plays, and one table values all three. This goes on from the example above, into 2027.
 
-1. **Before spring, borrow last year's table,** since a new season's own starts empty. The choice is saved, and can be made before there are any games.
+1. **Before spring, borrow last year's table,** since a new season's own starts empty, and would rank nobody. The choice is saved, and can be made before there are any games.
 
         api /seasons/2027 -X PUT --json '{"valued_by": 2026}'
 
@@ -103,6 +103,7 @@ Each takes a bearer token. A `club` reads, a `scorer` also keeps games and plays
 - **Filters** are `ballpark_id=1`, `month=2026-04` and `pitcher_hand=left`, and can be combined. An empty one, as in `month=`, filters nothing. If a GET's query has a name that its route doesn't take, even with an empty value, it gets 400 with that name as the `field`. A split takes only `stage`, and the expectation table takes nothing.
 - **`stage`** is `regular`, `postseason` or `exhibition`, and any other word gets 400. If it's missing or empty, a report is the regular season's, and the list of games has every stage.
 - **`min_appearances`** is how many `appearances` a batter needs for a rank, within the leaderboard's stage and filters. It's a whole number from 0 to 9999, and asks for nothing if it's missing or empty. A batter still needs their `required_appearances` in the season too, so it can only raise the bar. Those who fall short are listed with the unranked, and take nobody's place.
+- **A rank takes one valued appearance,** within the leaderboard's stage and filters. A batter whose `appearances` are all `unvalued` is listed with the unranked, and takes nobody's place. So nobody has a rank while a season's table is empty.
 - **Lists** have up to 200 `items`, or `limit`, which can't be empty. If there's a `next`, pass it as `after`.
 - **A leaderboard's `next`** is good only for the board that it came from, so send the same season, `stage`, filters, `team_id` and `min_appearances` with every page. With any other, it gets 400 with `after` as the `field`. `limit` may change, and so may the query's order, empty values and spelled-out defaults. If new plays have moved a batter onto or off the pages that you've already read, the next one gets 409 `leaderboard_changed`, so start again.
 - **A play** is as in the example. `:half` is `top` or `bottom`, and `runners` is `empty`, `first`, `second`, `third`, `first_second`, `first_third`, `second_third` or `loaded`. It may have a `description`. For a steal, a wild pitch or another play that doesn't end the batter's turn, add `"kind": "running"`. A play with no `kind` is `batting`.
@@ -125,7 +126,7 @@ Each takes a bearer token. A `club` reads, a `scorer` also keeps games and plays
 - **One table for each reply.** A play, a page of plays, a split or a leaderboard's page takes values from one table alone, the one that its `valued_by` names. A play that isn't in a regular game has `feeds_table` false.
 - **Splits.** Each category has just its own appearances, runs and `unvalued`. The categories add up exactly to the total, which counts each appearance once.
 - **A leaderboard's lines.** Each has just its own batter's appearances and runs. Its `team_games` is the most games that any of that batter's teams has played.
-- **Who has a rank.** A batter has one just when they meet two bars. Their `season_appearances` come to 3.1 for each of their `team_games`, rounded, and their `appearances` reach `min_appearances`.
+- **Who has a rank.** A batter has one just when they meet three bars. Their `season_appearances` come to 3.1 for each of their `team_games`, rounded, their `appearances` reach `min_appearances`, and at least one of those has a value. No line of a reply has a rank if all of its `appearances` are `unvalued`.
 - **Which rank.** It's taken among all in the league who have one, whichever team or page is shown. More runs always mean a better rank, and equal runs share one.
 - **`min_appearances`.** No line of a reply has a rank with fewer appearances than its request asked for. Given the same batters and totals, every minimum lists the same ones, with the same appearances and runs.
 - **A leaderboard's pages.** Lines come in order of rank, and then those with no rank. While the record and the rest of the query stay the same, the pages are consecutive parts of one list, which has each batter once. Each `next` has its board's 64-bit digest, and an `after` with any other is refused. That passing `next` as `after` leads to the following page, and that two queries have the same digest just when they mean the same, are only tested.

@@ -784,8 +784,13 @@ test "unvalued appearances count toward a minimum, and steals don't" {
     cut_short = [home_run(1), home_run(1), play(1, at(0), at(0, :first)), steal]
     submit(scorer, "/games/1/innings/1/top", cut_short)
     expect leaders(scorer, "min_appearances=3", "unvalued") == "3"
-    expect leaders(scorer, "min_appearances=3", "rank") == "1"
-    expect leaders(scorer, "min_appearances=4", "rank") == "null"
+    expect leaders(scorer, "min_appearances=3", "rank") == "null"
+
+    // This gives the home runs a value, and leaves the single without one.
+    submit(scorer, "/games/1/innings/1/bottom", three_outs(2))
+    expect leaders(scorer, "team_id=2&min_appearances=3", "unvalued") == "1"
+    expect leaders(scorer, "team_id=2&min_appearances=3", "rank") == "1"
+    expect leaders(scorer, "team_id=2&min_appearances=4", "rank") == "null"
   })
 }
 
@@ -1262,7 +1267,7 @@ fn play_exhibition(scorer: TestClient) {
   expect_nobody_out(scorer, 2025, 3, "1.0000")
   expect_nobody_out(scorer, 2026, 0, "null")
   expect board(scorer) == []
-  expect board(scorer, "stage=exhibition") == ["1: player 2, 0.0000, team 3, 6 of 3 for 1"]
+  expect board(scorer, "stage=exhibition") == ["null: player 2, 0.0000, team 3, 6 of 3 for 1"]
 
   page = scorer.get("/seasons/2026/leaderboard?stage=exhibition")
   expect page.int_at("items.0.appearances") == 6 and page.int_at("items.0.unvalued") == 6
@@ -1355,7 +1360,7 @@ fn borrow_from_a_borrower(scorer: TestClient) {
 
 fn empty_borrowed_table(scorer: TestClient) {
   expect scorer.put("/games/1", owls_at_elks("2025-06-01", 1, "exhibition")).status() == 200
-  expect board(scorer)[0] == "1: player 1, 0.0000, team 1, 6 of 6 for 2"
+  expect board(scorer)[0] == "null: player 1, 0.0000, team 1, 6 of 6 for 2"
   page = scorer.get("/seasons/2026/leaderboard")
   expect page.int_at("items.0.unvalued") == 6 and page.int_at("valued_by") == 2025
   expect_next_spring_valued_by_2026(scorer)

@@ -85,6 +85,7 @@ fn Standing.contender(self) -> Contender {
     season_appearances: @batter.season_appearances,
     team_games: @team_games,
     appearances: @tally.appearances,
+    unvalued: @tally.unvalued,
     runs: @tally.runs_above_expectation,
   }
 }
@@ -229,7 +230,8 @@ pub proof fn minimum_only_reorders(league: [Standing], team_id: Int?, one: Int, 
 fn Standing.line(self, field: [Contender], min_appearances: Int) -> Line {
   claim (result.rank is not none)
     == (result.season_appearances >= result.required_appearances
-      and result.tally.value.appearances >= min_appearances)
+      and result.tally.value.appearances >= min_appearances
+      and result.tally.value.unvalued < result.tally.value.appearances)
 
   Line {
     rank: @contender().rank_among(field, min_appearances),
@@ -254,7 +256,9 @@ spec fn has_enough_for_games(standing: Standing) -> Bool {
 }
 
 spec fn qualifies(standing: Standing, min_appearances: Int) -> Bool {
-  has_enough_for_games(standing) and standing.tally.appearances >= min_appearances
+  has_enough_for_games(standing)
+    and standing.tally.appearances >= min_appearances
+    and standing.tally.appearances - standing.tally.unvalued >= 1
 }
 
 spec fn units_of(standing: Standing) -> Int { standing.tally.runs_above_expectation.units }

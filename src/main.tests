@@ -1867,6 +1867,38 @@ test "a valued appearance outside a board's filter doesn't earn a rank on it" {
   })
 }
 
+// ## A correction that leaves a field out
+
+// Gives one field of a JSON object another value, or leaves it out if that's none.
+fn with_field(object: Str, name: Str, value: Str?) -> Text {
+  var fields = json.decode<json.Tree>(object)
+  _ = fields.remove(name)
+  if value is some(given) { _ = fields.put(name, json.decode<json.Tree>(given)) }
+  fields.json()
+}
+
+fn numbered_game(date: Str, ballpark: Int, number: Str?) -> Text {
+  with_field(owls_at_elks(date, ballpark), "number", number)
+}
+
+test "a doubleheader's second game keeps its number, until a correction gives another" {
+  with_owls_and_elks(scorer => {
+    expect scorer.post("/games", numbered_game("2027-05-01", 1, none)).int_at("number") == 1
+    expect scorer.post("/games", numbered_game("2027-05-01", 1, "2")).int_at("number") == 2
+
+    moved = scorer.put("/games/2", numbered_game("2027-05-01", 2, none))
+    expect moved.status() == 200
+    expect moved.int_at("number") == 2 and moved.int_at("ballpark_id") == 2
+    expect scorer.put("/games/2", numbered_game("2027-05-01", 2, "1")).status() == 409
+
+    for (number, kept) in [("null", 2), ("1", 1)] {
+      expect scorer.put("/games/2", numbered_game("2027-05-02", 2, number)).int_at("number") == kept
+    }
+
+    expect scorer.post("/games", numbered_game("2027-05-03", 1, "null")).int_at("number") == 1
+  })
+}
+
 // ## Random seasons
 
 fn runs_json(units: Int?) -> Text {

@@ -1899,6 +1899,38 @@ test "a doubleheader's second game keeps its number, until a correction gives an
   })
 }
 
+// This finds a game's fields by itself, so it covers any that are added later.
+test "a correction that leaves out a field of a game, or sends null, keeps it or is refused" {
+  blank: Str? = each(none, "null")
+  with_server(() => {
+    scorer = set_up_league()
+    for number in 1..=9 {
+      stage = model.stages[number % 3]
+      saved = scorer.post("/games", game("2026-04-0{number}", 2, 3, 2, number, stage))
+      whole = with_field(with_field(saved.body, "id", none), "season", none)
+      for field in json.parse(whole).root().entries() {
+        reply = scorer.put("/games/{number}", with_field(whole, field.name, blank))
+        if field.name is "number" | "stage" {
+          expect reply.body == saved.body
+        } else {
+          expect_refused(reply, field.name)
+        }
+
+        expect scorer.get("/games/{number}").body == saved.body
+      }
+    }
+  })
+}
+
+test "a correction that gives no number doesn't undo one that changes it at the same time" {
+  set_time_limit(5m)
+  with_one_home_run(scorer => {
+    bodies = [numbered_game("2026-10-01", 1, "2"), numbered_game("2026-10-02", 1, none)]
+    expect race(index => scorer.put("/games/1", bodies[index])) == [200, 200]
+    expect scorer.get("/games/1").int_at("number") == 2
+  })
+}
+
 // ## Random seasons
 
 fn runs_json(units: Int?) -> Text {

@@ -19,6 +19,7 @@
 13. Leaving out `kind` never turns a saved running third out into an appearance.
 14. A leaderboard's pages, followed by `next`, all belong to one board.
 15. A batter with no valued appearance on a board never has a rank on it.
+16. Leaving out `number` never renumbers a game.
 
 ## Other rules
 - A game's `stage` is `regular`, `postseason` or `exhibition`. A game that doesn't say, or that was saved before there were stages, is regular. A correction that leaves `stage` out keeps it, and one that changes it moves all of the game's plays at once. A null `stage` counts as left out. Any other word, in a game or a query, gets 400.
@@ -51,6 +52,6 @@
 - A half-inning may start with runners on. A game's half-innings may be submitted in any order, and aren't checked against each other.
 - A scoresheet doesn't say which runner is which, so a play is accepted if there's any way for its runners to have made it.
 - A running play has to change the runners or the outs, and nobody bats against themselves.
-- Two teams have only one game with a given date and number, whatever its stage. A game can't be removed while it has plays.
+- Two teams have only one game with a given date and number, whatever its stage. A null `number` counts as left out. A game can't be removed while it has plays.
 - No two teams have the same name, and nor do two ballparks. Players may. Case, spaces at either end and how an accent was typed don't make names different, though a pair that an earlier release saved stays until staff rename one.
 - A game has at most 99 innings, and a half-inning 100 plays. A name has at most 100 characters, and a description 200.

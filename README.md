@@ -95,7 +95,7 @@ Each takes a bearer token. A `club` reads, a `scorer` also keeps games and plays
 | `PUT /games/:id/innings/:inning/:half/plays/:number` | scorer | Adds the next play, or corrects an earlier one |
 | `PUT /games/:id/innings/:inning/:half` | scorer | Replaces a half-inning with `{"plays": […]}`. An empty list clears it |
 | `GET /games`, `GET /games/:id` | club | Games. The list takes `season`, `stage` and `team_id` |
-| `POST /games`, `PUT` or `DELETE /games/:id` | scorer | Enters, corrects or removes a game. A doubleheader's second has `"number": 2` |
+| `POST /games`, `PUT` or `DELETE /games/:id` | scorer | Enters, corrects or removes a game. A doubleheader's second has `"number": 2`. With no `number`, a new game is number 1, and a corrected one keeps its own |
 | `GET /teams`, `/ballparks`, `/players`, `/players/:id` | club | Ids and names |
 | `POST /teams`, `PUT /teams/:id`, and the same for ballparks and players | staff | Adds or renames one |
 | `GET` or `POST /accounts`, `POST /accounts/:id/token` | staff | Lists or adds accounts, or issues a token, which ends the account's last one |
@@ -153,6 +153,7 @@ There are two exceptions. The first release accepted runners who went backward, 
 - That no two teams or ballparks share a name, even if it's typed differently or sent twice at once.
 - That a leaderboard whose pages are read while plays arrive has each batter once, or gets 409.
 - That a write of one play or of a half-inning gets `kind_needed` just when it should, and then changes nothing. Random writes, with kinds given, null or left out, are compared with the same writes spelled out.
+- That a correction which leaves out a game's `number` or `stage` keeps it, even while another scorer changes it.
 - That a play counts once through retries and races, and that two scorers who write at once neither contradict each other nor lose a play.
 - That a retry with its `idempotency-key` leaves a correction standing.
 

@@ -33,10 +33,11 @@ type GameDate = Date where it.year >= 1, "can't be in the year 0"
 // Tells apart the games of a doubleheader.
 type GameNumber = Int where 1 <= it <= 9
 
-// If there's no `stage`, a new game is regular, and a corrected one keeps the stage that it has.
+// If there's no `number` or `stage`, a new game is number 1 or regular, and a corrected one keeps
+// what it has.
 data NewGame is Json, Row {
   date: GameDate,
-  number: GameNumber = 1,
+  number: GameNumber? = none,
   stage: Stage? = none,
   ballpark_id: Int,
   home_team_id: Int,
@@ -70,11 +71,12 @@ fn show_game(_: SignedIn<Bearer>, id: Int) -> Game {
 
 fn add_game(scorer: Scorer, edit tx: Tx, new: NewGame) -> Created<Game> {
   check_game(edit tx, new)
+  number = new.number else 1
   stage = new.stage else Stage.regular
   added = tx.execute_one<Game>("""
     insert into {access.games_for_scorer(scorer)}
       (date, number, stage, ballpark_id, home_team_id, away_team_id)
-    values ({new.date}, {new.number}, {stage}, {new.ballpark_id}, {new.home_team_id},
+    values ({new.date}, {number}, {stage}, {new.ballpark_id}, {new.home_team_id},
       {new.away_team_id})
     returning *
     """)
@@ -85,9 +87,9 @@ fn correct_game(scorer: Scorer, edit tx: Tx, id: Int, new: NewGame) -> Game {
   check_game(edit tx, new)
   corrected = tx.execute_one<Game>("""
     update {access.games_for_scorer(scorer)}
-    set date = {new.date}, number = {new.number}, stage = coalesce({new.stage}, stage),
-      ballpark_id = {new.ballpark_id}, home_team_id = {new.home_team_id},
-      away_team_id = {new.away_team_id}
+    set date = {new.date}, number = coalesce({new.number}, number),
+      stage = coalesce({new.stage}, stage), ballpark_id = {new.ballpark_id},
+      home_team_id = {new.home_team_id}, away_team_id = {new.away_team_id}
     where id = {id}
     returning *
     """)

@@ -930,6 +930,26 @@ test "an unknown name is the one that's reported, though a filter is bad or the 
   })
 }
 
+fn expect_body_refused(reply: Reply) {
+  expect reply.status() == 400 and reply.text_at("error").contains("filters go in the query")
+}
+
+test "a filter in a GET's body is refused, and not ignored" {
+  with_server(() => {
+    for (path, body) in [
+      ("/seasons/2025/leaderboard", `{"min_appearances": 100}`),
+      ("/games", "season=2025"),
+      ("/teams", "\{}"),
+    ] {
+      expect_body_refused(admin().call("GET", path, body))
+    }
+
+    expect anonymous().call("GET", "/teams", "\{}").status() == 401
+    expect admin().with_header("content-length", "0").get("/teams").status() == 200
+    expect anonymous().call("GET", "/healthz", "\{}").status() == 200
+  })
+}
+
 // ## Stages
 
 test "a game is regular unless it says otherwise, and keeps its stage until that's corrected" {

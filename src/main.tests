@@ -7,8 +7,8 @@ import tasks
 import server/access_test { Customer }
 import server/db { Schema }
 import server/scenarios {
-  Reply, TestClient, anonymous, as_user, checkpoint, fill_in_path, kill, served_routes, set_peer,
-  start, wait,
+  BodyType, Reply, TestClient, anonymous, as_user, checkpoint, fill_in_path, kill, served_routes,
+  set_peer, start, wait,
 }
 import server/test_db
 import ./baseball { Hand, Kind, Outs, Play, Runners, RunsOnPlay, Situation }
@@ -947,6 +947,47 @@ test "a filter in a GET's body is refused, and not ignored" {
     expect anonymous().call("GET", "/teams", "\{}").status() == 401
     expect admin().with_header("content-length", "0").get("/teams").status() == 200
     expect anonymous().call("GET", "/healthz", "\{}").status() == 200
+  })
+}
+
+// Sends a GET whose headers don't give its body's size.
+fn get_in_chunks(path: Str, body: Str) -> Reply {
+  headers = [
+    "host: 127.0.0.1",
+    "authorization: Bearer {admin_token}",
+    "transfer-encoding: chunked",
+    "connection: close",
+  ]
+  chunk = if body.is_empty() { "" } else { "{body.size.to_radix(16, 1)}\r\n{body}\r\n" }
+  request = "GET {path} HTTP/1.1\r\n{headers.join("\r\n")}\r\n\r\n{chunk}0\r\n\r\n"
+  var received = List<u8>()
+  scenarios.exchange(scenarios.port, request, 5_000, 0, edit received)
+}
+
+// This finds the routes by itself, so it covers any that are added later.
+test "each read refuses any body that isn't empty, once it has let the caller in" {
+  with_all_star_game(scorer => {
+    patterns = served_routes().filter(route => route.0 == "GET" and route.1 != "/healthz")
+    expect not patterns.is_empty()
+    for (_, pattern) in patterns {
+      path = example_path(pattern)
+
+      // The last is more than the server reads.
+      for body in [" ", "null", "\{}", "limit=1", "x".repeat(70_000)] {
+        for body_type in [BodyType.json, BodyType.form, BodyType.text] {
+          expect_body_refused(admin().call("GET", path, body, body_type))
+        }
+
+        expect_body_refused(get_in_chunks(path, body))
+        expect anonymous().call("GET", path, body).status() == 401
+        if path == "/accounts" { expect scorer.call("GET", path, body).status() == 403 }
+      }
+
+      expect get_in_chunks(path, "").body == admin().get(path).body
+    }
+
+    expect_body_refused(admin().call("GET", "/games/9", "\{}"))
+    expect_refused(admin().call("GET", "/games?x=1", "\{}"), "x")
   })
 }
 

@@ -33,6 +33,7 @@
 - A game has been played once it has a play, even if it's still going on or was rained out. So a batter who only just qualifies loses their rank at their team's first play, before they've batted.
 - A batter's `team_id`, on a line and as a filter, is the team that they last batted for in that season.
 - A GET's unknown name is reported after 401 and 403, but ahead of a bad value or a 404 for what its path names. Names are compared exactly, once they're decoded. An empty name, as in `?=1`, gets 400 with no `field`. Writes and `/healthz` ignore their query.
+- A GET's body is reported after an unknown name, but ahead of a bad value or a 404 for what its path names. Any byte makes a body, even a space, and one that's too large to read gets 400 too. One that comes in chunks, and has none, is empty. HEAD is treated as GET is.
 - An empty `limit` gets 400, since it isn't a filter. Every other name that a route takes may be empty.
 - A filtered leaderboard ranks by the runs within the filter, but the whole season decides who has enough appearances for their `team_games`, and the table is still the whole season's. A player with no appearance within the filter isn't listed.
 - A leaderboard's `min_appearances` is a second bar for a rank, which a line's `appearances` have to reach. They're those within the stage and the filters, valued or not. It's a whole number from 0 to 9999, and 0 is the same as leaving it out or empty.

@@ -101,6 +101,7 @@ Each takes a bearer token. A `club` reads, a `scorer` also keeps games and plays
 | `GET` or `POST /accounts`, `POST /accounts/:id/token` | staff | Lists or adds accounts, or issues a token, which ends the account's last one |
 
 - **Filters** are `ballpark_id=1`, `month=2026-04` and `pitcher_hand=left`, and can be combined. An empty one, as in `month=`, filters nothing. If a GET's query has a name that its route doesn't take, even with an empty value, it gets 400 with that name as the `field`. A split takes only `stage`, and the expectation table takes nothing.
+- **A GET takes no body,** since filters go in the query. One that isn't empty gets 400, after any 401 or 403, on every route but `/healthz`.
 - **`stage`** is `regular`, `postseason` or `exhibition`, and any other word gets 400. If it's missing or empty, a report is the regular season's, and the list of games has every stage.
 - **`min_appearances`** is how many `appearances` a batter needs for a rank, within the leaderboard's stage and filters. It's a whole number from 0 to 9999, and asks for nothing if it's missing or empty. A batter still needs their `required_appearances` in the season too, so it can only raise the bar. Those who fall short are listed with the unranked, and take nobody's place.
 - **A rank takes one valued appearance,** within the leaderboard's stage and filters. A batter whose `appearances` are all `unvalued` is listed with the unranked, and takes nobody's place. So nobody has a rank while a season's table is empty.
@@ -149,7 +150,7 @@ There are two exceptions. The first release accepted runners who went backward, 
 - That the table which values a season is the one that staff chose, that an empty one is refused, and that the choice survives a restart. A report that's read during a switch is all of one table.
 - Which bases a name such as `first_third` stands for, and how many runners that is. Every play that can be written is compared with a model that moves one runner at a time, both in the service's check and in the database's.
 - That a token signs in its own account, that the second look refuses one that has ended, that each role can do only what's listed above, and that a token is never stored, logged or shown again.
-- That every GET but `/healthz` either uses a name in its query or refuses it. The test finds the routes by itself.
+- That every GET but `/healthz` either uses a name in its query or refuses it, and refuses a body that isn't empty. The test finds the routes by itself.
 - That no two teams or ballparks share a name, even if it's typed differently or sent twice at once.
 - That a leaderboard whose pages are read while plays arrive has each batter once, or gets 409.
 - That a write of one play or of a half-inning gets `kind_needed` just when it should, and then changes nothing. Random writes, with kinds given, null or left out, are compared with the same writes spelled out.

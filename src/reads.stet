@@ -1,6 +1,7 @@
 // Adds the routes that read. The library skips a name in the query that no input reads, so a
-// misspelled filter would get the unfiltered answer. These routes refuse it. The names that a route
-// takes are the fields of its handler's `http.Query` parameters.
+// misspelled filter would get the unfiltered answer, as would one that's sent in a body. These
+// routes refuse both. The names that a route takes are the fields of its handler's `http.Query`
+// parameters.
 import error
 import format
 import serving
@@ -35,8 +36,9 @@ pub fn query<W: Caller<Bearer>, A: record of Input + QueryNames, R: Reply>(
   })
 }
 
-// A handler's caller W, whose query has only names that the handler's inputs A read. The check is
-// a caller's so that it comes after the token's and the role's, and before any input is read.
+// A handler's caller W, who sent no body, and whose query has only names that the handler's inputs
+// A read. The checks are a caller's so that they come after the token's and the role's, and before
+// any input is read.
 pub type Strict<W, A> { caller: W }
 
 pub Strict<W: Caller<Bearer>, A: record of Input + QueryNames> is Caller<Bearer> {
@@ -47,6 +49,9 @@ pub Strict<W: Caller<Bearer>, A: record of Input + QueryNames> is Caller<Bearer>
   fn enter(by: W.By, request: http.Request) {
     W.enter(by, request)
     check_names(request.target(), names_read_by<A>)
+    if not has_empty_body(request) {
+      fail error.bad_request("a GET takes no body, since filters go in the query")
+    }
   }
 
   fn admit(take by: W.By, given: W.Given, edit tx: W.Tx) -> Strict<W, A> {
@@ -59,6 +64,13 @@ fn check_names(target: Str, known: [Str]) {
   if sent.first_where(param => not known.has(param.name)) is some(unknown) {
     fail error.with_field(error.bad_request("this route doesn't take it"), unknown.name)
   }
+}
+
+// A body that comes in chunks has to be read to see if it's empty. The server has waited for it,
+// unless it's over `max_body`, and then asking for it here fails with 500.
+fn has_empty_body(request: http.Request) -> Bool {
+  if not request.has_body() { return true }
+  request.any_sent().body().is_empty() catch error.Error { status: 500, .. } { false }
 }
 
 // The names in the query that one of a handler's inputs reads.

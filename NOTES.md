@@ -1,7 +1,7 @@
 # Notes
 
 ## Open questions
-- Should a low `min_appearances` rank a batter who has too few appearances for their team's games? Its ticket says that "exactly that many is enough", but SPEC.md and rule 4 give such a batter no rank, and none of the ticket's cases has one. For now rule 4 stands, so a club can raise the bar but can't lower it.
+None.
 
 ## Rules that must always hold
 1. An inning that was cut short before the third out never feeds the expectation table.
@@ -15,7 +15,7 @@
 9. Every value in a reply comes from the one table that its `valued_by` names. The expectation route values no play: it shows the season's own table, whichever its `valued_by` names.
 10. Only staff choose the table that values a season.
 11. A batter with fewer appearances on a board than its `min_appearances` never has a rank on it.
-12. `min_appearances` never changes who is listed, or anybody's appearances or runs.
+12. `min_appearances` never changes who is listed, or anybody's appearances or runs. It can raise the bar for a rank, and never lower it.
 13. Leaving out `kind` never turns a saved running third out into an appearance.
 14. A leaderboard's pages, followed by `next`, all belong to one board.
 15. A batter with no valued appearance on a board never has a rank on it.

@@ -1,5 +1,7 @@
 # Reviews
 
+Each review describes the program at its own commit. The owner has since decided on every case. These were mended: 1 and 7 of the review at 9e51b65, 2 and 3 of the one at 20f3bf5, and the ranks in the fourth of each. The rest stay as they are.
+
 ## 2027-01-07, at 9e51b65
 
 **No bug was found.** This review looked where the one below didn't.

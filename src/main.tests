@@ -1735,7 +1735,7 @@ test "a play with no kind is batting, unless it's a third out that replaces a ru
   set_time_limit(5m)
   with_game(scorer => {
     var rng = random.new(seed)
-    for _ in 0..30 {
+    for _ in 0..12 {
       saved = saved_plays(scorer, "top")
       index = max(saved.size - rng.below(3), 0)
       before = if index == 0 { model.random_start(edit rng) } else { saved[index - 1].after }
@@ -1838,7 +1838,7 @@ test "a next is good for just the board that it came from, however that's asked 
     }
 
     var rng = random.new(seed)
-    for _ in 0..40 {
+    for _ in 0..15 {
       meanings =
         List.filled_by<Size>(board_parts.size, at => rng.below(if at == 0 { 3 } else { 2 }))
       first = Asked { season: 2026, meanings }

@@ -2348,6 +2348,11 @@ test "no write is saved if its token ends while it's on the way" {
 
 fn set_up_club(name: Str) -> Customer {
   (club, scorer) = (add_account("{name} club", :club), add_account("{name} scorer", :scorer))
+
+  // The test can't make up a working `after` for this route, so it copies this one.
+  next = admin().get("/accounts?limit=1").text_at("next")
+  expect admin().get("/accounts?after={next}").status() == 200
+
   Customer {
     people: [admin(), scorer, club],
     refused: [

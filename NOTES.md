@@ -38,7 +38,7 @@ None.
 - A filtered leaderboard ranks by the runs within the filter, but the whole season decides who has enough appearances for their `team_games`, and the table is still the whole season's. A player with no appearance within the filter isn't listed.
 - A leaderboard's `min_appearances` is a second bar for a rank, which a line's `appearances` have to reach. They're those within the stage and the filters, valued or not. It's a whole number from 0 to 9999, and 0 is the same as leaving it out or empty.
 - `min_appearances` doesn't change a line's `required_appearances`, which is the bar for its `season_appearances`.
-- Two boards differ if their queries do, even if they have the same lines, as with `min_appearances=0` and `1`. A board is still the same one after staff choose another table. A `next` from a release that didn't name its board gets 400.
+- For `next`, two boards differ if they ask for different things, even if they have the same lines, as with `min_appearances=0` and `1`. A board is still the same one after staff choose another table. A `next` from a release that didn't name its board gets 400.
 - `team_id` only hides a leaderboard's other lines, so its ranks are still the league's.
 - Each page of a list shows the record as it then is, so a leaderboard's earlier pages may have older runs and ranks, or another `valued_by`. In a list of games or plays, a game that's given a new date or number between pages can be missed or repeated.
 - Tied players share a rank, as in 1, 2, 2, 4, and are listed by id. Those with no rank are listed by their runs, whichever bar they missed, and take no place from anybody else.

@@ -108,7 +108,7 @@ Each takes a bearer token. A `club` reads, a `scorer` also keeps games and plays
 - **Lists** have up to 200 `items`, or `limit`, which can't be empty. If there's a `next`, pass it as `after`.
 - **A leaderboard's `next`** is good only for the board that it came from, so send the same season, `stage`, filters, `team_id` and `min_appearances` with every page. With any other, it gets 400 with `after` as the `field`. `limit` may change, and so may the query's order, empty values and spelled-out defaults. If new plays have moved a batter onto or off the pages that you've already read, the next one gets 409 `leaderboard_changed`, so start again.
 - **A play** is as in the example. `:half` is `top` or `bottom`, and `runners` is `empty`, `first`, `second`, `third`, `first_second`, `first_third`, `second_third` or `loaded`. It may have a `description`. For a steal, a wild pitch or another play that doesn't end the batter's turn, add `"kind": "running"`. A play with no `kind` is `batting`.
-- **Scorers, always give the `kind` when a runner makes the third out,** as when they're caught stealing. Without it, a new third out can't be told from a strikeout, so it gets 200, and the batter is charged with an appearance. Only a correction can be caught. A third out with no `kind` gets 422 `kind_needed`, and changes nothing, if it would replace a running play: either the one that's saved under its number, or the half-inning's saved third out.
+- **Scorers, always give the `kind` when a runner makes the third out,** as when they're caught stealing. Without it, a new third out can't be told from a strikeout, so it gets 200, and the batter is charged with an appearance. The service can only notice that slip in a correction: a third out with no `kind` gets 422 `kind_needed`, and changes nothing, if it would replace a running play: either the one that's saved under its number, or the half-inning's saved third out.
 - **A play that can't have happened** gets 422, with a `code` and the reason.
 - **Retries.** Of two writes to a play or a half-inning, the later stands, so a late retry can undo a correction. To prevent that, send each write with an `idempotency-key` header that's new, such as a UUID, and retry with the same account, key, path and body. If the write was saved in the last day, the retry gets the first reply and changes nothing. If it wasn't, the retry counts as the later write. A correction needs a key of its own, or it gets 409 `key_reused`.
 
@@ -120,7 +120,7 @@ Each takes a bearer token. A `club` reads, a `scorer` also keeps games and plays
   - The batter and each runner end up on base, out or home, though any may be left out after the third out.
   - Whoever ends up on a base can have got there without going backward.
   - A running play changes the runners or the outs, and nobody bats against themselves.
-- **A play with no `kind`.** It's refused just when it's a third out, and among the plays that it replaces, the one under its number or the third out is a running play. Otherwise it's batting, and the rest of it is as it was sent. Finding the plays that it replaces is only tested.
+- **A play with no `kind`.** It's refused for that just when it's a third out, and among the plays that its write replaces, the one under its number or the third out is a running play. Otherwise it's batting. Every other field of a play is taken as it was sent. Finding the plays that a write replaces is only tested.
 - **What's saved.** The rows that are made for a half-inning have its plays, game, inning and half, and are numbered from 1.
 - **Innings cut short.** If there's no third out, no play is given runs for the table to learn from. Otherwise each is given its own runs and those of every later play. That the table then leaves out the plays with none is only tested.
 - **Values.** Expected runs are their sample's average, to the nearest ten-thousandth, and zero after the third out. A play's value is its change in expected runs plus its runs. It has no value if the table lacks either situation.

@@ -58,7 +58,7 @@ fn submit_half_inning(
   check_game_exists(edit tx, game_id)
   place = Place { game_id, inning, half }
 
-  // The saved plays are only read if they matter, so that rows which can't be read can be replaced.
+  // If every play has its kind, the saved ones aren't read, so even a damaged row can be replaced.
   replaced = if sheet.plays.any(sent => sent.kind is none) { load(edit tx, place) } else { [] }
   save(scorer, edit tx, place, with_kinds(sheet.plays, replaced))
 }

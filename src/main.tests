@@ -175,12 +175,24 @@ test "staff add and rename teams, ballparks and players, and a club lists them" 
 
 // ## Games
 
-// Adds the teams 1 to 3, the ballparks 1 and 2, and the players 1 to 9. Returns a scorer.
-fn set_up_league() -> TestClient {
-  for name in ["Owls", "Elks", "Rams"] { _ = admin().post("/teams", named(name)) }
-  for name in ["North Field", "South Field"] { _ = admin().post("/ballparks", named(name)) }
-  for id in 1..=9 { _ = admin().post("/players", named("Player {id}")) }
-  add_account("scorer", :scorer)
+// The ids that `with_league` gives out. One player throws every pitch.
+const ada = 1
+const bo = 2
+const cy = 3
+const dee = 4
+const eli = 5
+const pitcher = 9
+
+const player_names: List<Text> = ["Ada", "Bo", "Cy", "Dee", "Eli", "Flo", "Gus", "Hal", "Ivy"]
+
+// Starts a server whose league has no games yet, and gives the scene a scorer, who is account 2.
+fn with_league(scene: fn(TestClient)) {
+  with_server(() => {
+    for name in ["Owls", "Elks", "Stars", "Comets"] { _ = admin().post("/teams", named(name)) }
+    for name in ["North", "South"] { _ = admin().post("/ballparks", named(name)) }
+    for name in player_names { _ = admin().post("/players", named(name)) }
+    scene(add_account("scorer", :scorer))
+  })
 }
 
 fn game(
@@ -201,8 +213,7 @@ fn game(
 }
 
 test "a scorer adds, corrects and removes a game" {
-  with_server(() => {
-    scorer = set_up_league()
+  with_league(scorer => {
     expect scorer.post("/games", game("2026-04-01")).int_at("season") == 2026
     expect scorer.post("/games", game("2026-03-31", away: 3)).int_at("id") == 2
     expect scorer.get("/games?season=2026").int_at("items.0.id") == 2
@@ -219,8 +230,7 @@ test "a scorer adds, corrects and removes a game" {
 }
 
 test "a game is entered once, but a doubleheader has two" {
-  with_server(() => {
-    scorer = set_up_league()
+  with_league(scorer => {
     statuses = tasks.map_index(3, _ => scorer.post("/games", game("2026-04-01")).status())
     expect statuses.sorted() == [201, 409, 409]
     expect scorer.post("/games", game("2026-04-01", home: 2, away: 1)).status() == 409
@@ -229,10 +239,9 @@ test "a game is entered once, but a doubleheader has two" {
 }
 
 test "a game needs a real date, a ballpark and two teams" {
-  with_server(() => {
-    scorer = set_up_league()
+  with_league(scorer => {
     expect scorer.post("/games", game("2026-04-01", away: 1)).text_at("code") == "same_team"
-    expect scorer.post("/games", game("2026-04-01", away: 4)).text_at("code") == "unknown_team"
+    expect scorer.post("/games", game("2026-04-01", away: 5)).text_at("code") == "unknown_team"
     expect scorer.post("/games", game("2026-04-01", 3)).text_at("code") == "unknown_ballpark"
     for date in ["2026-02-30", "0000-01-01"] {
       expect scorer.post("/games", game(date)).status() == 400
@@ -256,7 +265,7 @@ fn play(
   hand: Hand = :right,
   kind: Kind = :batting,
 ) -> Play {
-  Play { kind, batter_id: batter, pitcher_id: 9, pitcher_hand: hand, before, after, runs }
+  Play { kind, batter_id: batter, pitcher_id: pitcher, pitcher_hand: hand, before, after, runs }
 }
 
 fn three_outs(batter: Int, hand: Hand = :right) -> List<Play> {
@@ -269,6 +278,11 @@ fn three_outs(batter: Int, hand: Hand = :right) -> List<Play> {
 
 fn home_run(batter: Int, hand: Hand = :right) -> Play { play(batter, at(0), at(0), 1, hand) }
 
+// A whole half-inning by one batter, with the bases always empty: home runs, and then three outs.
+fn turn(batter: Int, home_runs: Size) -> List<Play> {
+  List.filled(home_runs, home_run(batter)) + three_outs(batter)
+}
+
 fn sheet(plays: [Play]) -> Text { sheet_of(plays.map(one => json.encode(one))) }
 fn sheet_of(bodies: [Text]) -> Text { "\{\"plays\":[{bodies.join(",")}]}" }
 
@@ -280,10 +294,18 @@ fn submit_play(scorer: TestClient, number: Int, one: Play) -> Reply {
   scorer.put("/games/1/innings/1/top/plays/{number}", json.encode(one))
 }
 
+// Enters a game, with the plays of the top of each of its first innings.
+fn enter_game(scorer: TestClient, body: Str, tops: [List<Play>] = []) {
+  added = scorer.post("/games", body)
+  expect added.status() == 201
+  for index, plays in tops {
+    submit(scorer, "/games/{added.int_at("id")}/innings/{index + 1}/top", plays)
+  }
+}
+
 fn with_game(scene: fn(TestClient)) {
-  with_server(() => {
-    scorer = set_up_league()
-    expect scorer.post("/games", game("2026-04-01")).status() == 201
+  with_league(scorer => {
+    enter_game(scorer, game("2026-04-01"))
     scene(scorer)
   })
 }
@@ -291,15 +313,15 @@ fn with_game(scene: fn(TestClient)) {
 test "a half-inning is saved whole, outlasts a kill, and can be replaced or cleared" {
   with_game(scorer => {
     path = "/games/1/innings/1/top"
-    plays = [Play { ..home_run(1), description: "Over the wall" }] + three_outs(2)
+    plays = [Play { ..home_run(ada), description: "Over the wall" }] + three_outs(bo)
     expect scorer.put(path, sheet(plays)).body == `{"plays":4,"runs":1,"is_complete":true}`
     kill()
     start([])
     expect scorer.get(path).body == sheet(plays)
     expect scorer.get("/games/1/innings/1/bottom").body == sheet([])
 
-    submit(scorer, path, [home_run(3)])
-    expect scorer.get(path).body == sheet([home_run(3)])
+    submit(scorer, path, [home_run(cy)])
+    expect scorer.get(path).body == sheet([home_run(cy)])
     expect scorer.delete("/games/1").text_at("code") == "has_plays"
     submit(scorer, path, [])
     expect scorer.delete("/games/1").status() == 204
@@ -309,27 +331,27 @@ test "a half-inning is saved whole, outlasts a kill, and can be replaced or clea
 
 test "plays come one at a time, in order, and a correction has to fit its neighbors" {
   with_game(scorer => {
-    outs = three_outs(2)
+    outs = three_outs(bo)
     expect submit_play(scorer, 2, outs[0]).text_at("code") == "play_missing"
-    expect submit_play(scorer, 1, home_run(1)).body == `{"plays":1,"runs":1,"is_complete":false}`
+    expect submit_play(scorer, 1, home_run(ada)).body == `{"plays":1,"runs":1,"is_complete":false}`
     expect submit_play(scorer, 2, outs[1]).text_at("code") == "does_not_follow"
     for index, out in outs { expect submit_play(scorer, index + 2, out).status() == 200 }
 
-    refusal = submit_play(scorer, 1, play(1, at(0), at(0, :third)))
+    refusal = submit_play(scorer, 1, play(ada, at(0), at(0, :third)))
     expect refusal.status() == 422
     expect refusal.text_at("error") == "play 2: it doesn't start where the play before it ended"
     expect submit_play(scorer, 1, home_run(10)).text_at("code") == "unknown_player"
-    expect submit_play(scorer, 1, home_run(3)).status() == 200
-    expect scorer.get("/games/1/innings/1/top").body == sheet([home_run(3)] + outs)
+    expect submit_play(scorer, 1, home_run(cy)).status() == 200
+    expect scorer.get("/games/1/innings/1/top").body == sheet([home_run(cy)] + outs)
   })
 }
 
 test "runners can't go backward, though the batter may end up behind a runner who is out" {
   with_game(scorer => {
     for backward in [
-      play(1, at(0, :third), at(0, :first), kind: :running),
-      play(1, at(0, :second_third), at(0, :first_third), kind: :running),
-      play(1, at(0, :third), at(0, :first_second)),
+      play(ada, at(0, :third), at(0, :first), kind: :running),
+      play(ada, at(0, :second_third), at(0, :first_third), kind: :running),
+      play(ada, at(0, :third), at(0, :first_second)),
     ] {
       for refusal in [
         submit_play(scorer, 1, backward),
@@ -340,29 +362,29 @@ test "runners can't go backward, though the batter may end up behind a runner wh
     }
 
     expect scorer.get("/games/1/innings/1/top").body == sheet([])
-    expect submit_play(scorer, 1, play(1, at(0, :third), at(1, :second))).status() == 200
+    expect submit_play(scorer, 1, play(ada, at(0, :third), at(1, :second))).status() == 200
   })
 }
 
 test "a play counts once, though it's retried or several scorers send it at once" {
   with_game(scorer => {
-    _ = simulate(only: [:lost_reply], () => submit_play(scorer, 1, home_run(1)))
-    expect submit_play(scorer, 1, home_run(1)).int_at("runs") == 1
-    expect tasks.map_index(3, _ => submit_play(scorer, 2, home_run(2)).int_at("runs")) == [2, 2, 2]
+    _ = simulate(only: [:lost_reply], () => submit_play(scorer, 1, home_run(ada)))
+    expect submit_play(scorer, 1, home_run(ada)).int_at("runs") == 1
+    expect tasks.map_index(3, _ => submit_play(scorer, 2, home_run(bo)).int_at("runs")) == [2, 2, 2]
   })
 }
 
 test "a late retry undoes a correction, unless it repeats an idempotency key within a day" {
   path = each("/games/1/innings/1/top", "/games/1/innings/1/top/plays/1")
-  body = if path.ends_with("top") { sheet([home_run(1)]) } else { json.encode(home_run(1)) }
+  body = if path.ends_with("top") { sheet([home_run(ada)]) } else { json.encode(home_run(ada)) }
   with_game(scorer => {
     keyed = scorer.with_header("idempotency-key", "the first play")
     first = keyed.put(path, body)
     expect first.status() == 200
-    expect submit_play(keyed, 1, home_run(3)).text_at("code") == "key_reused"
+    expect submit_play(keyed, 1, home_run(cy)).text_at("code") == "key_reused"
 
     for (retrier, delay, batter) in [(keyed, 23h, 2), (scorer, 0s, 1), (keyed, 2h, 1)] {
-      expect submit_play(admin(), 1, home_run(2)).status() == 200
+      expect submit_play(admin(), 1, home_run(bo)).status() == 200
       wait(delay)
       expect retrier.put(path, body).body == first.body
       expect scorer.get("/games/1/innings/1/top").body == sheet([home_run(batter)])
@@ -386,7 +408,9 @@ fn with_one_home_run(scene: fn(TestClient)) {
 fn race(send: concurrent fn(Int) -> Reply) -> List<Int> {
   head_start = each(-6..=6)
   set_peer("sql", :slow(10ms))
-  _ = tasks.map_index(2, _ => submit_play(admin(), 1, home_run(1)))  // This opens two connections.
+
+  // This opens two connections.
+  _ = tasks.map_index(2, _ => submit_play(admin(), 1, home_run(ada)))
   simulate(only: [], () => tasks.map_index(2, index => {
     wait(20ms * max(if index == 0 { -head_start } else { head_start }, 0))
     send(index).status()
@@ -396,11 +420,11 @@ fn race(send: concurrent fn(Int) -> Reply) -> List<Int> {
 test "a correction and a next play that contradict each other aren't both saved" {
   set_time_limit(5m)
   with_one_home_run(scorer => {
-    rivals = [play(1, at(0), at(0, :third)), home_run(2)]
+    rivals = [play(ada, at(0), at(0, :third)), home_run(bo)]
     statuses = race(index => submit_play(scorer, index + 1, rivals[index]))
 
     expect statuses.sorted() == [200, 422]
-    saved: List<Play> = if statuses[0] == 200 { [rivals[0]] } else { [home_run(1), rivals[1]] }
+    saved: List<Play> = if statuses[0] == 200 { [rivals[0]] } else { [home_run(ada), rivals[1]] }
     expect scorer.get("/games/1/innings/1/top").body == sheet(saved)
   })
 }
@@ -408,7 +432,7 @@ test "a correction and a next play that contradict each other aren't both saved"
 test "a correction and a next play that fit together are both saved" {
   set_time_limit(5m)
   with_one_home_run(scorer => {
-    plays = [home_run(2), home_run(3)]
+    plays = [home_run(bo), home_run(cy)]
     expect race(index => submit_play(scorer, index + 1, plays[index])) == [200, 200]
     expect scorer.get("/games/1/innings/1/top").body == sheet(plays)
   })
@@ -431,9 +455,9 @@ test "a backward play that the first release saved survives an upgrade, and can 
   first_release = database.Migrations.steps[..8]
   test_db.run(main, first_release, inserts: database.one_game + [backward], () => {
     expect admin().get("/games/1/innings/1/top").text_at("plays.0.after.runners") == "first"
-    next = play(2, at(0, :first), at(1, :first))
+    next = play(bo, at(0, :first), at(1, :first))
     expect submit_play(admin(), 2, next).text_at("code") == "ran_backward"
-    expect submit_play(admin(), 1, play(1, at(0, :third), at(0, :first), 1)).status() == 200
+    expect submit_play(admin(), 1, play(ada, at(0, :third), at(0, :first), 1)).status() == 200
     expect submit_play(admin(), 2, next).status() == 200
   })
 }
@@ -446,8 +470,8 @@ fn table_of(client: TestClient, season: Int = 2026) -> Reply {
 
 test "the table averages the runs that followed each situation, within a season" {
   with_game(scorer => {
-    submit(scorer, "/games/1/innings/1/top", [home_run(1)] + three_outs(2))
-    submit(scorer, "/games/1/innings/1/bottom", three_outs(3))
+    submit(scorer, "/games/1/innings/1/top", [home_run(ada)] + three_outs(bo))
+    submit(scorer, "/games/1/innings/1/bottom", three_outs(cy))
 
     learned = table_of(scorer)
     expect learned.int_at("situations.size") == 24
@@ -461,9 +485,9 @@ test "the table averages the runs that followed each situation, within a season"
 
 test "a half-inning feeds the table only while it has its third out" {
   with_game(scorer => {
-    submit(scorer, "/games/1/innings/9/top", three_outs(1))
+    submit(scorer, "/games/1/innings/9/top", three_outs(ada))
     before = table_of(scorer).body
-    plays = [home_run(2)] + three_outs(3)
+    plays = [home_run(bo)] + three_outs(cy)
     for index, one in plays {
       expect table_of(scorer).body == before
       expect submit_play(scorer, index + 1, one).status() == 200
@@ -472,7 +496,7 @@ test "a half-inning feeds the table only while it has its third out" {
     expect table_of(scorer).int_at("situations.0.runs") == 1
 
     // The last out is overturned.
-    expect submit_play(scorer, 4, play(3, at(2), at(2, :first))).status() == 200
+    expect submit_play(scorer, 4, play(cy, at(2), at(2, :first))).status() == 200
     expect table_of(scorer).body == before
   })
 }
@@ -483,14 +507,14 @@ test "a half-inning feeds the table only while it has its third out" {
 // with a runner on second. The other situations that come up are worth nothing.
 fn submit_first_inning(scorer: TestClient) {
   rally = [
-    play(1, at(0), at(0, :first), hand: :left),
-    play(2, at(0, :first), at(0, :second), kind: :running),
-    play(2, at(0, :second), at(1), 1),
-    play(3, at(1), at(2)),
-    play(1, at(2), at(3)),
+    play(ada, at(0), at(0, :first), hand: :left),
+    play(bo, at(0, :first), at(0, :second), kind: :running),
+    play(bo, at(0, :second), at(1), 1),
+    play(cy, at(1), at(2)),
+    play(ada, at(2), at(3)),
   ]
   submit(scorer, "/games/1/innings/1/top", rally)
-  submit(scorer, "/games/1/innings/1/bottom", three_outs(4))
+  submit(scorer, "/games/1/innings/1/bottom", three_outs(dee))
 }
 
 // Returns one field of each item in a list, as in "1 2 3".
@@ -519,7 +543,7 @@ test "a game's plays are listed in order, each with its value" {
 test "a walk-off is valued though it doesn't feed the table, unless its situation is unknown" {
   with_game(scorer => {
     submit_first_inning(scorer)
-    submit(scorer, "/games/1/innings/9/bottom", [home_run(5), play(5, at(0), at(0, :third))])
+    submit(scorer, "/games/1/innings/9/bottom", [home_run(eli), play(eli, at(0), at(0, :third))])
     listed = scorer.get("/seasons/2026/players/5/plays")
     expect column(listed, "items", "value") == "1.0000 null"
     expect column(listed, "items", "feeds_table") == "false false"
@@ -542,7 +566,7 @@ test "a player's plays leave out steals, and can be narrowed" {
     }
 
     expect scorer.get("/seasons/2026/players/1/plays?month=April").status() == 400
-    expect scorer.get("/players/1").text_at("name") == "Player 1"
+    expect scorer.get("/players/1").text_at("name") == "Ada"
     expect scorer.get("/seasons/2026/players/10/plays").status() == 404
   })
 }
@@ -552,13 +576,16 @@ test "a player's plays leave out steals, and can be narrowed" {
 test "each split adds up to the player's total, and links to its plays" {
   with_game(scorer => {
     submit_first_inning(scorer)
-    _ = scorer.post("/games", game("2026-05-31", ballpark: 2))
-    _ = scorer.post("/games", game("2027-04-01"))
-    submit(scorer, "/games/2/innings/1/top", [home_run(1, :left), play(1, at(0), at(0, :third))])
-    submit(scorer, "/games/3/innings/1/top", [home_run(1)])
+    enter_game(scorer, game("2026-05-31", ballpark: 2))
+    enter_game(scorer, game("2027-04-01"))
+    submit(scorer, "/games/2/innings/1/top", [
+      home_run(ada, :left),
+      play(ada, at(0), at(0, :third)),
+    ])
+    submit(scorer, "/games/3/innings/1/top", [home_run(ada)])
 
     for (by, names, runs) in [
-      ("ballpark", `"North Field" "South Field"`, "0.5000 1.0000"),
+      ("ballpark", `"North" "South"`, "0.5000 1.0000"),
       ("month", `"2026-04" "2026-05"`, "0.5000 1.0000"),
       ("pitcher_hand", `"left" "right"`, "1.5000 0.0000"),
     ] {
@@ -583,13 +610,17 @@ fn leaders(client: TestClient, query: Str, field: Str) -> Text {
   column(client.get("/seasons/2026/leaderboard?{query}"), "items", field)
 }
 
-// Afterward, the bases empty with nobody out is worth 1 run. Players 1 and 2 each have a home
-// run and three outs, player 3 has two home runs, and player 4 has three home runs and three outs.
+// Afterward, the bases empty with nobody out is worth 1 run. Ada and Bo each have a home run and
+// three outs, Cy has two home runs, and Dee has three home runs and three outs.
 fn submit_slugfest(scorer: TestClient) {
-  submit(scorer, "/games/1/innings/1/top", [home_run(1, :left)] + three_outs(1))
-  submit(scorer, "/games/1/innings/2/top", [home_run(2)] + three_outs(2))
-  submit(scorer, "/games/1/innings/1/bottom", List.filled(3, home_run(4)) + three_outs(4, :left))
-  submit(scorer, "/games/1/innings/2/bottom", [home_run(3, :left), home_run(3, :left)])
+  submit(scorer, "/games/1/innings/1/top", [home_run(ada, :left)] + three_outs(ada))
+  submit(scorer, "/games/1/innings/2/top", turn(bo, 1))
+  submit(
+    scorer,
+    "/games/1/innings/1/bottom",
+    List.filled(3, home_run(dee)) + three_outs(dee, :left),
+  )
+  submit(scorer, "/games/1/innings/2/bottom", [home_run(cy, :left), home_run(cy, :left)])
 }
 
 test "the leaderboard ranks those who qualify, and lists the rest after them" {
@@ -625,7 +656,7 @@ test "a play that moves a batter onto a page that has been read doesn't hide the
     first = scorer.get("/seasons/2026/leaderboard?limit=2")
     expect column(first, "items", "player_id") == "4 1"
 
-    submit(scorer, "/games/1/innings/3/top", [home_run(2)])
+    submit(scorer, "/games/1/innings/3/top", [home_run(bo)])
     expect leaders(scorer, "", "player_id") == "4 2 1 3"
     second = scorer.get("/seasons/2026/leaderboard?limit=2&after={first.text_at("next")}")
     expect second.status() == 409 and second.text_at("code") == "leaderboard_changed"
@@ -645,10 +676,10 @@ test "a split's leaderboard ranks by its own runs, and qualifies by the whole se
 test "a player needs more appearances once their own team starts another game" {
   with_game(scorer => {
     submit_slugfest(scorer)
-    _ = scorer.post("/games", game("2026-04-02", home: 2, away: 3))
+    enter_game(scorer, game("2026-04-02", home: 2, away: 3))
     expect leaders(scorer, "team_id=2", "rank") == "2 2"
 
-    submit(scorer, "/games/2/innings/1/top", [home_run(5)])
+    submit(scorer, "/games/2/innings/1/top", [home_run(eli)])
     expect leaders(scorer, "team_id=2", "required_appearances") == "6 6"
     expect leaders(scorer, "team_id=2", "rank") == "null null"
     expect leaders(scorer, "team_id=1", "rank") == "1 null"
@@ -658,10 +689,10 @@ test "a player needs more appearances once their own team starts another game" {
 test "a traded player keeps their appearances, and is listed under their latest team" {
   with_game(scorer => {
     submit_slugfest(scorer)
-    _ = scorer.post("/games", game("2026-07-01", home: 2, away: 3))
-    _ = scorer.post("/games", game("2026-03-01", home: 1, away: 2))  // It's entered late.
-    submit(scorer, "/games/2/innings/1/top", [home_run(3)])
-    submit(scorer, "/games/3/innings/1/bottom", [home_run(3)])
+    enter_game(scorer, game("2026-07-01", home: 2, away: 3))
+    enter_game(scorer, game("2026-03-01", home: 1, away: 2))  // It's entered late.
+    submit(scorer, "/games/2/innings/1/top", [home_run(cy)])
+    submit(scorer, "/games/3/innings/1/bottom", [home_run(cy)])
 
     expect leaders(scorer, "team_id=3", "season_appearances") == "4"
     expect leaders(scorer, "team_id=3", "team_games") == "2"
@@ -686,17 +717,15 @@ fn board(client: TestClient, query: Str = "") -> List<Text> {
   })
 }
 
-// Player 2 bats once in team 1's two games, and then twice in team 3's only one.
+// Bo bats once in team 1's two games, and then twice in team 3's only one.
 fn with_all_star_game(scene: fn(TestClient)) {
-  with_server(() => {
-    scorer = set_up_league()
-    _ = admin().post("/teams", named("Comets"))
-    _ = scorer.post("/games", game("2026-04-01", home: 2, away: 1))
-    _ = scorer.post("/games", game("2026-04-02", home: 2, away: 1))
-    _ = scorer.post("/games", game("2026-04-03", ballpark: 2, home: 4, away: 3))
-    submit(scorer, "/games/1/innings/1/top", [home_run(2)] + three_outs(1))
-    submit(scorer, "/games/2/innings/1/top", [home_run(1)] + three_outs(1))
-    submit(scorer, "/games/3/innings/1/top", [home_run(2), home_run(2)] + three_outs(3))
+  with_league(scorer => {
+    enter_game(scorer, game("2026-04-01", home: 2, away: 1))
+    enter_game(scorer, game("2026-04-02", home: 2, away: 1))
+    enter_game(scorer, game("2026-04-03", ballpark: 2, home: 4, away: 3))
+    submit(scorer, "/games/1/innings/1/top", [home_run(bo)] + three_outs(ada))
+    submit(scorer, "/games/2/innings/1/top", turn(ada, 1))
+    submit(scorer, "/games/3/innings/1/top", [home_run(bo), home_run(bo)] + three_outs(cy))
     scene(scorer)
   })
 }
@@ -718,22 +747,22 @@ test "one game for a side that has played no others doesn't earn a rank, whateve
 
 test "a team's games count after a batter has left, until they have no appearance for it" {
   with_all_star_game(scorer => {
-    submit(scorer, "/games/3/innings/2/top", three_outs(2))
+    submit(scorer, "/games/3/innings/2/top", three_outs(bo))
     expect board(scorer) == [
       "1: player 2, 2.3750, team 3, 6 of 6 for 2",
       "2: player 1, -0.2500, team 1, 7 of 6 for 2",
       "3: player 3, -0.6250, team 3, 3 of 3 for 1",
     ]
 
-    _ = scorer.post("/games", game("2026-04-04", home: 2, away: 1))
-    submit(scorer, "/games/4/innings/1/top", three_outs(1))
+    enter_game(scorer, game("2026-04-04", home: 2, away: 1))
+    submit(scorer, "/games/4/innings/1/top", three_outs(ada))
     expect board(scorer) == [
       "1: player 3, -0.5556, team 3, 3 of 3 for 1",
       "2: player 1, -0.6668, team 1, 10 of 9 for 3",
       "null: player 2, 2.4444, team 3, 6 of 9 for 3",
     ]
 
-    expect submit_play(scorer, 1, home_run(1)).status() == 200
+    expect submit_play(scorer, 1, home_run(ada)).status() == 200
     expect board(scorer) == [
       "1: player 2, 1.4444, team 3, 5 of 3 for 1",
       "2: player 1, 0.3332, team 1, 11 of 9 for 3",
@@ -745,10 +774,10 @@ test "a team's games count after a batter has left, until they have no appearanc
 
 test "a batter isn't held to a team's games by a running play, or by another season" {
   with_all_star_game(scorer => {
-    steal = play(3, at(0, :first), at(0, :second), kind: :running)
+    steal = play(cy, at(0, :first), at(0, :second), kind: :running)
     submit(scorer, "/games/1/innings/2/top", [steal])
-    _ = scorer.post("/games", game("2025-04-01", home: 2, away: 1))
-    submit(scorer, "/games/4/innings/1/top", [home_run(3)])
+    enter_game(scorer, game("2025-04-01", home: 2, away: 1))
+    submit(scorer, "/games/4/innings/1/top", [home_run(cy)])
     expect board(scorer).has("2: player 3, -0.7143, team 3, 3 of 3 for 1")
   })
 }
@@ -756,7 +785,7 @@ test "a batter isn't held to a team's games by a running play, or by another sea
 test "a player who bats in both halves of an inning belongs to the home team, who bat last" {
   halves = each(["top", "bottom"], ["bottom", "top"])
   with_game(scorer => {
-    for half in halves { submit(scorer, "/games/1/innings/1/{half}", [home_run(1)]) }
+    for half in halves { submit(scorer, "/games/1/innings/1/{half}", [home_run(ada)]) }
     expect leaders(scorer, "", "team_id") == "1"
   })
 }
@@ -780,14 +809,14 @@ test "a minimum of appearances doesn't rank a batter who has too few for their t
 
 test "unvalued appearances count toward a minimum, and steals don't" {
   with_game(scorer => {
-    steal = play(1, at(0, :first), at(0, :second), kind: :running)
-    cut_short = [home_run(1), home_run(1), play(1, at(0), at(0, :first)), steal]
+    steal = play(ada, at(0, :first), at(0, :second), kind: :running)
+    cut_short = [home_run(ada), home_run(ada), play(ada, at(0), at(0, :first)), steal]
     submit(scorer, "/games/1/innings/1/top", cut_short)
     expect leaders(scorer, "min_appearances=3", "unvalued") == "3"
     expect leaders(scorer, "min_appearances=3", "rank") == "null"
 
     // This gives the home runs a value, and leaves the single without one.
-    submit(scorer, "/games/1/innings/1/bottom", three_outs(2))
+    submit(scorer, "/games/1/innings/1/bottom", three_outs(bo))
     expect leaders(scorer, "team_id=2&min_appearances=3", "unvalued") == "1"
     expect leaders(scorer, "team_id=2&min_appearances=3", "rank") == "1"
     expect leaders(scorer, "team_id=2&min_appearances=4", "rank") == "null"
@@ -995,8 +1024,7 @@ test "each read refuses any body that isn't empty, once it has let the caller in
 
 test "a game is regular unless it says otherwise, and keeps its stage until that's corrected" {
   stage = each(Stage.all).name
-  with_server(() => {
-    scorer = set_up_league()
+  with_league(scorer => {
     expect scorer.post("/games", game("2026-04-01")).text_at("stage") == "regular"
     expect scorer.post("/games", game("2026-04-02", stage: stage)).text_at("stage") == stage
     expect scorer.put("/games/1", game("2026-04-01", stage: stage)).text_at("stage") == stage
@@ -1015,8 +1043,8 @@ test "a game is regular unless it says otherwise, and keeps its stage until that
 
 test "the list of games has every stage, unless it's asked for one" {
   with_game(scorer => {
-    _ = scorer.post("/games", game("2026-10-01", stage: "postseason"))
-    _ = scorer.post("/games", game("2026-03-01", stage: "exhibition"))
+    enter_game(scorer, game("2026-10-01", stage: "postseason"))
+    enter_game(scorer, game("2026-03-01", stage: "exhibition"))
     expect column(scorer.get("/games"), "items", "stage") == `"exhibition" "regular" "postseason"`
     for (stage, ids) in [
       ("regular", "1"),
@@ -1077,11 +1105,11 @@ test "a game in another stage changes nothing in the regular season, unless it b
     submit_slugfest(scorer)
     before = regular_reports(scorer)
 
-    // As a regular game, it would give player 1 a new team, and their old team another game.
+    // As a regular game, it would give Ada a new team, and their old team another game.
     for (method, path, body) in [
       ("POST", "/games", game("2026-10-01", 2, home: 2, away: 3, stage: stage)),
-      ("PUT", "/games/2/innings/1/top", sheet([home_run(1)] + three_outs(1))),
-      ("PUT", "/games/2/innings/1/top/plays/1", json.encode(home_run(5))),
+      ("PUT", "/games/2/innings/1/top", sheet(turn(ada, 1))),
+      ("PUT", "/games/2/innings/1/top/plays/1", json.encode(home_run(eli))),
       ("PUT", "/games/2", game("2026-10-02", 2, home: 2, away: 3)),
     ] {
       expect scorer.call(method, path, body).status() is 200 | 201
@@ -1103,9 +1131,9 @@ test "a play in another stage is checked, and valued by a table that it doesn't 
   stage = each("postseason", "exhibition")
   with_game(scorer => {
     submit_first_inning(scorer)
-    _ = scorer.post("/games", game("2026-10-01", stage: stage))
-    expect scorer.put("/games/2/innings/1/top", sheet(three_outs(1)[1..])).status() == 422
-    submit(scorer, "/games/2/innings/1/top", three_outs(1))
+    enter_game(scorer, game("2026-10-01", stage: stage))
+    expect scorer.put("/games/2/innings/1/top", sheet(three_outs(ada)[1..])).status() == 422
+    submit(scorer, "/games/2/innings/1/top", three_outs(ada))
 
     listed = scorer.get("/games/2/plays")
     expect column(listed, "items", "value") == "-0.5000 0.0000 0.0000"
@@ -1135,10 +1163,10 @@ test "each stage has its own appearances, teams, games and ranks" {
 
 test "a split links to the plays of its own stage" {
   with_game(scorer => {
-    _ = scorer.post("/games", game("2026-04-02", stage: "postseason"))
-    _ = scorer.post("/games", game("2026-04-03", stage: "exhibition"))
+    enter_game(scorer, game("2026-04-02", stage: "postseason"))
+    enter_game(scorer, game("2026-04-03", stage: "exhibition"))
     for id in 1..=3 {
-      submit(scorer, "/games/{id}/innings/1/top", List.filled(id, home_run(1)))
+      submit(scorer, "/games/{id}/innings/1/top", List.filled(id, home_run(ada)))
     }
 
     for (stage, suffix, game_ids) in [
@@ -1157,7 +1185,7 @@ test "a split links to the plays of its own stage" {
 
 // ## Borrowing a table
 
-// Returns the `valued_by` of each kind of reply that has one, for player 1's play in game 1.
+// Returns the `valued_by` of each kind of reply that has one, for Ada's play in game 1.
 fn tables_named(client: TestClient) -> Set<Int> {
   Set.of([
     table_of(client).int_at("valued_by"),
@@ -1185,8 +1213,8 @@ fn choose(client: TestClient, season: Int, valued_by: Int) -> Reply {
 fn with_two_seasons(scene: fn(TestClient)) {
   with_game(scorer => {
     submit_first_inning(scorer)
-    _ = scorer.post("/games", game("2025-06-01"))
-    submit(scorer, "/games/2/innings/1/top", [home_run(1), home_run(1)] + three_outs(1))
+    enter_game(scorer, game("2025-06-01"))
+    submit(scorer, "/games/2/innings/1/top", turn(ada, 2))
     scene(scorer)
   })
 }
@@ -1222,7 +1250,7 @@ test "two seasons can borrow each other's tables, and follow corrections to them
     expect leaders(scorer, "team_id=1", "runs_above_expectation") == "-1.0000"
     expect values_in_game(scorer, 2) == "1.0000 1.0000 -0.5000 0.0000 0.0000"
 
-    submit(scorer, "/games/2/innings/1/top", List.filled(3, home_run(1)) + three_outs(1))
+    submit(scorer, "/games/2/innings/1/top", turn(ada, 3))
     expect leaders(scorer, "team_id=1", "runs_above_expectation") == "-1.5000"
 
     submit(scorer, "/games/2/innings/1/top", [])
@@ -1235,10 +1263,10 @@ test "two seasons can borrow each other's tables, and follow corrections to them
 test "a season can't be borrowed until it has a complete half-inning in a regular game" {
   with_two_seasons(scorer => {
     _ = choose(admin(), 2026, 2025)
-    _ = scorer.post("/games", game("2024-06-01"))
-    _ = scorer.post("/games", game("2024-10-01", stage: "postseason"))
-    submit(scorer, "/games/3/innings/1/top", three_outs(1)[..2])
-    submit(scorer, "/games/4/innings/1/top", three_outs(1))
+    enter_game(scorer, game("2024-06-01"))
+    enter_game(scorer, game("2024-10-01", stage: "postseason"))
+    submit(scorer, "/games/3/innings/1/top", three_outs(ada)[..2])
+    submit(scorer, "/games/4/innings/1/top", three_outs(ada))
     for year in [1, 2024, 9999] {
       refusal = choose(admin(), 2026, year)
       expect refusal.status() == 422 and refusal.text_at("code") == "empty_table"
@@ -1252,7 +1280,7 @@ test "a season can't be borrowed until it has a complete half-inning in a regula
     expect_refused(admin().put("/seasons/2026", "\{}"), "valued_by")
     expect tables_named(scorer) == Set.of([2025])
 
-    submit(scorer, "/games/3/innings/1/top", three_outs(1))
+    submit(scorer, "/games/3/innings/1/top", three_outs(ada))
     expect choose(admin(), 2026, 2024).status() == 200
     expect tables_named(scorer) == Set.of([2024])
   })
@@ -1299,16 +1327,6 @@ test "staff who make a season's first choice at once are each answered as if alo
 
 // ## A whole year
 
-const ada = 1
-const bo = 2
-const cy = 3
-
-// Enters a game, and the top of its first inning, to which player 4 pitches.
-fn enter_game(scorer: TestClient, body: Str, plays: [Play]) {
-  id = scorer.post("/games", body).int_at("id")
-  submit(scorer, "/games/{id}/innings/1/top", plays.map(one => Play { ..one, pitcher_id: 4 }))
-}
-
 fn owls_at_elks(date: Str, ballpark: Int, stage: Str? = none) -> Text {
   game(date, ballpark, home: 2, away: 1, stage: stage)
 }
@@ -1322,8 +1340,8 @@ fn expect_nobody_out(client: TestClient, season: Int, plays: Int, expected_runs:
 }
 
 fn play_exhibition(scorer: TestClient) {
-  enter_game(scorer, owls_at_elks("2025-06-01", 1), List.filled(2, home_run(ada)) + three_outs(ada))
-  enter_game(scorer, stars_at_comets("2026-03-01"), List.filled(3, home_run(bo)) + three_outs(bo))
+  enter_game(scorer, owls_at_elks("2025-06-01", 1), [turn(ada, 2)])
+  enter_game(scorer, stars_at_comets("2026-03-01"), [turn(bo, 3)])
   expect scorer.get("/games/1").text_at("stage") == "regular"
   expect_nobody_out(scorer, 2025, 3, "1.0000")
   expect_nobody_out(scorer, 2026, 0, "null")
@@ -1359,7 +1377,7 @@ fn borrow_last_table(scorer: TestClient) {
 }
 
 fn play_opening_day(scorer: TestClient) {
-  enter_game(scorer, owls_at_elks("2026-04-01", 1, "regular"), [home_run(bo)] + three_outs(ada))
+  enter_game(scorer, owls_at_elks("2026-04-01", 1, "regular"), [[home_run(bo)] + three_outs(ada)])
   expect board(scorer) == [
     "1: player 1, -1.0000, team 1, 3 of 3 for 1",
     "null: player 2, 1.0000, team 1, 1 of 3 for 1",
@@ -1376,7 +1394,7 @@ fn play_opening_day(scorer: TestClient) {
 fn play_postseason(scorer: TestClient) {
   before = regular_reports(scorer)
   plays = List.filled(2, home_run(cy)) + three_outs(ada)
-  enter_game(scorer, owls_at_elks("2026-10-01", 2, "postseason"), plays)
+  enter_game(scorer, owls_at_elks("2026-10-01", 2, "postseason"), [plays])
   expect regular_reports(scorer) == before
   expect leaders(scorer, "", "team_games") == "1 1"
   expect board(scorer, "stage=postseason") == [
@@ -1414,7 +1432,7 @@ fn expect_next_spring_valued_by_2026(client: TestClient) {
 fn borrow_from_a_borrower(scorer: TestClient) {
   expect choose(admin(), 2026, 2025).status() == 200
   expect choose(admin(), 2027, 2026).status() == 200
-  enter_game(scorer, stars_at_comets("2027-03-01"), three_outs(cy))
+  enter_game(scorer, stars_at_comets("2027-03-01"), [turn(cy, 0)])
   expect board(scorer)[0] == "1: player 1, -2.0000, team 1, 6 of 6 for 2"
   expect_next_spring_valued_by_2026(scorer)
 }
@@ -1444,12 +1462,7 @@ fn expect_mistakes_refused(scorer: TestClient) {
 }
 
 test "a league goes from one spring's exhibitions, through the postseason, to the next spring" {
-  with_server(() => {
-    for name in ["Owls", "Elks", "Stars", "Comets"] { _ = admin().post("/teams", named(name)) }
-    for name in ["North", "South"] { _ = admin().post("/ballparks", named(name)) }
-    for name in ["Ada", "Bo", "Cy", "Di"] { _ = admin().post("/players", named(name)) }
-    scorer = add_account("scorer", :scorer)
-
+  with_league(scorer => {
     play_exhibition(scorer)
     borrow_last_table(scorer)
     play_opening_day(scorer)
@@ -1463,37 +1476,13 @@ test "a league goes from one spring's exhibitions, through the postseason, to th
 
 // ## A club's own minimum
 
-const dee = 4
-
-// A whole half-inning by one batter, to whom player 5 pitches.
-fn turn(batter: Int, home_runs: Size) -> List<Play> {
-  (List.filled(home_runs, home_run(batter)) + three_outs(batter)).map(against_eli)
-}
-
-fn against_eli(one: Play) -> Play { Play { ..one, pitcher_id: 5, pitcher_hand: :left } }
-
-// Enters a game, in which the Owls have one turn in each inning.
-fn enter_turns(scorer: TestClient, body: Str, turns: [List<Play>]) {
-  id = scorer.post("/games", body).int_at("id")
-  for index, plays in turns { submit(scorer, "/games/{id}/innings/{index + 1}/top", plays) }
-}
-
-fn with_owls_and_elks(scene: fn(TestClient)) {
-  with_server(() => {
-    for name in ["Owls", "Elks"] { _ = admin().post("/teams", named(name)) }
-    for name in ["North", "South"] { _ = admin().post("/ballparks", named(name)) }
-    for name in ["Ada", "Bo", "Cy", "Dee", "Eli"] { _ = admin().post("/players", named(name)) }
-    scene(add_account("scorer", :scorer))
-  })
-}
-
 fn with_turns_at_two_ballparks(scene: fn(TestClient)) {
-  with_owls_and_elks(scorer => {
+  with_league(scorer => {
     at_north = [turn(ada, 1), turn(ada, 0), turn(bo, 2), turn(cy, 1)]
-    enter_turns(scorer, owls_at_elks("2026-04-01", 1), at_north)
+    enter_game(scorer, owls_at_elks("2026-04-01", 1), at_north)
     submit(scorer, "/games/1/innings/1/bottom", turn(dee, 1))
     submit(scorer, "/games/1/innings/2/bottom", turn(dee, 0))
-    enter_turns(scorer, owls_at_elks("2026-05-01", 2), [turn(bo, 0), turn(cy, 1)])
+    enter_game(scorer, owls_at_elks("2026-05-01", 2), [turn(bo, 0), turn(cy, 1)])
     scene(scorer)
   })
 }
@@ -1566,7 +1555,7 @@ test "a minimum needs no filter, may leave nobody with a rank, and lasts for one
 
 test "a minimum counts within the stage and every filter, and follows a corrected game" {
   with_turns_at_two_ballparks(scorer => {
-    enter_turns(scorer, owls_at_elks("2026-10-01", 1, "postseason"), [turn(ada, 0), turn(bo, 1)])
+    enter_game(scorer, owls_at_elks("2026-10-01", 1, "postseason"), [turn(ada, 0), turn(bo, 1)])
     expect lines_for(scorer, "stage=postseason&min_appearances=4")
       == ["1: Bo, 0.5000 in 4", "null: Ada, -0.5000 in 3"]
 
@@ -1603,27 +1592,25 @@ fn without_kind(one: Play) -> Text { json.encode(one).replace("\"kind\":\"{one.k
 fn with_null_kind(one: Play) -> Text { json.encode(one).replace("\"{one.kind}\"", "null") }
 
 fn two_outs_and_a_single() -> List<Play> {
-  [play(ada, at(0), at(1)), play(ada, at(1), at(2)), play(cy, at(2), at(2, :first))].map(
-    against_eli
-  )
+  [play(ada, at(0), at(1)), play(ada, at(1), at(2)), play(cy, at(2), at(2, :first))]
 }
 
-fn caught_stealing() -> Play { against_eli(play(dee, at(2, :first), at(3), kind: :running)) }
+fn caught_stealing() -> Play { play(dee, at(2, :first), at(3), kind: :running) }
 
 fn expect_kind_needed(reply: Reply) {
   expect reply.status() == 422 and reply.text_at("code") == "kind_needed"
 }
 
 test "a caught stealing for the third out isn't charged to the batter by leaving out its kind" {
-  with_owls_and_elks(scorer => {
+  with_league(scorer => {
     path = "/games/1/innings/1/top"
     saved = two_outs_and_a_single() + [caught_stealing()]
-    enter_turns(scorer, owls_at_elks("2025-04-01", 1), [saved])
+    enter_game(scorer, owls_at_elks("2025-04-01", 1), [saved])
 
     described = Play { ..caught_stealing(), description: "Caught at second" }
     expect_kind_needed(scorer.put("{path}/plays/4", without_kind(described)))
     expect_kind_needed(scorer.put("{path}/plays/4", with_null_kind(caught_stealing())))
-    for plays in [saved, [against_eli(home_run(bo))] + saved] {
+    for plays in [saved, [home_run(bo)] + saved] {
       expect_kind_needed(scorer.put(path, sheet_of(plays.map(without_kind))))
     }
 
@@ -1637,13 +1624,13 @@ test "a caught stealing for the third out isn't charged to the batter by leaving
 }
 
 test "a third out needs a kind to take a steal's place, but not to follow it" {
-  with_owls_and_elks(scorer => {
+  with_league(scorer => {
     path = "/games/1/innings/1/top"
-    steal = against_eli(play(dee, at(2, :first), at(2, :second), kind: :running))
-    enter_turns(scorer, owls_at_elks("2025-04-01", 1), [two_outs_and_a_single() + [steal]])
+    steal = play(dee, at(2, :first), at(2, :second), kind: :running)
+    enter_game(scorer, owls_at_elks("2025-04-01", 1), [two_outs_and_a_single() + [steal]])
     expect_kind_needed(scorer.put("{path}/plays/4", without_kind(caught_stealing())))
 
-    strikeout = against_eli(play(dee, at(2, :second), at(3)))
+    strikeout = play(dee, at(2, :second), at(3))
     expect scorer.put("{path}/plays/5", without_kind(strikeout)).status() == 200
     bodies =
       two_outs_and_a_single().map(without_kind) + [json.encode(steal), without_kind(strikeout)]
@@ -1653,15 +1640,15 @@ test "a third out needs a kind to take a steal's place, but not to follow it" {
 }
 
 test "a play with no kind that can't replace the third out is refused for what's wrong with it" {
-  with_owls_and_elks(scorer => {
+  with_league(scorer => {
     path = "/games/1/innings/1/top"
     saved = two_outs_and_a_single() + [caught_stealing()]
-    enter_turns(scorer, owls_at_elks("2025-04-01", 1), [saved])
+    enter_game(scorer, owls_at_elks("2025-04-01", 1), [saved])
 
-    fourth_out = without_kind(against_eli(play(dee, at(3), at(3))))
+    fourth_out = without_kind(play(dee, at(3), at(3)))
     for (suffix, body, code) in [
       ("/plays/5", without_kind(caught_stealing()), "does_not_follow"),
-      ("/plays/3", without_kind(against_eli(play(cy, at(2), at(3)))), "does_not_follow"),
+      ("/plays/3", without_kind(play(cy, at(2), at(3))), "does_not_follow"),
       ("/plays/5", copy fourth_out, "after_third_out"),
       ("", sheet_of(saved.map(one => json.encode(one)) + [fourth_out]), "after_third_out"),
     ] {
@@ -1755,9 +1742,9 @@ test "a play with no kind is batting, unless it's a third out that replaces a ru
 
 // Ada and Dee have four appearances in 2026, and Bo and Cy have eight.
 fn with_two_sluggers(scene: fn(TestClient)) {
-  with_owls_and_elks(scorer => {
+  with_league(scorer => {
     turns = [turn(ada, 1), turn(bo, 5), turn(cy, 5), turn(dee, 1)]
-    enter_turns(scorer, owls_at_elks("2026-04-01", 1), turns)
+    enter_game(scorer, owls_at_elks("2026-04-01", 1), turns)
     scene(scorer)
   })
 }
@@ -1777,7 +1764,7 @@ test "a later page can't rank batters under the first page's minimum, or be anot
       (2026, "min_appearances=7"),
       (2026, "min_appearances=8&month=2026-04"),
       (2026, "min_appearances=8&ballpark_id=1"),
-      (2026, "min_appearances=8&pitcher_hand=left"),
+      (2026, "min_appearances=8&pitcher_hand=right"),
       (2026, "min_appearances=8&team_id=1"),
       (2026, "min_appearances=8&stage=postseason"),
       (2025, "min_appearances=8"),
@@ -1806,7 +1793,7 @@ const board_parts: List<(Text, List<List<Text>>)> = [
   ("stage", [["", "regular"], ["postseason"], ["exhibition"]]),
   ("ballpark_id", [[""], ["1"], ["2"]]),
   ("month", [[""], ["2026-04", "2026%2D04"], ["2027-04"]]),
-  ("pitcher_hand", [[""], ["left"], ["right"]]),
+  ("pitcher_hand", [[""], ["right"], ["left"]]),
   ("team_id", [[""], ["1"], ["2"]]),
   ("min_appearances", [["", "0"], ["1"], ["2"]]),
 ]
@@ -1831,10 +1818,10 @@ test "a next is good for just the board that it came from, however that's asked 
     == names_taken_by("/seasons/:season/leaderboard").sorted()
 
   set_time_limit(5m)
-  with_owls_and_elks(scorer => {
+  with_league(scorer => {
     // Many boards list the same batters, so that their order can't tell the boards apart.
     for day, stage in model.stages {
-      enter_turns(scorer, owls_at_elks("2026-04-0{day + 1}", 1, stage), [turn(ada, 1), turn(bo, 0)])
+      enter_game(scorer, owls_at_elks("2026-04-0{day + 1}", 1, stage), [turn(ada, 1), turn(bo, 0)])
     }
 
     var rng = random.new(seed)
@@ -1866,7 +1853,7 @@ fn spring_lines(client: TestClient, query: Str = "") -> List<Text> {
 }
 
 fn borrow_a_table_in_spring(scorer: TestClient) {
-  enter_turns(scorer, owls_at_elks("2027-03-01", 1, "exhibition"), [turn(ada, 2), turn(bo, 0)])
+  enter_game(scorer, owls_at_elks("2027-03-01", 1, "exhibition"), [turn(ada, 2), turn(bo, 0)])
   expect spring_lines(scorer) == ["null: Ada, 0.0000 in 5", "null: Bo, 0.0000 in 3"]
 
   expect choose(admin(), 2027, 2026).status() == 200
@@ -1885,8 +1872,8 @@ fn play_beyond_the_table(scorer: TestClient) {
     play(dee, at(0, :first), at(2)),
     play(dee, at(2), at(3)),
   ]
-  submit(scorer, "/games/2/innings/3/top", stranding.map(against_eli))
-  submit(scorer, "/games/2/innings/4/top", double_play.map(against_eli))
+  submit(scorer, "/games/2/innings/3/top", stranding)
+  submit(scorer, "/games/2/innings/4/top", double_play)
 
   for minimum in ["", "&min_appearances=3"] {
     expect spring_lines(scorer, minimum) == [
@@ -1919,12 +1906,12 @@ test "a batter has no rank until one of their appearances has a value, or once n
 
 test "a valued appearance outside a board's filter doesn't earn a rank on it" {
   with_game(scorer => {
-    submit(scorer, "/games/1/innings/1/top", three_outs(1))
-    submit(scorer, "/games/1/innings/2/top", three_outs(2, :left))
-    submit(scorer, "/games/1/innings/3/top", [play(1, at(0), at(0, :third), hand: :left)])
-    expect lines_for(scorer, "") == ["1: Player 1, 0.0000 in 4", "1: Player 2, 0.0000 in 3"]
+    submit(scorer, "/games/1/innings/1/top", three_outs(ada))
+    submit(scorer, "/games/1/innings/2/top", three_outs(bo, :left))
+    submit(scorer, "/games/1/innings/3/top", [play(ada, at(0), at(0, :third), hand: :left)])
+    expect lines_for(scorer, "") == ["1: Ada, 0.0000 in 4", "1: Bo, 0.0000 in 3"]
     expect lines_for(scorer, "pitcher_hand=left")
-      == ["1: Player 2, 0.0000 in 3", "null: Player 1, 0.0000 in 1"]
+      == ["1: Bo, 0.0000 in 3", "null: Ada, 0.0000 in 1"]
   })
 }
 
@@ -1943,7 +1930,7 @@ fn numbered_game(date: Str, ballpark: Int, number: Str?) -> Text {
 }
 
 test "a doubleheader's second game keeps its number, until a correction gives another" {
-  with_owls_and_elks(scorer => {
+  with_league(scorer => {
     expect scorer.post("/games", numbered_game("2027-05-01", 1, none)).int_at("number") == 1
     expect scorer.post("/games", numbered_game("2027-05-01", 1, "2")).int_at("number") == 2
 
@@ -1963,8 +1950,7 @@ test "a doubleheader's second game keeps its number, until a correction gives an
 // This finds a game's fields by itself, so it covers any that are added later.
 test "a correction that leaves out a field of a game, or sends null, keeps it or is refused" {
   blank: Str? = each(none, "null")
-  with_server(() => {
-    scorer = set_up_league()
+  with_league(scorer => {
     for number in 1..=9 {
       stage = model.stages[number % 3]
       saved = scorer.post("/games", game("2026-04-0{number}", 2, 3, 2, number, stage))
@@ -2022,7 +2008,8 @@ fn tally_fields(trips: [Trip]) -> Text {
 fn line_json(leader: model.Leader) -> Text {
   fields = [
     "\"rank\":{json.encode(leader.rank)}",
-    "\"player_id\":{leader.batter},\"name\":\"Player {leader.batter}\",\"team_id\":{leader.team}",
+    "\"player_id\":{leader.batter},\"name\":\"{player_names[leader.batter - 1]}\"",
+    "\"team_id\":{leader.team}",
     tally_fields(leader.shown),
     "\"season_appearances\":{leader.season_trips},\"team_games\":{leader.team_games}",
     "\"required_appearances\":{leader.needed}",
@@ -2200,8 +2187,7 @@ fn expect_season(client: TestClient, edit rng: Rng, season: Season) {
 
 test "two random seasons, with corrections, agree with a plain model" (seed: u64) {
   set_time_limit(5m)
-  with_server(() => {
-    scorer = set_up_league()
+  with_league(scorer => {
     var rng = random.new(seed), record = enter_schedule(scorer)
     for _ in 0..1 + rng.below(36) {
       match rng.below(6) {
@@ -2233,8 +2219,7 @@ fn send_choice(edit rng: Rng, edit record: Model) {
 
 test "two random seasons, with stages and borrowed tables, agree with a plain model" (seed: u64) {
   set_time_limit(5m)
-  with_server(() => {
-    scorer = set_up_league()
+  with_league(scorer => {
     var rng = random.new(seed), record = enter_schedule(scorer)
     for _ in 0..12 + rng.below(36) {
       match rng.below(10) {
@@ -2279,8 +2264,7 @@ test "pages that are read as plays arrive have each batter once, or say to start
   seed: u64,
 ) {
   set_time_limit(5m)
-  with_server(() => {
-    scorer = set_up_league()
+  with_league(scorer => {
     var rng = random.new(seed), record = enter_schedule(scorer)
     for _ in 0..4 { send_half_inning(scorer, edit rng, edit record) }
     for _ in 0..6 { read_while_scoring(scorer, edit rng, edit record) }
@@ -2313,15 +2297,15 @@ test "a club reads everything but the accounts and changes nothing, and a strang
       expect client.put("/games/1", game("2026-04-02")).status() == status
       expect client.delete("/games/1").status() == status
       expect client.put("/games/1/innings/1/top", sheet([])).status() == status
-      expect submit_play(client, 1, home_run(1)).status() == status
+      expect submit_play(client, 1, home_run(ada)).status() == status
     }
   })
 }
 
 test "no write is saved if its token ends while it's on the way" {
   with_game(_ => {
-    submit(admin(), "/games/1/innings/1/top", [home_run(1)])
-    _ = admin().post("/games", game("2026-04-02"))
+    submit(admin(), "/games/1/innings/1/top", [home_run(ada)])
+    enter_game(admin(), game("2026-04-02"))
     _ = add_account("ann", :staff)
 
     var writes: List<(Text, Text, Text)> = [
@@ -2332,7 +2316,7 @@ test "no write is saved if its token ends while it's on the way" {
       ("PUT", "/games/1", game("2026-04-03")),
       ("DELETE", "/games/2", "\{}"),
       ("PUT", "/games/1/innings/1/top", sheet([])),
-      ("PUT", "/games/1/innings/1/top/plays/1", json.encode(home_run(2))),
+      ("PUT", "/games/1/innings/1/top/plays/1", json.encode(home_run(bo))),
     ]
     for list in ["/teams", "/ballparks", "/players"] {
       writes += [("POST", list, named("New")), ("PUT", "{list}/1", named("Renamed"))]

@@ -16,7 +16,7 @@ pub const one_game: List<Sql> = [
   "insert into player (name) select 'Player ' || id from generate_series(1, 9) id",
   """
     insert into game (date, number, ballpark_id, home_team_id, away_team_id)
-    values ('2026-04-01', 1, 1, 1, 2)
+    values ('2026-04-01', 1, 1, 2, 1)
     """,
 ]
 

@@ -176,6 +176,14 @@ test "staff add and rename teams, ballparks and players, and a club lists them" 
 // ## Games
 
 // The ids that `with_league` gives out. One player throws every pitch.
+const owls = 1
+const elks = 2
+const stars = 3
+const comets = 4
+
+const north = 1
+const south = 2
+
 const ada = 1
 const bo = 2
 const cy = 3
@@ -195,11 +203,12 @@ fn with_league(scene: fn(TestClient)) {
   })
 }
 
+// Unless a test says otherwise, it's the Owls at the Elks, so the Owls bat in the top.
 fn game(
   date: Str,
-  ballpark: Int = 1,
-  home: Int = 1,
-  away: Int = 2,
+  ballpark: Int = north,
+  home: Int = elks,
+  away: Int = owls,
   number: Int = 1,
   stage: Str? = none,
 ) -> Text {
@@ -215,11 +224,11 @@ fn game(
 test "a scorer adds, corrects and removes a game" {
   with_league(scorer => {
     expect scorer.post("/games", game("2026-04-01")).int_at("season") == 2026
-    expect scorer.post("/games", game("2026-03-31", away: 3)).int_at("id") == 2
+    expect scorer.post("/games", game("2026-03-31", away: stars)).int_at("id") == 2
     expect scorer.get("/games?season=2026").int_at("items.0.id") == 2
-    expect scorer.get("/games?team_id=2").int_at("items.size") == 1
+    expect scorer.get("/games?team_id={owls}").int_at("items.size") == 1
 
-    expect scorer.put("/games/1", game("2025-09-01", ballpark: 2)).int_at("season") == 2025
+    expect scorer.put("/games/1", game("2025-09-01", south)).int_at("season") == 2025
     expect scorer.get("/games/1").int_at("ballpark_id") == 2
     expect scorer.get("/games?season=2026").int_at("items.size") == 1
 
@@ -233,14 +242,14 @@ test "a game is entered once, but a doubleheader has two" {
   with_league(scorer => {
     statuses = tasks.map_index(3, _ => scorer.post("/games", game("2026-04-01")).status())
     expect statuses.sorted() == [201, 409, 409]
-    expect scorer.post("/games", game("2026-04-01", home: 2, away: 1)).status() == 409
+    expect scorer.post("/games", game("2026-04-01", home: owls, away: elks)).status() == 409
     expect scorer.post("/games", game("2026-04-01", number: 2)).status() == 201
   })
 }
 
 test "a game needs a real date, a ballpark and two teams" {
   with_league(scorer => {
-    expect scorer.post("/games", game("2026-04-01", away: 1)).text_at("code") == "same_team"
+    expect scorer.post("/games", game("2026-04-01", away: elks)).text_at("code") == "same_team"
     expect scorer.post("/games", game("2026-04-01", away: 5)).text_at("code") == "unknown_team"
     expect scorer.post("/games", game("2026-04-01", 3)).text_at("code") == "unknown_ballpark"
     for date in ["2026-02-30", "0000-01-01"] {
@@ -527,7 +536,7 @@ test "a game's plays are listed in order, each with its value" {
     submit_first_inning(scorer)
     first = scorer.get("/games/1/plays?limit=6")
     expect column(first, "items", "value") == "0.5000 0.0000 0.0000 0.0000 0.0000 -0.5000"
-    expect column(first, "items", "team_id") == "2 2 2 2 2 1"
+    expect column(first, "items", "team_id") == "1 1 1 1 1 2"
     expect column(scorer.get("/games/1/plays?after={first.text_at("next")}"), "items", "number")
       == "2 3"
     expect scorer.get("/games/2/plays").status() == 404
@@ -576,7 +585,7 @@ test "a player's plays leave out steals, and can be narrowed" {
 test "each split adds up to the player's total, and links to its plays" {
   with_game(scorer => {
     submit_first_inning(scorer)
-    enter_game(scorer, game("2026-05-31", ballpark: 2))
+    enter_game(scorer, game("2026-05-31", south))
     enter_game(scorer, game("2027-04-01"))
     submit(scorer, "/games/2/innings/1/top", [
       home_run(ada, :left),
@@ -632,7 +641,7 @@ test "the leaderboard ranks those who qualify, and lists the rest after them" {
     expect leaders(scorer, "", "runs_above_expectation") == "2.0000 0.0000 0.0000 2.0000"
     expect leaders(scorer, "", "appearances") == "6 4 4 2"
 
-    expect leaders(scorer, "team_id=2", "rank") == "2 2"
+    expect leaders(scorer, "team_id={owls}", "rank") == "2 2"
     next = scorer.get("/seasons/2026/leaderboard?limit=2").text_at("next")
     expect leaders(scorer, "after={next}", "rank") == "2 null"
     expect leaders(scorer, "after=", "rank") == "1 2 2 null"
@@ -676,21 +685,21 @@ test "a split's leaderboard ranks by its own runs, and qualifies by the whole se
 test "a player needs more appearances once their own team starts another game" {
   with_game(scorer => {
     submit_slugfest(scorer)
-    enter_game(scorer, game("2026-04-02", home: 2, away: 3))
-    expect leaders(scorer, "team_id=2", "rank") == "2 2"
+    enter_game(scorer, game("2026-04-02", home: owls, away: stars))
+    expect leaders(scorer, "team_id={owls}", "rank") == "2 2"
 
     submit(scorer, "/games/2/innings/1/top", [home_run(eli)])
-    expect leaders(scorer, "team_id=2", "required_appearances") == "6 6"
-    expect leaders(scorer, "team_id=2", "rank") == "null null"
-    expect leaders(scorer, "team_id=1", "rank") == "1 null"
+    expect leaders(scorer, "team_id={owls}", "required_appearances") == "6 6"
+    expect leaders(scorer, "team_id={owls}", "rank") == "null null"
+    expect leaders(scorer, "team_id={elks}", "rank") == "1 null"
   })
 }
 
 test "a traded player keeps their appearances, and is listed under their latest team" {
   with_game(scorer => {
     submit_slugfest(scorer)
-    enter_game(scorer, game("2026-07-01", home: 2, away: 3))
-    enter_game(scorer, game("2026-03-01", home: 1, away: 2))  // It's entered late.
+    enter_game(scorer, game("2026-07-01", home: owls, away: stars))
+    enter_game(scorer, game("2026-03-01"))  // It's entered late.
     submit(scorer, "/games/2/innings/1/top", [home_run(cy)])
     submit(scorer, "/games/3/innings/1/bottom", [home_run(cy)])
 
@@ -717,12 +726,12 @@ fn board(client: TestClient, query: Str = "") -> List<Text> {
   })
 }
 
-// Bo bats once in team 1's two games, and then twice in team 3's only one.
+// Bo bats once in the Owls' two games, and then twice in the Stars' only one.
 fn with_all_star_game(scene: fn(TestClient)) {
   with_league(scorer => {
-    enter_game(scorer, game("2026-04-01", home: 2, away: 1))
-    enter_game(scorer, game("2026-04-02", home: 2, away: 1))
-    enter_game(scorer, game("2026-04-03", ballpark: 2, home: 4, away: 3))
+    enter_game(scorer, game("2026-04-01"))
+    enter_game(scorer, game("2026-04-02"))
+    enter_game(scorer, game("2026-04-03", south, home: comets, away: stars))
     submit(scorer, "/games/1/innings/1/top", [home_run(bo)] + three_outs(ada))
     submit(scorer, "/games/2/innings/1/top", turn(ada, 1))
     submit(scorer, "/games/3/innings/1/top", [home_run(bo), home_run(bo)] + three_outs(cy))
@@ -754,7 +763,7 @@ test "a team's games count after a batter has left, until they have no appearanc
       "3: player 3, -0.6250, team 3, 3 of 3 for 1",
     ]
 
-    enter_game(scorer, game("2026-04-04", home: 2, away: 1))
+    enter_game(scorer, game("2026-04-04"))
     submit(scorer, "/games/4/innings/1/top", three_outs(ada))
     expect board(scorer) == [
       "1: player 3, -0.5556, team 3, 3 of 3 for 1",
@@ -776,7 +785,7 @@ test "a batter isn't held to a team's games by a running play, or by another sea
   with_all_star_game(scorer => {
     steal = play(cy, at(0, :first), at(0, :second), kind: :running)
     submit(scorer, "/games/1/innings/2/top", [steal])
-    enter_game(scorer, game("2025-04-01", home: 2, away: 1))
+    enter_game(scorer, game("2025-04-01"))
     submit(scorer, "/games/4/innings/1/top", [home_run(cy)])
     expect board(scorer).has("2: player 3, -0.7143, team 3, 3 of 3 for 1")
   })
@@ -786,7 +795,7 @@ test "a player who bats in both halves of an inning belongs to the home team, wh
   halves = each(["top", "bottom"], ["bottom", "top"])
   with_game(scorer => {
     for half in halves { submit(scorer, "/games/1/innings/1/{half}", [home_run(ada)]) }
-    expect leaders(scorer, "", "team_id") == "1"
+    expect leaders(scorer, "", "team_id") == "{elks}"
   })
 }
 
@@ -817,9 +826,9 @@ test "unvalued appearances count toward a minimum, and steals don't" {
 
     // This gives the home runs a value, and leaves the single without one.
     submit(scorer, "/games/1/innings/1/bottom", three_outs(bo))
-    expect leaders(scorer, "team_id=2&min_appearances=3", "unvalued") == "1"
-    expect leaders(scorer, "team_id=2&min_appearances=3", "rank") == "1"
-    expect leaders(scorer, "team_id=2&min_appearances=4", "rank") == "null"
+    expect leaders(scorer, "team_id={owls}&min_appearances=3", "unvalued") == "1"
+    expect leaders(scorer, "team_id={owls}&min_appearances=3", "rank") == "1"
+    expect leaders(scorer, "team_id={owls}&min_appearances=4", "rank") == "null"
   })
 }
 
@@ -1107,18 +1116,18 @@ test "a game in another stage changes nothing in the regular season, unless it b
 
     // As a regular game, it would give Ada a new team, and their old team another game.
     for (method, path, body) in [
-      ("POST", "/games", game("2026-10-01", 2, home: 2, away: 3, stage: stage)),
+      ("POST", "/games", game("2026-10-01", south, home: owls, away: stars, stage: stage)),
       ("PUT", "/games/2/innings/1/top", sheet(turn(ada, 1))),
       ("PUT", "/games/2/innings/1/top/plays/1", json.encode(home_run(eli))),
-      ("PUT", "/games/2", game("2026-10-02", 2, home: 2, away: 3)),
+      ("PUT", "/games/2", game("2026-10-02", south, home: owls, away: stars)),
     ] {
       expect scorer.call(method, path, body).status() is 200 | 201
       expect regular_reports(scorer) == before
     }
 
-    _ = scorer.put("/games/2", game("2026-10-02", 2, home: 2, away: 3, stage: "regular"))
+    _ = scorer.put("/games/2", game("2026-10-02", south, home: owls, away: stars, stage: "regular"))
     for index, report in regular_reports(scorer) { expect report != before[index] }
-    _ = scorer.put("/games/2", game("2026-10-02", 2, home: 2, away: 3, stage: stage))
+    _ = scorer.put("/games/2", game("2026-10-02", south, home: owls, away: stars, stage: stage))
     expect regular_reports(scorer) == before
 
     submit(scorer, "/games/2/innings/1/top", [])
@@ -1146,7 +1155,10 @@ test "a play in another stage is checked, and valued by a table that it doesn't 
 
 test "each stage has its own appearances, teams, games and ranks" {
   with_all_star_game(scorer => {
-    _ = scorer.put("/games/3", game("2026-04-03", 2, home: 4, away: 3, stage: "exhibition"))
+    _ = scorer.put(
+      "/games/3",
+      game("2026-04-03", south, home: comets, away: stars, stage: "exhibition"),
+    )
     expect board(scorer) == [
       "1: player 1, 0.0000, team 1, 7 of 6 for 2",
       "null: player 2, 1.0000, team 1, 1 of 6 for 2",
@@ -1247,11 +1259,11 @@ test "two seasons can borrow each other's tables, and follow corrections to them
   with_two_seasons(scorer => {
     expect choose(admin(), 2026, 2025).status() == 200
     expect choose(admin(), 2025, 2026).status() == 200
-    expect leaders(scorer, "team_id=1", "runs_above_expectation") == "-1.0000"
+    expect leaders(scorer, "team_id={elks}", "runs_above_expectation") == "-1.0000"
     expect values_in_game(scorer, 2) == "1.0000 1.0000 -0.5000 0.0000 0.0000"
 
     submit(scorer, "/games/2/innings/1/top", turn(ada, 3))
-    expect leaders(scorer, "team_id=1", "runs_above_expectation") == "-1.5000"
+    expect leaders(scorer, "team_id={elks}", "runs_above_expectation") == "-1.5000"
 
     submit(scorer, "/games/2/innings/1/top", [])
     expect values_in_game(scorer, 1) == List<Text>.filled(8, "null").join(" ")
@@ -1327,11 +1339,9 @@ test "staff who make a season's first choice at once are each answered as if alo
 
 // ## A whole year
 
-fn owls_at_elks(date: Str, ballpark: Int, stage: Str? = none) -> Text {
-  game(date, ballpark, home: 2, away: 1, stage: stage)
+fn stars_at_comets(date: Str) -> Text {
+  game(date, south, home: comets, away: stars, stage: "exhibition")
 }
-
-fn stars_at_comets(date: Str) -> Text { game(date, 2, home: 4, away: 3, stage: "exhibition") }
 
 fn expect_nobody_out(client: TestClient, season: Int, plays: Int, expected_runs: Str) {
   learned = table_of(client, season)
@@ -1340,7 +1350,7 @@ fn expect_nobody_out(client: TestClient, season: Int, plays: Int, expected_runs:
 }
 
 fn play_exhibition(scorer: TestClient) {
-  enter_game(scorer, owls_at_elks("2025-06-01", 1), [turn(ada, 2)])
+  enter_game(scorer, game("2025-06-01"), [turn(ada, 2)])
   enter_game(scorer, stars_at_comets("2026-03-01"), [turn(bo, 3)])
   expect scorer.get("/games/1").text_at("stage") == "regular"
   expect_nobody_out(scorer, 2025, 3, "1.0000")
@@ -1377,7 +1387,7 @@ fn borrow_last_table(scorer: TestClient) {
 }
 
 fn play_opening_day(scorer: TestClient) {
-  enter_game(scorer, owls_at_elks("2026-04-01", 1, "regular"), [[home_run(bo)] + three_outs(ada)])
+  enter_game(scorer, game("2026-04-01", stage: "regular"), [[home_run(bo)] + three_outs(ada)])
   expect board(scorer) == [
     "1: player 1, -1.0000, team 1, 3 of 3 for 1",
     "null: player 2, 1.0000, team 1, 1 of 3 for 1",
@@ -1394,7 +1404,7 @@ fn play_opening_day(scorer: TestClient) {
 fn play_postseason(scorer: TestClient) {
   before = regular_reports(scorer)
   plays = List.filled(2, home_run(cy)) + three_outs(ada)
-  enter_game(scorer, owls_at_elks("2026-10-01", 2, "postseason"), [plays])
+  enter_game(scorer, game("2026-10-01", south, stage: "postseason"), [plays])
   expect regular_reports(scorer) == before
   expect leaders(scorer, "", "team_games") == "1 1"
   expect board(scorer, "stage=postseason") == [
@@ -1415,8 +1425,8 @@ fn play_postseason(scorer: TestClient) {
 }
 
 fn make_postseason_game_regular(scorer: TestClient) {
-  expect scorer.put("/games/4", owls_at_elks("2026-10-02", 2)).text_at("stage") == "postseason"
-  expect scorer.put("/games/4", owls_at_elks("2026-10-02", 2, "regular")).status() == 200
+  expect scorer.put("/games/4", game("2026-10-02", south)).text_at("stage") == "postseason"
+  expect scorer.put("/games/4", game("2026-10-02", south, stage: "regular")).status() == 200
   expect_nobody_out(scorer, 2026, 5, "0.8000")
   expect board(scorer)[0] == "1: player 1, -1.6000, team 1, 6 of 6 for 2"
   expect board(scorer, "stage=postseason") == []
@@ -1438,7 +1448,7 @@ fn borrow_from_a_borrower(scorer: TestClient) {
 }
 
 fn empty_borrowed_table(scorer: TestClient) {
-  expect scorer.put("/games/1", owls_at_elks("2025-06-01", 1, "exhibition")).status() == 200
+  expect scorer.put("/games/1", game("2025-06-01", stage: "exhibition")).status() == 200
   expect board(scorer)[0] == "null: player 1, 0.0000, team 1, 6 of 6 for 2"
   page = scorer.get("/seasons/2026/leaderboard")
   expect page.int_at("items.0.unvalued") == 6 and page.int_at("valued_by") == 2025
@@ -1455,8 +1465,8 @@ fn expect_mistakes_refused(scorer: TestClient) {
     expect choose(client, 2026, 2026).status() == 403
   }
 
-  expect scorer.post("/games", owls_at_elks("2026-04-01", 1, "postseason")).status() == 409
-  expect_refused(scorer.post("/games", owls_at_elks("2026-10-03", 1, "playoff")), "stage")
+  expect scorer.post("/games", game("2026-04-01", stage: "postseason")).status() == 409
+  expect_refused(scorer.post("/games", game("2026-10-03", stage: "playoff")), "stage")
   expect_refused(scorer.get("/seasons/2026/leaderboard?stage=playoff"), "stage")
   expect_refused(scorer.get("/seasons/2026/expectation?stage=regular"), "stage")
 }
@@ -1479,10 +1489,10 @@ test "a league goes from one spring's exhibitions, through the postseason, to th
 fn with_turns_at_two_ballparks(scene: fn(TestClient)) {
   with_league(scorer => {
     at_north = [turn(ada, 1), turn(ada, 0), turn(bo, 2), turn(cy, 1)]
-    enter_game(scorer, owls_at_elks("2026-04-01", 1), at_north)
+    enter_game(scorer, game("2026-04-01"), at_north)
     submit(scorer, "/games/1/innings/1/bottom", turn(dee, 1))
     submit(scorer, "/games/1/innings/2/bottom", turn(dee, 0))
-    enter_game(scorer, owls_at_elks("2026-05-01", 2), [turn(bo, 0), turn(cy, 1)])
+    enter_game(scorer, game("2026-05-01", south), [turn(bo, 0), turn(cy, 1)])
     scene(scorer)
   })
 }
@@ -1555,11 +1565,11 @@ test "a minimum needs no filter, may leave nobody with a rank, and lasts for one
 
 test "a minimum counts within the stage and every filter, and follows a corrected game" {
   with_turns_at_two_ballparks(scorer => {
-    enter_game(scorer, owls_at_elks("2026-10-01", 1, "postseason"), [turn(ada, 0), turn(bo, 1)])
+    enter_game(scorer, game("2026-10-01", stage: "postseason"), [turn(ada, 0), turn(bo, 1)])
     expect lines_for(scorer, "stage=postseason&min_appearances=4")
       == ["1: Bo, 0.5000 in 4", "null: Ada, -0.5000 in 3"]
 
-    expect scorer.put("/games/2", owls_at_elks("2026-05-01", 1)).status() == 200
+    expect scorer.put("/games/2", game("2026-05-01")).status() == 200
     expect lines_for(scorer, "ballpark_id=1&min_appearances=6")
       == ["1: Bo, 1.0000 in 8", "1: Cy, 1.0000 in 8", "3: Ada, 0.0000 in 7", "3: Dee, 0.0000 in 7"]
     expect lines_for(scorer, "ballpark_id=1&min_appearances=6&month=2026-04") == [
@@ -1605,7 +1615,7 @@ test "a caught stealing for the third out isn't charged to the batter by leaving
   with_league(scorer => {
     path = "/games/1/innings/1/top"
     saved = two_outs_and_a_single() + [caught_stealing()]
-    enter_game(scorer, owls_at_elks("2025-04-01", 1), [saved])
+    enter_game(scorer, game("2025-04-01"), [saved])
 
     described = Play { ..caught_stealing(), description: "Caught at second" }
     expect_kind_needed(scorer.put("{path}/plays/4", without_kind(described)))
@@ -1627,7 +1637,7 @@ test "a third out needs a kind to take a steal's place, but not to follow it" {
   with_league(scorer => {
     path = "/games/1/innings/1/top"
     steal = play(dee, at(2, :first), at(2, :second), kind: :running)
-    enter_game(scorer, owls_at_elks("2025-04-01", 1), [two_outs_and_a_single() + [steal]])
+    enter_game(scorer, game("2025-04-01"), [two_outs_and_a_single() + [steal]])
     expect_kind_needed(scorer.put("{path}/plays/4", without_kind(caught_stealing())))
 
     strikeout = play(dee, at(2, :second), at(3))
@@ -1643,7 +1653,7 @@ test "a play with no kind that can't replace the third out is refused for what's
   with_league(scorer => {
     path = "/games/1/innings/1/top"
     saved = two_outs_and_a_single() + [caught_stealing()]
-    enter_game(scorer, owls_at_elks("2025-04-01", 1), [saved])
+    enter_game(scorer, game("2025-04-01"), [saved])
 
     fourth_out = without_kind(play(dee, at(3), at(3)))
     for (suffix, body, code) in [
@@ -1744,7 +1754,7 @@ test "a play with no kind is batting, unless it's a third out that replaces a ru
 fn with_two_sluggers(scene: fn(TestClient)) {
   with_league(scorer => {
     turns = [turn(ada, 1), turn(bo, 5), turn(cy, 5), turn(dee, 1)]
-    enter_game(scorer, owls_at_elks("2026-04-01", 1), turns)
+    enter_game(scorer, game("2026-04-01"), turns)
     scene(scorer)
   })
 }
@@ -1821,7 +1831,7 @@ test "a next is good for just the board that it came from, however that's asked 
   with_league(scorer => {
     // Many boards list the same batters, so that their order can't tell the boards apart.
     for day, stage in model.stages {
-      enter_game(scorer, owls_at_elks("2026-04-0{day + 1}", 1, stage), [turn(ada, 1), turn(bo, 0)])
+      enter_game(scorer, game("2026-04-0{day + 1}", stage: stage), [turn(ada, 1), turn(bo, 0)])
     }
 
     var rng = random.new(seed)
@@ -1853,7 +1863,7 @@ fn spring_lines(client: TestClient, query: Str = "") -> List<Text> {
 }
 
 fn borrow_a_table_in_spring(scorer: TestClient) {
-  enter_game(scorer, owls_at_elks("2027-03-01", 1, "exhibition"), [turn(ada, 2), turn(bo, 0)])
+  enter_game(scorer, game("2027-03-01", stage: "exhibition"), [turn(ada, 2), turn(bo, 0)])
   expect spring_lines(scorer) == ["null: Ada, 0.0000 in 5", "null: Bo, 0.0000 in 3"]
 
   expect choose(admin(), 2027, 2026).status() == 200
@@ -1894,7 +1904,7 @@ test "a batter has no rank until one of their appearances has a value, or once n
     borrow_a_table_in_spring(scorer)
     play_beyond_the_table(scorer)
 
-    expect scorer.put("/games/1", owls_at_elks("2026-04-01", 1, "exhibition")).status() == 200
+    expect scorer.put("/games/1", game("2026-04-01", stage: "exhibition")).status() == 200
     expect spring_lines(scorer) == [
       "null: Ada, 0.0000 in 5",
       "null: Bo, 0.0000 in 3",
@@ -1926,24 +1936,25 @@ fn with_field(object: Str, name: Str, value: Str?) -> Text {
 }
 
 fn numbered_game(date: Str, ballpark: Int, number: Str?) -> Text {
-  with_field(owls_at_elks(date, ballpark), "number", number)
+  with_field(game(date, ballpark), "number", number)
 }
 
 test "a doubleheader's second game keeps its number, until a correction gives another" {
   with_league(scorer => {
-    expect scorer.post("/games", numbered_game("2027-05-01", 1, none)).int_at("number") == 1
-    expect scorer.post("/games", numbered_game("2027-05-01", 1, "2")).int_at("number") == 2
+    expect scorer.post("/games", numbered_game("2027-05-01", north, none)).int_at("number") == 1
+    expect scorer.post("/games", numbered_game("2027-05-01", north, "2")).int_at("number") == 2
 
-    moved = scorer.put("/games/2", numbered_game("2027-05-01", 2, none))
+    moved = scorer.put("/games/2", numbered_game("2027-05-01", south, none))
     expect moved.status() == 200
     expect moved.int_at("number") == 2 and moved.int_at("ballpark_id") == 2
-    expect scorer.put("/games/2", numbered_game("2027-05-01", 2, "1")).status() == 409
+    expect scorer.put("/games/2", numbered_game("2027-05-01", south, "1")).status() == 409
 
     for (number, kept) in [("null", 2), ("1", 1)] {
-      expect scorer.put("/games/2", numbered_game("2027-05-02", 2, number)).int_at("number") == kept
+      expect scorer.put("/games/2", numbered_game("2027-05-02", south, number)).int_at("number")
+        == kept
     }
 
-    expect scorer.post("/games", numbered_game("2027-05-03", 1, "null")).int_at("number") == 1
+    expect scorer.post("/games", numbered_game("2027-05-03", north, "null")).int_at("number") == 1
   })
 }
 
@@ -1953,7 +1964,7 @@ test "a correction that leaves out a field of a game, or sends null, keeps it or
   with_league(scorer => {
     for number in 1..=9 {
       stage = model.stages[number % 3]
-      saved = scorer.post("/games", game("2026-04-0{number}", 2, 3, 2, number, stage))
+      saved = scorer.post("/games", game("2026-04-0{number}", south, stars, elks, number, stage))
       whole = with_field(with_field(saved.body, "id", none), "season", none)
       for field in json.parse(whole).root().entries() {
         reply = scorer.put("/games/{number}", with_field(whole, field.name, blank))
@@ -1972,7 +1983,7 @@ test "a correction that leaves out a field of a game, or sends null, keeps it or
 test "a correction that gives no number doesn't undo one that changes it at the same time" {
   set_time_limit(5m)
   with_one_home_run(scorer => {
-    bodies = [numbered_game("2026-10-01", 1, "2"), numbered_game("2026-10-02", 1, none)]
+    bodies = [numbered_game("2026-10-01", north, "2"), numbered_game("2026-10-02", north, none)]
     expect race(index => scorer.put("/games/1", bodies[index])) == [200, 200]
     expect scorer.get("/games/1").int_at("number") == 2
   })

@@ -527,7 +527,7 @@ fn submit_first_inning(scorer: TestClient) {
 }
 
 // Returns one field of each item in a list, as in "1 2 3".
-fn column(reply: Reply, list: Str, field: Str) -> Text {
+fn column(reply: Reply, field: Str, list: Str = "items") -> Text {
   List.filled_by(reply.int_at("{list}.size"), at => reply.json_at("{list}.{at}.{field}")).join(" ")
 }
 
@@ -535,10 +535,9 @@ test "a game's plays are listed in order, each with its value" {
   with_game(scorer => {
     submit_first_inning(scorer)
     first = scorer.get("/games/1/plays?limit=6")
-    expect column(first, "items", "value") == "0.5000 0.0000 0.0000 0.0000 0.0000 -0.5000"
-    expect column(first, "items", "team_id") == "1 1 1 1 1 2"
-    expect column(scorer.get("/games/1/plays?after={first.text_at("next")}"), "items", "number")
-      == "2 3"
+    expect column(first, "value") == "0.5000 0.0000 0.0000 0.0000 0.0000 -0.5000"
+    expect column(first, "team_id") == "1 1 1 1 1 2"
+    expect column(scorer.get("/games/1/plays?after={first.text_at("next")}"), "number") == "2 3"
     expect scorer.get("/games/2/plays").status() == 404
 
     one = scorer.get("/games/1/innings/1/top/plays/1")
@@ -554,15 +553,15 @@ test "a walk-off is valued though it doesn't feed the table, unless its situatio
     submit_first_inning(scorer)
     submit(scorer, "/games/1/innings/9/bottom", [home_run(eli), play(eli, at(0), at(0, :third))])
     listed = scorer.get("/seasons/2026/players/5/plays")
-    expect column(listed, "items", "value") == "1.0000 null"
-    expect column(listed, "items", "feeds_table") == "false false"
+    expect column(listed, "value") == "1.0000 null"
+    expect column(listed, "feeds_table") == "false false"
   })
 }
 
 test "a player's plays leave out steals, and can be narrowed" {
   with_game(scorer => {
     submit_first_inning(scorer)
-    expect column(scorer.get("/seasons/2026/players/2/plays"), "items", "number") == "3"
+    expect column(scorer.get("/seasons/2026/players/2/plays"), "number") == "3"
     for (query, numbers) in [
       ("", "1 5"),
       ("pitcher_hand=left", "1"),
@@ -570,8 +569,7 @@ test "a player's plays leave out steals, and can be narrowed" {
       ("month=2026-05", ""),
       ("ballpark_id=2", ""),
     ] {
-      expect column(scorer.get("/seasons/2026/players/1/plays?{query}"), "items", "number")
-        == numbers
+      expect column(scorer.get("/seasons/2026/players/1/plays?{query}"), "number") == numbers
     }
 
     expect scorer.get("/seasons/2026/players/1/plays?month=April").status() == 400
@@ -601,9 +599,9 @@ test "each split adds up to the player's total, and links to its plays" {
       split = scorer.get("/seasons/2026/players/1/splits/{by}")
       expect split.json_at("total")
         == `{"appearances":4,"unvalued":1,"runs_above_expectation":1.5000}`
-      expect column(split, "categories", "name") == names
-      expect column(split, "categories", "appearances") == "2 2"
-      expect column(split, "categories", "runs_above_expectation") == runs
+      expect column(split, "name", "categories") == names
+      expect column(split, "appearances", "categories") == "2 2"
+      expect column(split, "runs_above_expectation", "categories") == runs
       expect scorer.get(split.text_at("categories.1.plays")).int_at("items.size") == 2
     }
 
@@ -615,8 +613,22 @@ test "each split adds up to the player's total, and links to its plays" {
 
 // ## Leaderboards
 
-fn leaders(client: TestClient, query: Str, field: Str) -> Text {
-  column(client.get("/seasons/2026/leaderboard?{query}"), "items", field)
+fn leaderboard(client: TestClient, query: Str = "", season: Int = 2026) -> Reply {
+  client.get("/seasons/{season}/leaderboard?{query}")
+}
+
+// Returns a leaderboard's lines. "1: Bo, 1.5000 in 5, team 1, 8 of 6 for 2" says that Bo is ranked
+// first, with 1.5 runs in 5 appearances, and has 8 in the season where 6 are required for 2 games.
+fn lines(page: Reply) -> List<Text> {
+  json.parse(page.body).at("items").items().map(line => {
+    [
+      "{line.at("rank").json()}: {line.at("name").text()}",
+      "{line.at("runs_above_expectation").json()} in {line.at("appearances").int()}",
+      "team {line.at("team_id").int()}",
+      "{line.at("season_appearances").int()} of {line.at("required_appearances").int()}"
+        + " for {line.at("team_games").int()}",
+    ].join(", ")
+  })
 }
 
 // Afterward, the bases empty with nobody out is worth 1 run. Ada and Bo each have a home run and
@@ -634,17 +646,17 @@ fn submit_slugfest(scorer: TestClient) {
 
 test "the leaderboard ranks those who qualify, and lists the rest after them" {
   with_game(scorer => {
-    expect scorer.get("/seasons/2026/leaderboard").json_at("items") == "[]"
+    expect leaderboard(scorer).json_at("items") == "[]"
     submit_slugfest(scorer)
-    expect leaders(scorer, "", "player_id") == "4 1 2 3"
-    expect leaders(scorer, "", "rank") == "1 2 2 null"
-    expect leaders(scorer, "", "runs_above_expectation") == "2.0000 0.0000 0.0000 2.0000"
-    expect leaders(scorer, "", "appearances") == "6 4 4 2"
+    expect column(leaderboard(scorer), "player_id") == "4 1 2 3"
+    expect column(leaderboard(scorer), "rank") == "1 2 2 null"
+    expect column(leaderboard(scorer), "runs_above_expectation") == "2.0000 0.0000 0.0000 2.0000"
+    expect column(leaderboard(scorer), "appearances") == "6 4 4 2"
 
-    expect leaders(scorer, "team_id={owls}", "rank") == "2 2"
-    next = scorer.get("/seasons/2026/leaderboard?limit=2").text_at("next")
-    expect leaders(scorer, "after={next}", "rank") == "2 null"
-    expect leaders(scorer, "after=", "rank") == "1 2 2 null"
+    expect column(leaderboard(scorer, "team_id={owls}"), "rank") == "2 2"
+    next = leaderboard(scorer, "limit=2").text_at("next")
+    expect column(leaderboard(scorer, "after={next}"), "rank") == "2 null"
+    expect column(leaderboard(scorer, "after="), "rank") == "1 2 2 null"
     own = next.cut_last('-').1 else panic("a next ends with its board")
     for (after, status) in [
       ("2", 400),
@@ -654,7 +666,7 @@ test "the leaderboard ranks those who qualify, and lists the rest after them" {
       ("2-0-{own}", 409),
       ("9-0-{own}", 409),
     ] {
-      expect scorer.get("/seasons/2026/leaderboard?after={after}").status() == status
+      expect leaderboard(scorer, "after={after}").status() == status
     }
   })
 }
@@ -662,12 +674,12 @@ test "the leaderboard ranks those who qualify, and lists the rest after them" {
 test "a play that moves a batter onto a page that has been read doesn't hide them" {
   with_game(scorer => {
     submit_slugfest(scorer)
-    first = scorer.get("/seasons/2026/leaderboard?limit=2")
-    expect column(first, "items", "player_id") == "4 1"
+    first = leaderboard(scorer, "limit=2")
+    expect column(first, "player_id") == "4 1"
 
     submit(scorer, "/games/1/innings/3/top", [home_run(bo)])
-    expect leaders(scorer, "", "player_id") == "4 2 1 3"
-    second = scorer.get("/seasons/2026/leaderboard?limit=2&after={first.text_at("next")}")
+    expect column(leaderboard(scorer), "player_id") == "4 2 1 3"
+    second = leaderboard(scorer, "limit=2&after={first.text_at("next")}")
     expect second.status() == 409 and second.text_at("code") == "leaderboard_changed"
   })
 }
@@ -675,10 +687,10 @@ test "a play that moves a batter onto a page that has been read doesn't hide the
 test "a split's leaderboard ranks by its own runs, and qualifies by the whole season" {
   with_game(scorer => {
     submit_slugfest(scorer)
-    expect leaders(scorer, "pitcher_hand=left", "player_id") == "1 4 3"
-    expect leaders(scorer, "pitcher_hand=left", "appearances") == "1 3 2"
-    expect leaders(scorer, "pitcher_hand=left", "rank") == "1 2 null"
-    expect leaders(scorer, "month=2026-05", "rank") == ""
+    expect column(leaderboard(scorer, "pitcher_hand=left"), "player_id") == "1 4 3"
+    expect column(leaderboard(scorer, "pitcher_hand=left"), "appearances") == "1 3 2"
+    expect column(leaderboard(scorer, "pitcher_hand=left"), "rank") == "1 2 null"
+    expect column(leaderboard(scorer, "month=2026-05"), "rank") == ""
   })
 }
 
@@ -686,12 +698,12 @@ test "a player needs more appearances once their own team starts another game" {
   with_game(scorer => {
     submit_slugfest(scorer)
     enter_game(scorer, game("2026-04-02", home: owls, away: stars))
-    expect leaders(scorer, "team_id={owls}", "rank") == "2 2"
+    expect column(leaderboard(scorer, "team_id={owls}"), "rank") == "2 2"
 
     submit(scorer, "/games/2/innings/1/top", [home_run(eli)])
-    expect leaders(scorer, "team_id={owls}", "required_appearances") == "6 6"
-    expect leaders(scorer, "team_id={owls}", "rank") == "null null"
-    expect leaders(scorer, "team_id={elks}", "rank") == "1 null"
+    expect column(leaderboard(scorer, "team_id={owls}"), "required_appearances") == "6 6"
+    expect column(leaderboard(scorer, "team_id={owls}"), "rank") == "null null"
+    expect column(leaderboard(scorer, "team_id={elks}"), "rank") == "1 null"
   })
 }
 
@@ -703,26 +715,9 @@ test "a traded player keeps their appearances, and is listed under their latest 
     submit(scorer, "/games/2/innings/1/top", [home_run(cy)])
     submit(scorer, "/games/3/innings/1/bottom", [home_run(cy)])
 
-    expect leaders(scorer, "team_id=3", "season_appearances") == "4"
-    expect leaders(scorer, "team_id=3", "team_games") == "2"
-    expect leaders(scorer, "team_id=3", "rank") == "null"
-  })
-}
-
-// Returns each line's rank, batter, runs and team, and then what decides whether it has a rank.
-fn board(client: TestClient, query: Str = "") -> List<Text> {
-  reply = client.get("/seasons/2026/leaderboard?{query}")
-  List.filled_by(reply.int_at("items.size"), at => {
-    [rank, batter, runs, team, has, needs, games] = [
-      "rank",
-      "player_id",
-      "runs_above_expectation",
-      "team_id",
-      "season_appearances",
-      "required_appearances",
-      "team_games",
-    ].map(field => reply.json_at("items.{at}.{field}")) else panic("there are seven fields")
-    "{rank}: player {batter}, {runs}, team {team}, {has} of {needs} for {games}"
+    expect column(leaderboard(scorer, "team_id=3"), "season_appearances") == "4"
+    expect column(leaderboard(scorer, "team_id=3"), "team_games") == "2"
+    expect column(leaderboard(scorer, "team_id=3"), "rank") == "null"
   })
 }
 
@@ -741,43 +736,43 @@ fn with_all_star_game(scene: fn(TestClient)) {
 
 test "one game for a side that has played no others doesn't earn a rank, whatever the filter" {
   with_all_star_game(scorer => {
-    expect board(scorer) == [
-      "1: player 1, -0.4286, team 1, 7 of 6 for 2",
-      "2: player 3, -0.7143, team 3, 3 of 3 for 1",
-      "null: player 2, 3.0000, team 3, 3 of 6 for 2",
+    expect lines(leaderboard(scorer)) == [
+      "1: Ada, -0.4286 in 7, team 1, 7 of 6 for 2",
+      "2: Cy, -0.7143 in 3, team 3, 3 of 3 for 1",
+      "null: Bo, 3.0000 in 3, team 3, 3 of 6 for 2",
     ]
-    expect board(scorer, "ballpark_id=2") == [
-      "1: player 3, -0.7143, team 3, 3 of 3 for 1",
-      "null: player 2, 2.0000, team 3, 3 of 6 for 2",
+    expect lines(leaderboard(scorer, "ballpark_id=2")) == [
+      "1: Cy, -0.7143 in 3, team 3, 3 of 3 for 1",
+      "null: Bo, 2.0000 in 2, team 3, 3 of 6 for 2",
     ]
-    expect board(scorer, "team_id=3") == board(scorer)[1..]
+    expect lines(leaderboard(scorer, "team_id=3")) == lines(leaderboard(scorer))[1..]
   })
 }
 
 test "a team's games count after a batter has left, until they have no appearance for it" {
   with_all_star_game(scorer => {
     submit(scorer, "/games/3/innings/2/top", three_outs(bo))
-    expect board(scorer) == [
-      "1: player 2, 2.3750, team 3, 6 of 6 for 2",
-      "2: player 1, -0.2500, team 1, 7 of 6 for 2",
-      "3: player 3, -0.6250, team 3, 3 of 3 for 1",
+    expect lines(leaderboard(scorer)) == [
+      "1: Bo, 2.3750 in 6, team 3, 6 of 6 for 2",
+      "2: Ada, -0.2500 in 7, team 1, 7 of 6 for 2",
+      "3: Cy, -0.6250 in 3, team 3, 3 of 3 for 1",
     ]
 
     enter_game(scorer, game("2026-04-04"))
     submit(scorer, "/games/4/innings/1/top", three_outs(ada))
-    expect board(scorer) == [
-      "1: player 3, -0.5556, team 3, 3 of 3 for 1",
-      "2: player 1, -0.6668, team 1, 10 of 9 for 3",
-      "null: player 2, 2.4444, team 3, 6 of 9 for 3",
+    expect lines(leaderboard(scorer)) == [
+      "1: Cy, -0.5556 in 3, team 3, 3 of 3 for 1",
+      "2: Ada, -0.6668 in 10, team 1, 10 of 9 for 3",
+      "null: Bo, 2.4444 in 6, team 3, 6 of 9 for 3",
     ]
 
     expect submit_play(scorer, 1, home_run(ada)).status() == 200
-    expect board(scorer) == [
-      "1: player 2, 1.4444, team 3, 5 of 3 for 1",
-      "2: player 1, 0.3332, team 1, 11 of 9 for 3",
-      "3: player 3, -0.5556, team 3, 3 of 3 for 1",
+    expect lines(leaderboard(scorer)) == [
+      "1: Bo, 1.4444 in 5, team 3, 5 of 3 for 1",
+      "2: Ada, 0.3332 in 11, team 1, 11 of 9 for 3",
+      "3: Cy, -0.5556 in 3, team 3, 3 of 3 for 1",
     ]
-    expect board(scorer, "month=") == board(scorer)
+    expect lines(leaderboard(scorer, "month=")) == lines(leaderboard(scorer))
   })
 }
 
@@ -787,7 +782,7 @@ test "a batter isn't held to a team's games by a running play, or by another sea
     submit(scorer, "/games/1/innings/2/top", [steal])
     enter_game(scorer, game("2025-04-01"))
     submit(scorer, "/games/4/innings/1/top", [home_run(cy)])
-    expect board(scorer).has("2: player 3, -0.7143, team 3, 3 of 3 for 1")
+    expect lines(leaderboard(scorer)).has("2: Cy, -0.7143 in 3, team 3, 3 of 3 for 1")
   })
 }
 
@@ -795,23 +790,24 @@ test "a player who bats in both halves of an inning belongs to the home team, wh
   halves = each(["top", "bottom"], ["bottom", "top"])
   with_game(scorer => {
     for half in halves { submit(scorer, "/games/1/innings/1/{half}", [home_run(ada)]) }
-    expect leaders(scorer, "", "team_id") == "{elks}"
+    expect column(leaderboard(scorer), "team_id") == "{elks}"
   })
 }
 
 test "a minimum of appearances doesn't rank a batter who has too few for their team's games" {
   with_all_star_game(scorer => {
     for least in 0..=3 {
-      expect board(scorer, "min_appearances={least}") == board(scorer)
+      expect lines(leaderboard(scorer, "min_appearances={least}")) == lines(leaderboard(scorer))
     }
 
-    expect board(scorer, "ballpark_id=2&min_appearances=2") == board(scorer, "ballpark_id=2")
+    expect lines(leaderboard(scorer, "ballpark_id=2&min_appearances=2"))
+      == lines(leaderboard(scorer, "ballpark_id=2"))
 
     // Those with no rank are listed by their runs, whichever bar they missed.
-    expect board(scorer, "min_appearances=4") == [
-      "1: player 1, -0.4286, team 1, 7 of 6 for 2",
-      "null: player 2, 3.0000, team 3, 3 of 6 for 2",
-      "null: player 3, -0.7143, team 3, 3 of 3 for 1",
+    expect lines(leaderboard(scorer, "min_appearances=4")) == [
+      "1: Ada, -0.4286 in 7, team 1, 7 of 6 for 2",
+      "null: Bo, 3.0000 in 3, team 3, 3 of 6 for 2",
+      "null: Cy, -0.7143 in 3, team 3, 3 of 3 for 1",
     ]
   })
 }
@@ -821,29 +817,26 @@ test "unvalued appearances count toward a minimum, and steals don't" {
     steal = play(ada, at(0, :first), at(0, :second), kind: :running)
     cut_short = [home_run(ada), home_run(ada), play(ada, at(0), at(0, :first)), steal]
     submit(scorer, "/games/1/innings/1/top", cut_short)
-    expect leaders(scorer, "min_appearances=3", "unvalued") == "3"
-    expect leaders(scorer, "min_appearances=3", "rank") == "null"
+    expect column(leaderboard(scorer, "min_appearances=3"), "unvalued") == "3"
+    expect column(leaderboard(scorer, "min_appearances=3"), "rank") == "null"
 
     // This gives the home runs a value, and leaves the single without one.
     submit(scorer, "/games/1/innings/1/bottom", three_outs(bo))
-    expect leaders(scorer, "team_id={owls}&min_appearances=3", "unvalued") == "1"
-    expect leaders(scorer, "team_id={owls}&min_appearances=3", "rank") == "1"
-    expect leaders(scorer, "team_id={owls}&min_appearances=4", "rank") == "null"
+    expect column(leaderboard(scorer, "team_id={owls}&min_appearances=3"), "unvalued") == "1"
+    expect column(leaderboard(scorer, "team_id={owls}&min_appearances=3"), "rank") == "1"
+    expect column(leaderboard(scorer, "team_id={owls}&min_appearances=4"), "rank") == "null"
   })
 }
 
 test "a minimum of appearances is one whole number from 0 to 9999" {
   with_all_star_game(scorer => {
-    expect leaders(scorer, "min_appearances=0", "rank") == "1 2 null"
-    expect leaders(scorer, "min_appearances=9999", "rank") == "null null null"
+    expect column(leaderboard(scorer, "min_appearances=0"), "rank") == "1 2 null"
+    expect column(leaderboard(scorer, "min_appearances=9999"), "rank") == "null null null"
     for bad in [
       "-1", "10000", "99999999999999999999", "4.0", "1e1", "0x4", "%204", "4,5", "null",
       "4&min_appearances=5",
     ] {
-      expect_refused(
-        scorer.get("/seasons/2026/leaderboard?min_appearances={bad}"),
-        "min_appearances",
-      )
+      expect_refused(leaderboard(scorer, "min_appearances={bad}"), "min_appearances")
     }
   })
 }
@@ -878,7 +871,8 @@ test "a route's own filters and links still work, and the health check and write
   with_all_star_game(scorer => {
     games = "/games?season=2026&team_id=1&limit=1"
     expect scorer.get("{games}&after={scorer.get(games).text_at("next")}").int_at("items.0.id") == 2
-    expect board(scorer, "ballpark%5Fid=2&") == board(scorer, "ballpark_id=2")
+    expect lines(leaderboard(scorer, "ballpark%5Fid=2&"))
+      == lines(leaderboard(scorer, "ballpark_id=2"))
 
     for by in ["ballpark", "month", "pitcher_hand"] {
       split = scorer.get("/seasons/2026/players/2/splits/{by}")
@@ -1054,14 +1048,14 @@ test "the list of games has every stage, unless it's asked for one" {
   with_game(scorer => {
     enter_game(scorer, game("2026-10-01", stage: "postseason"))
     enter_game(scorer, game("2026-03-01", stage: "exhibition"))
-    expect column(scorer.get("/games"), "items", "stage") == `"exhibition" "regular" "postseason"`
+    expect column(scorer.get("/games"), "stage") == `"exhibition" "regular" "postseason"`
     for (stage, ids) in [
       ("regular", "1"),
       ("postseason", "2"),
       ("exhibition", "3"),
       ("", "3 1 2"),
     ] {
-      expect column(scorer.get("/games?stage={stage}"), "items", "id") == ids
+      expect column(scorer.get("/games?stage={stage}"), "id") == ids
     }
   })
 }
@@ -1089,7 +1083,7 @@ test "a game that was saved before there were stages is regular" {
   test_db.run(main, database.Migrations.steps[..13], inserts: inserts, () => {
     expect admin().get("/games/1").text_at("stage") == "regular"
     expect table_of(admin()).json_at("situations.0.expected_runs") == "1.0000"
-    expect leaders(admin(), "", "rank") == "1 2"
+    expect column(leaderboard(admin()), "rank") == "1 2"
   })
 }
 
@@ -1145,8 +1139,8 @@ test "a play in another stage is checked, and valued by a table that it doesn't 
     submit(scorer, "/games/2/innings/1/top", three_outs(ada))
 
     listed = scorer.get("/games/2/plays")
-    expect column(listed, "items", "value") == "-0.5000 0.0000 0.0000"
-    expect column(listed, "items", "feeds_table") == "false false false"
+    expect column(listed, "value") == "-0.5000 0.0000 0.0000"
+    expect column(listed, "feeds_table") == "false false false"
     expect listed.text_at("items.0.stage") == stage
     expect scorer.get("/games/2/innings/1/top/plays/1").body == listed.json_at("items.0")
     expect scorer.get("/games/1/plays").json_at("items.0.feeds_table") == "true"
@@ -1159,17 +1153,17 @@ test "each stage has its own appearances, teams, games and ranks" {
       "/games/3",
       game("2026-04-03", south, home: comets, away: stars, stage: "exhibition"),
     )
-    expect board(scorer) == [
-      "1: player 1, 0.0000, team 1, 7 of 6 for 2",
-      "null: player 2, 1.0000, team 1, 1 of 6 for 2",
+    expect lines(leaderboard(scorer)) == [
+      "1: Ada, 0.0000 in 7, team 1, 7 of 6 for 2",
+      "null: Bo, 1.0000 in 1, team 1, 1 of 6 for 2",
     ]
-    expect board(scorer, "stage=regular") == board(scorer)
-    expect board(scorer, "stage=exhibition") == [
-      "1: player 3, -0.5000, team 3, 3 of 3 for 1",
-      "null: player 2, 2.0000, team 3, 2 of 3 for 1",
+    expect lines(leaderboard(scorer, "stage=regular")) == lines(leaderboard(scorer))
+    expect lines(leaderboard(scorer, "stage=exhibition")) == [
+      "1: Cy, -0.5000 in 3, team 3, 3 of 3 for 1",
+      "null: Bo, 2.0000 in 2, team 3, 2 of 3 for 1",
     ]
-    expect board(scorer, "stage=exhibition&ballpark_id=1") == []
-    expect board(scorer, "stage=postseason") == []
+    expect lines(leaderboard(scorer, "stage=exhibition&ballpark_id=1")) == []
+    expect lines(leaderboard(scorer, "stage=postseason")) == []
   })
 }
 
@@ -1189,7 +1183,7 @@ test "a split links to the plays of its own stage" {
       split = scorer.get("/seasons/2026/players/1/splits/month?stage={stage}")
       link = split.text_at("categories.0.plays")
       expect link == "/seasons/2026/players/1/plays?month=2026-04{suffix}"
-      expect column(scorer.get(link), "items", "game_id") == game_ids
+      expect column(scorer.get(link), "game_id") == game_ids
       expect split.int_at("total.appearances") == game_ids.words().count()
     }
   })
@@ -1201,7 +1195,7 @@ test "a split links to the plays of its own stage" {
 fn tables_named(client: TestClient) -> Set<Int> {
   Set.of([
     table_of(client).int_at("valued_by"),
-    client.get("/seasons/2026/leaderboard").int_at("valued_by"),
+    leaderboard(client).int_at("valued_by"),
     client.get("/seasons/2026/players/1/splits/month").int_at("valued_by"),
     client.get("/seasons/2026/players/1/plays").int_at("items.0.valued_by"),
     client.get("/games/1/plays").int_at("items.0.valued_by"),
@@ -1211,7 +1205,7 @@ fn tables_named(client: TestClient) -> Set<Int> {
 
 test "a season is valued by its own table, and its replies say so" {
   with_game(scorer => {
-    expect scorer.get("/seasons/2026/leaderboard").body == `{"valued_by":2026,"items":[]}`
+    expect leaderboard(scorer).body == `{"valued_by":2026,"items":[]}`
     submit_first_inning(scorer)
     expect tables_named(scorer) == Set.of([2026])
   })
@@ -1232,7 +1226,7 @@ fn with_two_seasons(scene: fn(TestClient)) {
 }
 
 fn values_in_game(client: TestClient, id: Int) -> Text {
-  column(client.get("/games/{id}/plays"), "items", "value")
+  column(client.get("/games/{id}/plays"), "value")
 }
 
 test "a borrowed table values every play, and nothing fills its gaps, until the borrowing ends" {
@@ -1259,11 +1253,11 @@ test "two seasons can borrow each other's tables, and follow corrections to them
   with_two_seasons(scorer => {
     expect choose(admin(), 2026, 2025).status() == 200
     expect choose(admin(), 2025, 2026).status() == 200
-    expect leaders(scorer, "team_id={elks}", "runs_above_expectation") == "-1.0000"
+    expect column(leaderboard(scorer, "team_id={elks}"), "runs_above_expectation") == "-1.0000"
     expect values_in_game(scorer, 2) == "1.0000 1.0000 -0.5000 0.0000 0.0000"
 
     submit(scorer, "/games/2/innings/1/top", turn(ada, 3))
-    expect leaders(scorer, "team_id={elks}", "runs_above_expectation") == "-1.5000"
+    expect column(leaderboard(scorer, "team_id={elks}"), "runs_above_expectation") == "-1.5000"
 
     submit(scorer, "/games/2/innings/1/top", [])
     expect values_in_game(scorer, 1) == List<Text>.filled(8, "null").join(" ")
@@ -1355,16 +1349,17 @@ fn play_exhibition(scorer: TestClient) {
   expect scorer.get("/games/1").text_at("stage") == "regular"
   expect_nobody_out(scorer, 2025, 3, "1.0000")
   expect_nobody_out(scorer, 2026, 0, "null")
-  expect board(scorer) == []
-  expect board(scorer, "stage=exhibition") == ["null: player 2, 0.0000, team 3, 6 of 3 for 1"]
+  expect lines(leaderboard(scorer)) == []
+  expect lines(leaderboard(scorer, "stage=exhibition"))
+    == ["null: Bo, 0.0000 in 6, team 3, 6 of 3 for 1"]
 
-  page = scorer.get("/seasons/2026/leaderboard?stage=exhibition")
+  page = leaderboard(scorer, "stage=exhibition")
   expect page.int_at("items.0.appearances") == 6 and page.int_at("items.0.unvalued") == 6
   expect page.int_at("valued_by") == 2026
 }
 
 fn expect_exhibition_valued_by_2025(client: TestClient) {
-  page = client.get("/seasons/2026/leaderboard?stage=exhibition")
+  page = leaderboard(client, "stage=exhibition")
   expect page.json_at("items.0.runs_above_expectation") == "2.0000"
   expect page.int_at("items.0.unvalued") == 0 and page.int_at("valued_by") == 2025
 
@@ -1374,7 +1369,7 @@ fn expect_exhibition_valued_by_2025(client: TestClient) {
     ("valued_by", "2025"),
     ("feeds_table", "false"),
   ] {
-    expect column(listed, "items", field) == List<Text>.filled(6, value).join(" ")
+    expect column(listed, field) == List<Text>.filled(6, value).join(" ")
   }
 }
 
@@ -1388,17 +1383,15 @@ fn borrow_last_table(scorer: TestClient) {
 
 fn play_opening_day(scorer: TestClient) {
   enter_game(scorer, game("2026-04-01", stage: "regular"), [[home_run(bo)] + three_outs(ada)])
-  expect board(scorer) == [
-    "1: player 1, -1.0000, team 1, 3 of 3 for 1",
-    "null: player 2, 1.0000, team 1, 1 of 3 for 1",
-  ]
-  expect leaders(scorer, "stage=exhibition", "team_id") == "3"
+  expect lines(leaderboard(scorer))
+    == ["1: Ada, -1.0000 in 3, team 1, 3 of 3 for 1", "null: Bo, 1.0000 in 1, team 1, 1 of 3 for 1"]
+  expect column(leaderboard(scorer, "stage=exhibition"), "team_id") == "3"
   expect_nobody_out(scorer, 2026, 2, "0.5000")
   expect table_of(scorer).int_at("valued_by") == 2025
 
   expect choose(admin(), 2026, 2026).status() == 200
-  expect leaders(scorer, "", "runs_above_expectation") == "-0.5000 1.0000"
-  expect leaders(scorer, "stage=exhibition", "runs_above_expectation") == "2.5000"
+  expect column(leaderboard(scorer), "runs_above_expectation") == "-0.5000 1.0000"
+  expect column(leaderboard(scorer, "stage=exhibition"), "runs_above_expectation") == "2.5000"
 }
 
 fn play_postseason(scorer: TestClient) {
@@ -1406,35 +1399,33 @@ fn play_postseason(scorer: TestClient) {
   plays = List.filled(2, home_run(cy)) + three_outs(ada)
   enter_game(scorer, game("2026-10-01", south, stage: "postseason"), [plays])
   expect regular_reports(scorer) == before
-  expect leaders(scorer, "", "team_games") == "1 1"
-  expect board(scorer, "stage=postseason") == [
-    "1: player 1, -0.5000, team 1, 3 of 3 for 1",
-    "null: player 3, 2.0000, team 1, 2 of 3 for 1",
-  ]
+  expect column(leaderboard(scorer), "team_games") == "1 1"
+  expect lines(leaderboard(scorer, "stage=postseason"))
+    == ["1: Ada, -0.5000 in 3, team 1, 3 of 3 for 1", "null: Cy, 2.0000 in 2, team 1, 2 of 3 for 1"]
 
   path = "/seasons/2026/players/{ada}/splits/ballpark"
-  expect column(scorer.get(path), "categories", "name") == `"North"`
+  expect column(scorer.get(path), "name", "categories") == `"North"`
   split = scorer.get("{path}?stage=postseason")
-  expect column(split, "categories", "name") == `"South"`
+  expect column(split, "name", "categories") == `"South"`
   listed = scorer.get(split.text_at("categories.0.plays"))
-  expect column(listed, "items", "game_id") == "4 4 4"
-  expect column(listed, "items", "after.outs") == "1 2 3"
+  expect column(listed, "game_id") == "4 4 4"
+  expect column(listed, "after.outs") == "1 2 3"
 
-  expect column(scorer.get("/games?season=2026"), "items", "id") == "2 3 4"
-  expect column(scorer.get("/games?season=2026&stage=postseason"), "items", "id") == "4"
+  expect column(scorer.get("/games?season=2026"), "id") == "2 3 4"
+  expect column(scorer.get("/games?season=2026&stage=postseason"), "id") == "4"
 }
 
 fn make_postseason_game_regular(scorer: TestClient) {
   expect scorer.put("/games/4", game("2026-10-02", south)).text_at("stage") == "postseason"
   expect scorer.put("/games/4", game("2026-10-02", south, stage: "regular")).status() == 200
   expect_nobody_out(scorer, 2026, 5, "0.8000")
-  expect board(scorer)[0] == "1: player 1, -1.6000, team 1, 6 of 6 for 2"
-  expect board(scorer, "stage=postseason") == []
-  expect leaders(scorer, "stage=exhibition", "runs_above_expectation") == "2.2000"
+  expect lines(leaderboard(scorer))[0] == "1: Ada, -1.6000 in 6, team 1, 6 of 6 for 2"
+  expect lines(leaderboard(scorer, "stage=postseason")) == []
+  expect column(leaderboard(scorer, "stage=exhibition"), "runs_above_expectation") == "2.2000"
 }
 
 fn expect_next_spring_valued_by_2026(client: TestClient) {
-  page = client.get("/seasons/2027/leaderboard?stage=exhibition")
+  page = leaderboard(client, "stage=exhibition", 2027)
   expect page.int_at("items.0.player_id") == cy and page.int_at("valued_by") == 2026
   expect page.json_at("items.0.runs_above_expectation") == "-0.8000"
 }
@@ -1443,14 +1434,14 @@ fn borrow_from_a_borrower(scorer: TestClient) {
   expect choose(admin(), 2026, 2025).status() == 200
   expect choose(admin(), 2027, 2026).status() == 200
   enter_game(scorer, stars_at_comets("2027-03-01"), [turn(cy, 0)])
-  expect board(scorer)[0] == "1: player 1, -2.0000, team 1, 6 of 6 for 2"
+  expect lines(leaderboard(scorer))[0] == "1: Ada, -2.0000 in 6, team 1, 6 of 6 for 2"
   expect_next_spring_valued_by_2026(scorer)
 }
 
 fn empty_borrowed_table(scorer: TestClient) {
   expect scorer.put("/games/1", game("2025-06-01", stage: "exhibition")).status() == 200
-  expect board(scorer)[0] == "null: player 1, 0.0000, team 1, 6 of 6 for 2"
-  page = scorer.get("/seasons/2026/leaderboard")
+  expect lines(leaderboard(scorer))[0] == "null: Ada, 0.0000 in 6, team 1, 6 of 6 for 2"
+  page = leaderboard(scorer)
   expect page.int_at("items.0.unvalued") == 6 and page.int_at("valued_by") == 2025
   expect_next_spring_valued_by_2026(scorer)
 
@@ -1467,7 +1458,7 @@ fn expect_mistakes_refused(scorer: TestClient) {
 
   expect scorer.post("/games", game("2026-04-01", stage: "postseason")).status() == 409
   expect_refused(scorer.post("/games", game("2026-10-03", stage: "playoff")), "stage")
-  expect_refused(scorer.get("/seasons/2026/leaderboard?stage=playoff"), "stage")
+  expect_refused(leaderboard(scorer, "stage=playoff"), "stage")
   expect_refused(scorer.get("/seasons/2026/expectation?stage=regular"), "stage")
 }
 
@@ -1497,23 +1488,14 @@ fn with_turns_at_two_ballparks(scene: fn(TestClient)) {
   })
 }
 
-// Returns each line's rank, batter, runs and appearances, as in "1: Bo, 1.5000 in 5".
-fn lines_for(client: TestClient, query: Str, season: Int = 2026) -> List<Text> {
-  page = client.get("/seasons/{season}/leaderboard?{query}")
-  json.parse(page.body).at("items").items().map(line => {
-    result = "{line.at("runs_above_expectation").json()} in {line.at("appearances").int()}"
-    "{line.at("rank").json()}: {line.at("name").text()}, {result}"
-  })
-}
-
 test "a minimum that's empty, or that everyone just reaches, changes nothing" {
   with_turns_at_two_ballparks(scorer => {
     for minimum in ["", "&min_appearances=", "&min_appearances=4"] {
-      expect lines_for(scorer, "ballpark_id=1{minimum}") == [
-        "1: Bo, 1.5000 in 5",
-        "2: Cy, 0.5000 in 4",
-        "3: Ada, 0.0000 in 7",
-        "3: Dee, 0.0000 in 7",
+      expect lines(leaderboard(scorer, "ballpark_id=1{minimum}")) == [
+        "1: Bo, 1.5000 in 5, team 1, 8 of 6 for 2",
+        "2: Cy, 0.5000 in 4, team 1, 8 of 6 for 2",
+        "3: Ada, 0.0000 in 7, team 1, 7 of 6 for 2",
+        "3: Dee, 0.0000 in 7, team 2, 7 of 6 for 2",
       ]
     }
   })
@@ -1521,29 +1503,34 @@ test "a minimum that's empty, or that everyone just reaches, changes nothing" {
 
 test "a batter who falls short of the minimum comes last, and takes nobody's place" {
   with_turns_at_two_ballparks(scorer => {
-    expect lines_for(scorer, "ballpark_id=1&min_appearances=5") == [
-      "1: Bo, 1.5000 in 5",
-      "2: Ada, 0.0000 in 7",
-      "2: Dee, 0.0000 in 7",
-      "null: Cy, 0.5000 in 4",
+    expect lines(leaderboard(scorer, "ballpark_id=1&min_appearances=5")) == [
+      "1: Bo, 1.5000 in 5, team 1, 8 of 6 for 2",
+      "2: Ada, 0.0000 in 7, team 1, 7 of 6 for 2",
+      "2: Dee, 0.0000 in 7, team 2, 7 of 6 for 2",
+      "null: Cy, 0.5000 in 4, team 1, 8 of 6 for 2",
     ]
-    expect lines_for(scorer, "ballpark_id=1&min_appearances=5&team_id=2") == ["2: Dee, 0.0000 in 7"]
+    expect lines(leaderboard(scorer, "ballpark_id=1&min_appearances=5&team_id=2"))
+      == ["2: Dee, 0.0000 in 7, team 2, 7 of 6 for 2"]
   })
 }
 
 test "a leaderboard with a minimum has pages" {
   with_turns_at_two_ballparks(scorer => {
     first = "ballpark_id=1&min_appearances=6&limit=3"
-    expect lines_for(scorer, first)
-      == ["1: Ada, 0.0000 in 7", "1: Dee, 0.0000 in 7", "null: Bo, 1.5000 in 5"]
+    expect lines(leaderboard(scorer, first)) == [
+      "1: Ada, 0.0000 in 7, team 1, 7 of 6 for 2",
+      "1: Dee, 0.0000 in 7, team 2, 7 of 6 for 2",
+      "null: Bo, 1.5000 in 5, team 1, 8 of 6 for 2",
+    ]
 
-    next = scorer.get("/seasons/2026/leaderboard?{first}").text_at("next")
-    expect lines_for(scorer, "{first}&after={next}") == ["null: Cy, 0.5000 in 4"]
-    last = scorer.get("/seasons/2026/leaderboard?{first}&after={next}")
+    next = leaderboard(scorer, first).text_at("next")
+    expect lines(leaderboard(scorer, "{first}&after={next}"))
+      == ["null: Cy, 0.5000 in 4, team 1, 8 of 6 for 2"]
+    last = leaderboard(scorer, "{first}&after={next}")
     expect json.parse(last.body).at("next").opt_text() is none
 
     // Without the minimum, the page would repeat Dee and skip Cy.
-    expect_refused(scorer.get("/seasons/2026/leaderboard?ballpark_id=1&after={next}"), "after")
+    expect_refused(leaderboard(scorer, "ballpark_id=1&after={next}"), "after")
   })
 }
 
@@ -1554,11 +1541,12 @@ test "a minimum needs no filter, may leave nobody with a rank, and lasts for one
       ("min_appearances=9", "null null null null"),
       ("", "1 1 3 3"),
     ] {
-      expect scorer.get("/seasons/2026/leaderboard?{query}").status() == 200
-      expect leaders(scorer, query, "rank") == ranks
-      expect leaders(scorer, query, "player_id") == "{bo} {cy} {ada} {dee}"
-      expect leaders(scorer, query, "runs_above_expectation") == "1.0000 1.0000 0.0000 0.0000"
-      expect leaders(scorer, query, "appearances") == "8 8 7 7"
+      page = leaderboard(scorer, query)
+      expect page.status() == 200
+      expect column(page, "rank") == ranks
+      expect column(page, "player_id") == "{bo} {cy} {ada} {dee}"
+      expect column(page, "runs_above_expectation") == "1.0000 1.0000 0.0000 0.0000"
+      expect column(page, "appearances") == "8 8 7 7"
     }
   })
 }
@@ -1566,17 +1554,23 @@ test "a minimum needs no filter, may leave nobody with a rank, and lasts for one
 test "a minimum counts within the stage and every filter, and follows a corrected game" {
   with_turns_at_two_ballparks(scorer => {
     enter_game(scorer, game("2026-10-01", stage: "postseason"), [turn(ada, 0), turn(bo, 1)])
-    expect lines_for(scorer, "stage=postseason&min_appearances=4")
-      == ["1: Bo, 0.5000 in 4", "null: Ada, -0.5000 in 3"]
+    expect lines(leaderboard(scorer, "stage=postseason&min_appearances=4")) == [
+      "1: Bo, 0.5000 in 4, team 1, 4 of 3 for 1",
+      "null: Ada, -0.5000 in 3, team 1, 3 of 3 for 1",
+    ]
 
     expect scorer.put("/games/2", game("2026-05-01")).status() == 200
-    expect lines_for(scorer, "ballpark_id=1&min_appearances=6")
-      == ["1: Bo, 1.0000 in 8", "1: Cy, 1.0000 in 8", "3: Ada, 0.0000 in 7", "3: Dee, 0.0000 in 7"]
-    expect lines_for(scorer, "ballpark_id=1&min_appearances=6&month=2026-04") == [
-      "1: Ada, 0.0000 in 7",
-      "1: Dee, 0.0000 in 7",
-      "null: Bo, 1.5000 in 5",
-      "null: Cy, 0.5000 in 4",
+    expect lines(leaderboard(scorer, "ballpark_id=1&min_appearances=6")) == [
+      "1: Bo, 1.0000 in 8, team 1, 8 of 6 for 2",
+      "1: Cy, 1.0000 in 8, team 1, 8 of 6 for 2",
+      "3: Ada, 0.0000 in 7, team 1, 7 of 6 for 2",
+      "3: Dee, 0.0000 in 7, team 2, 7 of 6 for 2",
+    ]
+    expect lines(leaderboard(scorer, "ballpark_id=1&min_appearances=6&month=2026-04")) == [
+      "1: Ada, 0.0000 in 7, team 1, 7 of 6 for 2",
+      "1: Dee, 0.0000 in 7, team 2, 7 of 6 for 2",
+      "null: Bo, 1.5000 in 5, team 1, 8 of 6 for 2",
+      "null: Cy, 0.5000 in 4, team 1, 8 of 6 for 2",
     ]
   })
 }
@@ -1625,11 +1619,15 @@ test "a caught stealing for the third out isn't charged to the batter by leaving
     }
 
     expect scorer.get(path).body == sheet(saved)
-    expect lines_for(scorer, "", 2025) == ["null: Ada, 0.0000 in 2", "null: Cy, 0.0000 in 1"]
+    expect lines(leaderboard(scorer, season: 2025)) == [
+      "null: Ada, 0.0000 in 2, team 1, 2 of 3 for 1",
+      "null: Cy, 0.0000 in 1, team 1, 1 of 3 for 1",
+    ]
 
     expect submit_play(scorer, 4, described).status() == 200
     expect submit_play(scorer, 4, Play { ..described, kind: :batting }).status() == 200
-    expect lines_for(scorer, "", 2025).has("null: Dee, 0.0000 in 1")
+    expect lines(leaderboard(scorer, season: 2025))
+      .has("null: Dee, 0.0000 in 1, team 1, 1 of 3 for 1")
   })
 }
 
@@ -1645,7 +1643,8 @@ test "a third out needs a kind to take a steal's place, but not to follow it" {
     bodies =
       two_outs_and_a_single().map(without_kind) + [json.encode(steal), without_kind(strikeout)]
     expect scorer.put(path, sheet_of(bodies)).status() == 200
-    expect lines_for(scorer, "", 2025).has("null: Dee, 0.0000 in 1")
+    expect lines(leaderboard(scorer, season: 2025))
+      .has("null: Dee, 0.0000 in 1, team 1, 1 of 3 for 1")
   })
 }
 
@@ -1759,16 +1758,12 @@ fn with_two_sluggers(scene: fn(TestClient)) {
   })
 }
 
-fn next_for(client: TestClient, query: Str) -> Text {
-  client.get("/seasons/2026/leaderboard?{query}").text_at("next")
-}
-
 test "a later page can't rank batters under the first page's minimum, or be another board's" {
   with_two_sluggers(scorer => {
-    expect lines_for(scorer, "min_appearances=8&limit=2")
-      == ["1: Bo, 3.0000 in 8", "1: Cy, 3.0000 in 8"]
+    expect lines(leaderboard(scorer, "min_appearances=8&limit=2"))
+      == ["1: Bo, 3.0000 in 8, team 1, 8 of 3 for 1", "1: Cy, 3.0000 in 8, team 1, 8 of 3 for 1"]
 
-    next = next_for(scorer, "min_appearances=8&limit=2")
+    next = leaderboard(scorer, "min_appearances=8&limit=2").text_at("next")
     for (season, query) in [
       (2026, "limit=2"),
       (2026, "min_appearances=7"),
@@ -1779,21 +1774,25 @@ test "a later page can't rank batters under the first page's minimum, or be anot
       (2026, "min_appearances=8&stage=postseason"),
       (2025, "min_appearances=8"),
     ] {
-      expect_refused(scorer.get("/seasons/{season}/leaderboard?{query}&after={next}"), "after")
+      expect_refused(leaderboard(scorer, "{query}&after={next}", season), "after")
     }
   })
 }
 
 test "a board's next is good for any query that means the same, until plays reorder the board" {
   with_two_sluggers(scorer => {
-    next = next_for(scorer, "min_appearances=8&limit=2")
-    expect lines_for(scorer, "limit=1&stage=regular&month=&min_appearances=8&after={next}")
-      == ["null: Ada, -1.0000 in 4"]
-    expect lines_for(scorer, "min_appearances=0&after={next_for(scorer, "limit=2")}")
-      == ["3: Ada, -1.0000 in 4", "3: Dee, -1.0000 in 4"]
+    next = leaderboard(scorer, "min_appearances=8&limit=2").text_at("next")
+    expect lines(leaderboard(scorer, "limit=1&stage=regular&month=&min_appearances=8&after={next}"))
+      == ["null: Ada, -1.0000 in 4, team 1, 4 of 3 for 1"]
+
+    no_minimum = leaderboard(scorer, "limit=2").text_at("next")
+    expect lines(leaderboard(scorer, "min_appearances=0&after={no_minimum}")) == [
+      "3: Ada, -1.0000 in 4, team 1, 4 of 3 for 1",
+      "3: Dee, -1.0000 in 4, team 1, 4 of 3 for 1",
+    ]
 
     submit(scorer, "/games/1/innings/2/top", [])
-    stale = scorer.get("/seasons/2026/leaderboard?min_appearances=8&limit=2&after={next}")
+    stale = leaderboard(scorer, "min_appearances=8&limit=2&after={next}")
     expect stale.status() == 409 and stale.text_at("code") == "leaderboard_changed"
   })
 }
@@ -1848,7 +1847,7 @@ test "a next is good for just the board that it came from, however that's asked 
 
       reply = scorer.get("{second.random_path(edit rng)}&limit={1 + rng.below(3)}&after={next}")
       if second == first {
-        expect column(reply, "items", "player_id") == "{bo}"
+        expect column(reply, "player_id") == "{bo}"
       } else {
         expect_refused(reply, "after")
       }
@@ -1858,16 +1857,20 @@ test "a next is good for just the board that it came from, however that's asked 
 
 // ## Unvalued appearances
 
-fn spring_lines(client: TestClient, query: Str = "") -> List<Text> {
-  lines_for(client, "stage=exhibition{query}", 2027)
+fn spring_board(client: TestClient, query: Str = "") -> Reply {
+  leaderboard(client, "stage=exhibition{query}", 2027)
 }
 
 fn borrow_a_table_in_spring(scorer: TestClient) {
   enter_game(scorer, game("2027-03-01", stage: "exhibition"), [turn(ada, 2), turn(bo, 0)])
-  expect spring_lines(scorer) == ["null: Ada, 0.0000 in 5", "null: Bo, 0.0000 in 3"]
+  expect lines(spring_board(scorer)) == [
+    "null: Ada, 0.0000 in 5, team 1, 5 of 3 for 1",
+    "null: Bo, 0.0000 in 3, team 1, 3 of 3 for 1",
+  ]
 
   expect choose(admin(), 2027, 2026).status() == 200
-  expect spring_lines(scorer) == ["1: Ada, 0.3000 in 5", "2: Bo, -1.7000 in 3"]
+  expect lines(spring_board(scorer))
+    == ["1: Ada, 0.3000 in 5, team 1, 5 of 3 for 1", "2: Bo, -1.7000 in 3, team 1, 3 of 3 for 1"]
 }
 
 // The borrowed table has no situation with a runner on.
@@ -1886,16 +1889,15 @@ fn play_beyond_the_table(scorer: TestClient) {
   submit(scorer, "/games/2/innings/4/top", double_play)
 
   for minimum in ["", "&min_appearances=3"] {
-    expect spring_lines(scorer, minimum) == [
-      "1: Ada, 0.3000 in 5",
-      "2: Dee, 0.0000 in 3",
-      "3: Bo, -1.7000 in 3",
-      "null: Cy, 0.0000 in 3",
+    expect lines(spring_board(scorer, minimum)) == [
+      "1: Ada, 0.3000 in 5, team 1, 5 of 3 for 1",
+      "2: Dee, 0.0000 in 3, team 1, 3 of 3 for 1",
+      "3: Bo, -1.7000 in 3, team 1, 3 of 3 for 1",
+      "null: Cy, 0.0000 in 3, team 1, 3 of 3 for 1",
     ]
   }
 
-  page = scorer.get("/seasons/2027/leaderboard?stage=exhibition")
-  expect column(page, "items", "unvalued") == "0 2 0 3"
+  expect column(spring_board(scorer), "unvalued") == "0 2 0 3"
 }
 
 test "a batter has no rank until one of their appearances has a value, or once none has" {
@@ -1905,11 +1907,11 @@ test "a batter has no rank until one of their appearances has a value, or once n
     play_beyond_the_table(scorer)
 
     expect scorer.put("/games/1", game("2026-04-01", stage: "exhibition")).status() == 200
-    expect spring_lines(scorer) == [
-      "null: Ada, 0.0000 in 5",
-      "null: Bo, 0.0000 in 3",
-      "null: Cy, 0.0000 in 3",
-      "null: Dee, 0.0000 in 3",
+    expect lines(spring_board(scorer)) == [
+      "null: Ada, 0.0000 in 5, team 1, 5 of 3 for 1",
+      "null: Bo, 0.0000 in 3, team 1, 3 of 3 for 1",
+      "null: Cy, 0.0000 in 3, team 1, 3 of 3 for 1",
+      "null: Dee, 0.0000 in 3, team 1, 3 of 3 for 1",
     ]
   })
 }
@@ -1919,9 +1921,12 @@ test "a valued appearance outside a board's filter doesn't earn a rank on it" {
     submit(scorer, "/games/1/innings/1/top", three_outs(ada))
     submit(scorer, "/games/1/innings/2/top", three_outs(bo, :left))
     submit(scorer, "/games/1/innings/3/top", [play(ada, at(0), at(0, :third), hand: :left)])
-    expect lines_for(scorer, "") == ["1: Ada, 0.0000 in 4", "1: Bo, 0.0000 in 3"]
-    expect lines_for(scorer, "pitcher_hand=left")
-      == ["1: Bo, 0.0000 in 3", "null: Ada, 0.0000 in 1"]
+    expect lines(leaderboard(scorer))
+      == ["1: Ada, 0.0000 in 4, team 1, 4 of 3 for 1", "1: Bo, 0.0000 in 3, team 1, 3 of 3 for 1"]
+    expect lines(leaderboard(scorer, "pitcher_hand=left")) == [
+      "1: Bo, 0.0000 in 3, team 1, 3 of 3 for 1",
+      "null: Ada, 0.0000 in 1, team 1, 4 of 3 for 1",
+    ]
   })
 }
 
@@ -2154,8 +2159,7 @@ fn send_corrected_game(scorer: TestClient, edit rng: Rng, edit record: Model) {
 fn expect_season(client: TestClient, edit rng: Rng, season: Season) {
   learned = table_of(client, season.year)
   expect learned.int_at("valued_by") == season.valued_by
-  expect client.get("/seasons/{season.year}/leaderboard?{query_for(season, [])}")
-      .int_at("valued_by")
+  expect leaderboard(client, query_for(season, []), season.year).int_at("valued_by")
     == season.valued_by
   for index in 0..24 {
     worth = season.own_worth(at(index / 8, Runners.all[index % 8]))
@@ -2253,7 +2257,7 @@ fn read_while_scoring(scorer: TestClient, edit rng: Rng, edit record: Model) {
   var seen = List<Int>(), after = ""
   loop {
     batters = record.season(2026).leaders([]).map(leader => leader.batter)
-    page = scorer.get("/seasons/2026/leaderboard?limit={1 + rng.below(2)}{after}")
+    page = leaderboard(scorer, "limit={1 + rng.below(2)}{after}")
     if page.status() == 409 {
       // A reader is only sent back if they'd otherwise get the wrong batters.
       expect Set.of(batters.first_items(seen.size)) != Set.of(seen)

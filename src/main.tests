@@ -40,6 +40,14 @@ fn add_account(name: Str, role: Role) -> TestClient {
 
 fn named(name: Str) -> Text { json.object().text("name", name).finish() }
 
+// Gives one field of a JSON object another value, or leaves it out if that's none.
+fn with_field(object: Str, name: Str, value: Str?) -> Text {
+  var fields = json.decode<json.Tree>(object)
+  _ = fields.remove(name)
+  if value is some(given) { _ = fields.put(name, json.decode<json.Tree>(given)) }
+  fields.json()
+}
+
 test "the health check doesn't check the database" {
   with_server(() => {
     set_peer("sql", :down)
@@ -447,15 +455,6 @@ test "a correction and a next play that fit together are both saved" {
   })
 }
 
-test "a correction that names no stage doesn't undo one that changes it at the same time" {
-  set_time_limit(5m)
-  with_one_home_run(scorer => {
-    bodies = [game("2026-10-01", stage: "postseason"), game("2026-10-02")]
-    expect race(index => scorer.put("/games/1", bodies[index])) == [200, 200]
-    expect scorer.get("/games/1").text_at("stage") == "postseason"
-  })
-}
-
 test "a backward play that the first release saved survives an upgrade, and can be corrected" {
   backward: Sql = """
     insert into play
@@ -833,8 +832,8 @@ test "a minimum of appearances is one whole number from 0 to 9999" {
     expect column(leaderboard(scorer, "min_appearances=0"), "rank") == "1 2 null"
     expect column(leaderboard(scorer, "min_appearances=9999"), "rank") == "null null null"
     for bad in [
-      "-1", "10000", "99999999999999999999", "4.0", "1e1", "0x4", "%204", "4,5", "null",
-      "4&min_appearances=5",
+      "-1", "10000", "99999999999999999999", "4.0", "2.5", "1e1", "0x4", "%204", "4,5", "null",
+      "many", "4&min_appearances=5",
     ] {
       expect_refused(leaderboard(scorer, "min_appearances={bad}"), "min_appearances")
     }
@@ -855,7 +854,9 @@ test "a filter that a route doesn't take is refused, and not ignored" {
       ("/seasons/2026/leaderboard?ballpark=", "ballpark"),
       ("/seasons/2026/leaderboard?month=2026-04&hand=left", "hand"),
       ("/seasons/2026/players/2/splits/month?pitcher_hand=left", "pitcher_hand"),
+      ("/seasons/2026/players/1/splits/month?min_appearances=5", "min_appearances"),
       ("/seasons/2026/players/2/plays?team_id=1", "team_id"),
+      ("/seasons/2026/players/1/plays?min_appearances=5", "min_appearances"),
       ("/seasons/2026/expectation?ballpark_id=2", "ballpark_id"),
       ("/games?team=3", "team"),
       ("/players?name=Bo", "name"),
@@ -1032,7 +1033,7 @@ test "a game is regular unless it says otherwise, and keeps its stage until that
     expect scorer.post("/games", game("2026-04-02", stage: stage)).text_at("stage") == stage
     expect scorer.put("/games/1", game("2026-04-01", stage: stage)).text_at("stage") == stage
 
-    with_null = game("2026-04-03", stage: "?").replace(`"?"`, "null")
+    with_null = with_field(game("2026-04-03"), "stage", "null")
     for body in [game("2026-04-03"), with_null] {
       expect scorer.put("/games/1", body).text_at("stage") == stage
     }
@@ -1575,25 +1576,9 @@ test "a minimum counts within the stage and every filter, and follows a correcte
   })
 }
 
-test "a bad minimum is refused, and so is one that's sent to another route" {
-  with_turns_at_two_ballparks(scorer => {
-    for path in [
-      "/seasons/2026/leaderboard?min_appearances=-1",
-      "/seasons/2026/leaderboard?min_appearances=2.5",
-      "/seasons/2026/leaderboard?min_appearances=many",
-      "/seasons/2026/leaderboard?min_appearances=10000",
-      "/seasons/2026/players/1/splits/month?min_appearances=5",
-      "/seasons/2026/players/1/plays?min_appearances=5",
-    ] {
-      expect_refused(scorer.get(path), "min_appearances")
-    }
-  })
-}
-
 // ## A play with no kind
 
-fn without_kind(one: Play) -> Text { json.encode(one).replace("\"kind\":\"{one.kind}\",", "") }
-fn with_null_kind(one: Play) -> Text { json.encode(one).replace("\"{one.kind}\"", "null") }
+fn without_kind(one: Play) -> Text { with_field(json.encode(one), "kind", none) }
 
 fn two_outs_and_a_single() -> List<Play> {
   [play(ada, at(0), at(1)), play(ada, at(1), at(2)), play(cy, at(2), at(2, :first))]
@@ -1613,7 +1598,8 @@ test "a caught stealing for the third out isn't charged to the batter by leaving
 
     described = Play { ..caught_stealing(), description: "Caught at second" }
     expect_kind_needed(scorer.put("{path}/plays/4", without_kind(described)))
-    expect_kind_needed(scorer.put("{path}/plays/4", with_null_kind(caught_stealing())))
+    null_kind = with_field(json.encode(caught_stealing()), "kind", "null")
+    expect_kind_needed(scorer.put("{path}/plays/4", null_kind))
     for plays in [saved, [home_run(bo)] + saved] {
       expect_kind_needed(scorer.put(path, sheet_of(plays.map(without_kind))))
     }
@@ -1671,7 +1657,7 @@ data Draft { play: Play, has_kind: Bool }
 
 fn Draft.body(self, edit rng: Rng) -> Text {
   if @has_kind { return json.encode(@play) }
-  if rng.below(2) == 0 { without_kind(@play) } else { with_null_kind(@play) }
+  with_field(json.encode(@play), "kind", if rng.below(2) == 0 { none } else { "null" })
 }
 
 fn Draft.spelled_out(self) -> Play {
@@ -1932,34 +1918,24 @@ test "a valued appearance outside a board's filter doesn't earn a rank on it" {
 
 // ## A correction that leaves a field out
 
-// Gives one field of a JSON object another value, or leaves it out if that's none.
-fn with_field(object: Str, name: Str, value: Str?) -> Text {
-  var fields = json.decode<json.Tree>(object)
-  _ = fields.remove(name)
-  if value is some(given) { _ = fields.put(name, json.decode<json.Tree>(given)) }
-  fields.json()
-}
-
-fn numbered_game(date: Str, ballpark: Int, number: Str?) -> Text {
-  with_field(game(date, ballpark), "number", number)
-}
-
 test "a doubleheader's second game keeps its number, until a correction gives another" {
   with_league(scorer => {
-    expect scorer.post("/games", numbered_game("2027-05-01", north, none)).int_at("number") == 1
-    expect scorer.post("/games", numbered_game("2027-05-01", north, "2")).int_at("number") == 2
+    expect scorer.post("/games", with_field(game("2027-05-01"), "number", none)).int_at("number")
+      == 1
+    expect scorer.post("/games", game("2027-05-01", number: 2)).int_at("number") == 2
 
-    moved = scorer.put("/games/2", numbered_game("2027-05-01", south, none))
+    moved = scorer.put("/games/2", with_field(game("2027-05-01", south), "number", none))
     expect moved.status() == 200
-    expect moved.int_at("number") == 2 and moved.int_at("ballpark_id") == 2
-    expect scorer.put("/games/2", numbered_game("2027-05-01", south, "1")).status() == 409
+    expect moved.int_at("number") == 2 and moved.int_at("ballpark_id") == south
+    expect scorer.put("/games/2", game("2027-05-01", south, number: 1)).status() == 409
 
     for (number, kept) in [("null", 2), ("1", 1)] {
-      expect scorer.put("/games/2", numbered_game("2027-05-02", south, number)).int_at("number")
-        == kept
+      postponed = with_field(game("2027-05-02", south), "number", number)
+      expect scorer.put("/games/2", postponed).int_at("number") == kept
     }
 
-    expect scorer.post("/games", numbered_game("2027-05-03", north, "null")).int_at("number") == 1
+    expect scorer.post("/games", with_field(game("2027-05-03"), "number", "null")).int_at("number")
+      == 1
   })
 }
 
@@ -1985,12 +1961,16 @@ test "a correction that leaves out a field of a game, or sends null, keeps it or
   })
 }
 
-test "a correction that gives no number doesn't undo one that changes it at the same time" {
+test "a correction that leaves out a field doesn't undo one that changes it at the same time" {
   set_time_limit(5m)
+  (field, value) = each(("stage", `"postseason"`), ("number", "2"))
   with_one_home_run(scorer => {
-    bodies = [numbered_game("2026-10-01", north, "2"), numbered_game("2026-10-02", north, none)]
+    bodies = [
+      with_field(game("2026-10-01"), field, value),
+      with_field(game("2026-10-02"), field, none),
+    ]
     expect race(index => scorer.put("/games/1", bodies[index])) == [200, 200]
-    expect scorer.get("/games/1").int_at("number") == 2
+    expect scorer.get("/games/1").json_at(field) == value
   })
 }
 

@@ -1,51 +1,32 @@
 // These tests run the real server beside an empty database, on a simulated network and clock.
 import json
-import keys { FakeKeys }
 import random { Rng }
 import sql
 import tasks
-import server/access_test { Customer }
 import server/db { Schema }
 import server/scenarios {
-  BodyType, Reply, TestClient, anonymous, as_user, checkpoint, fill_in_path, kill, served_routes,
-  set_peer, start, wait,
+  BodyType, Reply, TestClient, anonymous, fill_in_path, kill, served_routes, set_peer, start, wait,
 }
 import server/test_db
-import ./baseball { Hand, Kind, Outs, Play, Runners, RunsOnPlay, Situation }
-import ./model { Model, Place, Season, Trip, pick }
+import ./baseball { Play, Runners }
 import ./expectation
 import ./games { Stage }
-
-with scenarios
-
-const admin_token: Str = "the admin's token for tests"
-
-// The test database accepts any client, so its password is empty.
-with Keys, KeyChecks =
-  FakeKeys.with_keys([("DATABASE_URL", "".bytes), ("ADMIN_TOKEN", admin_token.bytes)])
-
-fn with_server(scene: fn()) { test_db.run(main, database.Migrations.steps, scene) }
-
-fn with_token(name: Str, token: Str) -> TestClient {
-  as_user(name).with_header("authorization", "Bearer {token}")
+import ./model { Model, Place, Season, Trip, pick }
+import ./scenes/helpers {
+  ada, add_account, admin, at, bo, choose, column, comets, cy, dee, eli, elks, enter_game,
+  expect_refused, game, home_run, leaderboard, lines, named, owls, play, player_names, race,
+  regular_reports, sheet, sheet_of, south, stars, submit, submit_first_inning, submit_play,
+  submit_slugfest, table_of, three_outs, turn, with_all_star_game, with_field, with_game,
+  with_league, with_one_home_run, with_token, with_two_sluggers,
 }
 
-fn admin() -> TestClient { with_token("admin", admin_token) }
+with main
 
-fn add_account(name: Str, role: Role) -> TestClient {
-  body = json.object().text("name", name).text("role", role.name).finish()
-  id = admin().post("/accounts", body).int_at("id")
-  with_token(name, admin().post("/accounts/{id}/token", "").text_at("token"))
-}
+pub fn with_server(scene: fn()) { test_db.run(main, database.Migrations.steps, scene) }
 
-fn named(name: Str) -> Text { json.object().text("name", name).finish() }
-
-// Gives one field of a JSON object another value, or leaves it out if that's none.
-fn with_field(object: Str, name: Str, value: Str?) -> Text {
-  var fields = json.decode<json.Tree>(object)
-  _ = fields.remove(name)
-  if value is some(given) { _ = fields.put(name, json.decode<json.Tree>(given)) }
-  fields.json()
+// Starts the server on a database that has had the migrations `steps`, and has some rows.
+pub fn with_database(steps: [db.Step], inserts: [Sql], scene: fn()) {
+  test_db.run(main, steps, inserts: inserts, scene)
 }
 
 test "the health check doesn't check the database" {
@@ -58,78 +39,15 @@ test "the health check doesn't check the database" {
 
 // ## Accounts
 
-test "only staff hand out tokens, and a new token ends the last one" {
-  with_server(() => {
-    ann = add_account("ann", :scorer)
-    expect admin().get("/accounts").json_at("items.1") == `{"id":2,"name":"ann","role":"scorer"}`
-    expect ann.get("/accounts").status() == 403
-    expect anonymous().post("/accounts/2/token", "").status() == 401
-    expect ann.post("/accounts/2/token", "").status() == 403
-    expect admin().post("/accounts/2/token", "").status() == 201
-    expect ann.post("/accounts/2/token", "").status() == 401
-  })
-}
-
-test "the admin's account can't be issued a token, since that wouldn't end the one that's set" {
-  with_server(() => {
-    refusal = admin().post("/accounts/1/token", "")
-    expect refusal.status() == 409 and refusal.text_at("code") == "token_is_a_setting"
-  })
-}
-
 test "an upgrade ends a token that the admin's account was issued, and no other" {
   issued: List<Sql> = [
     "insert into account (name, role) values ('ann', 'staff')",
     "update account set token_hash = sha256(('the token of ' || name)::bytea)",
   ]
-  test_db.run(main, database.Migrations.steps[..12], inserts: issued, () => {
+  with_database(database.Migrations.steps[..12], issued, () => {
     expect with_token("old admin", "the token of admin").get("/accounts").status() == 401
     expect with_token("ann", "the token of ann").get("/accounts").status() == 200
     expect admin().get("/accounts").status() == 200
-  })
-}
-
-// Ends an account's token while a request is still sending its body, and returns that one's status.
-fn status_if_token_ends(account_id: Int, send: fn() -> Reply) -> Int {
-  (late, ended) = tasks.all(send, () => {
-    wait(200ms)
-    admin().post("/accounts/{account_id}/token", "")
-  })
-
-  expect ended.status() == 201
-  late.status()
-}
-
-test "a token that ends while its request is on the way can't be used to get another" {
-  with_server(() => {
-    ann = add_account("ann", :staff).with_slow_body(500ms)
-    expect status_if_token_ends(2, () => ann.post("/accounts/2/token", "\{}")) == 401
-  })
-}
-
-test "a token is shown once, and is never stored, logged or sent back" {
-  with_server(() => {
-    since = checkpoint()
-    _ = admin().post("/accounts", `{"name":"Ann Okafor","role":"scorer"}`)
-    token = admin().post("/accounts/2/token", "").text_at("token")
-    ann = with_token("ann", token)
-    replies = [
-      ann.get("/games"),
-      ann.get("/accounts"),
-      admin().get("/accounts"),
-      with_token("guesser", "{token}x").get("/games"),
-      admin().post("/accounts/2/token", ""),
-      ann.get("/games"),
-    ]
-    expect replies.map(reply => reply.status()) == [200, 403, 200, 401, 201, 401]
-
-    for secret in [token, admin_token] {
-      expect not replies.any(reply => reply.contains(secret))
-      expect since.places_reached(secret).is_empty()
-    }
-
-    // The search does find what's meant to be stored.
-    expect since.places_reached("Ann Okafor") == [:peer("sql")]
   })
 }
 
@@ -183,52 +101,6 @@ test "staff add and rename teams, ballparks and players, and a club lists them" 
 
 // ## Games
 
-// The ids that `with_league` gives out. One player throws every pitch.
-const owls = 1
-const elks = 2
-const stars = 3
-const comets = 4
-
-const north = 1
-const south = 2
-
-const ada = 1
-const bo = 2
-const cy = 3
-const dee = 4
-const eli = 5
-const pitcher = 9
-
-const player_names: List<Text> = ["Ada", "Bo", "Cy", "Dee", "Eli", "Flo", "Gus", "Hal", "Ivy"]
-
-// Starts a server whose league has no games yet, and gives the scene a scorer, who is account 2.
-fn with_league(scene: fn(TestClient)) {
-  with_server(() => {
-    for name in ["Owls", "Elks", "Stars", "Comets"] { _ = admin().post("/teams", named(name)) }
-    for name in ["North", "South"] { _ = admin().post("/ballparks", named(name)) }
-    for name in player_names { _ = admin().post("/players", named(name)) }
-    scene(add_account("scorer", :scorer))
-  })
-}
-
-// Unless a test says otherwise, it's the Owls at the Elks, so the Owls bat in the top.
-fn game(
-  date: Str,
-  ballpark: Int = north,
-  home: Int = elks,
-  away: Int = owls,
-  number: Int = 1,
-  stage: Str? = none,
-) -> Text {
-  fields = json.object()
-    .text("date", date)
-    .int("number", number)
-    .int("ballpark_id", ballpark)
-    .int("home_team_id", home)
-    .int("away_team_id", away)
-  if stage is some(word) { fields.text("stage", word).finish() } else { fields.finish() }
-}
-
 test "a scorer adds, corrects and removes a game" {
   with_league(scorer => {
     expect scorer.post("/games", game("2026-04-01")).int_at("season") == 2026
@@ -271,61 +143,6 @@ test "a game needs a real date, a ballpark and two teams" {
 }
 
 // ## Scoring
-
-fn at(outs: Outs, runners: Runners = :empty) -> Situation { Situation { outs, runners } }
-
-fn play(
-  batter: Int,
-  before: Situation,
-  after: Situation,
-  runs: RunsOnPlay = 0,
-  hand: Hand = :right,
-  kind: Kind = :batting,
-) -> Play {
-  Play { kind, batter_id: batter, pitcher_id: pitcher, pitcher_hand: hand, before, after, runs }
-}
-
-fn three_outs(batter: Int, hand: Hand = :right) -> List<Play> {
-  [
-    play(batter, at(0), at(1), 0, hand),
-    play(batter, at(1), at(2), 0, hand),
-    play(batter, at(2), at(3), 0, hand),
-  ]
-}
-
-fn home_run(batter: Int, hand: Hand = :right) -> Play { play(batter, at(0), at(0), 1, hand) }
-
-// A whole half-inning by one batter, with the bases always empty: home runs, and then three outs.
-fn turn(batter: Int, home_runs: Size) -> List<Play> {
-  List.filled(home_runs, home_run(batter)) + three_outs(batter)
-}
-
-fn sheet(plays: [Play]) -> Text { sheet_of(plays.map(one => json.encode(one))) }
-fn sheet_of(bodies: [Text]) -> Text { "\{\"plays\":[{bodies.join(",")}]}" }
-
-fn submit(scorer: TestClient, path: Str, plays: [Play]) {
-  expect scorer.put(path, sheet(plays)).status() == 200
-}
-
-fn submit_play(scorer: TestClient, number: Int, one: Play) -> Reply {
-  scorer.put("/games/1/innings/1/top/plays/{number}", json.encode(one))
-}
-
-// Enters a game, with the plays of the top of each of its first innings.
-fn enter_game(scorer: TestClient, body: Str, tops: [List<Play>] = []) {
-  added = scorer.post("/games", body)
-  expect added.status() == 201
-  for index, plays in tops {
-    submit(scorer, "/games/{added.int_at("id")}/innings/{index + 1}/top", plays)
-  }
-}
-
-fn with_game(scene: fn(TestClient)) {
-  with_league(scorer => {
-    enter_game(scorer, game("2026-04-01"))
-    scene(scorer)
-  })
-}
 
 test "a half-inning is saved whole, outlasts a kill, and can be replaced or cleared" {
   with_game(scorer => {
@@ -409,31 +226,6 @@ test "a late retry undoes a correction, unless it repeats an idempotency key wit
   })
 }
 
-// A race is run many times, so its rows are there before the server starts.
-fn with_one_home_run(scene: fn(TestClient)) {
-  first_play: Sql = """
-    insert into play
-    values (1, 1, 'top', 1, 'batting', 1, 9, 'right', 0, 'empty', 0, 'empty', 1, null, null)
-    """
-  test_db.run(main, database.Migrations.steps, inserts: database.one_game + [first_play], () => {
-    scene(admin())
-  })
-}
-
-// One simulation of a whole server tries few orders. So the database is slowed until a write takes
-// about 120 ms, and each scorer in turn gets a head start of each 20 ms up to that.
-fn race(send: concurrent fn(Int) -> Reply) -> List<Int> {
-  head_start = each(-6..=6)
-  set_peer("sql", :slow(10ms))
-
-  // This opens two connections.
-  _ = tasks.map_index(2, _ => submit_play(admin(), 1, home_run(ada)))
-  simulate(only: [], () => tasks.map_index(2, index => {
-    wait(20ms * max(if index == 0 { -head_start } else { head_start }, 0))
-    send(index).status()
-  }))
-}
-
 test "a correction and a next play that contradict each other aren't both saved" {
   set_time_limit(5m)
   with_one_home_run(scorer => {
@@ -461,7 +253,7 @@ test "a backward play that the first release saved survives an upgrade, and can 
     values (1, 1, 'top', 1, 'running', 1, 9, 'right', 0, 'third', 0, 'first', 0, null, null)
     """
   first_release = database.Migrations.steps[..8]
-  test_db.run(main, first_release, inserts: database.one_game + [backward], () => {
+  with_database(first_release, database.one_game + [backward], () => {
     expect admin().get("/games/1/innings/1/top").text_at("plays.0.after.runners") == "first"
     next = play(bo, at(0, :first), at(1, :first))
     expect submit_play(admin(), 2, next).text_at("code") == "ran_backward"
@@ -471,10 +263,6 @@ test "a backward play that the first release saved survives an upgrade, and can 
 }
 
 // ## The expectation table
-
-fn table_of(client: TestClient, season: Int = 2026) -> Reply {
-  client.get("/seasons/{season}/expectation")
-}
 
 test "the table averages the runs that followed each situation, within a season" {
   with_game(scorer => {
@@ -510,25 +298,6 @@ test "a half-inning feeds the table only while it has its third out" {
 }
 
 // ## Single plays
-
-// Afterward, nobody out is worth 0.5 runs with the bases empty, 1 with a runner on first, and 1
-// with a runner on second. The other situations that come up are worth nothing.
-fn submit_first_inning(scorer: TestClient) {
-  rally = [
-    play(ada, at(0), at(0, :first), hand: :left),
-    play(bo, at(0, :first), at(0, :second), kind: :running),
-    play(bo, at(0, :second), at(1), 1),
-    play(cy, at(1), at(2)),
-    play(ada, at(2), at(3)),
-  ]
-  submit(scorer, "/games/1/innings/1/top", rally)
-  submit(scorer, "/games/1/innings/1/bottom", three_outs(dee))
-}
-
-// Returns one field of each item in a list, as in "1 2 3".
-fn column(reply: Reply, field: Str, list: Str = "items") -> Text {
-  List.filled_by(reply.int_at("{list}.size"), at => reply.json_at("{list}.{at}.{field}")).join(" ")
-}
 
 test "a game's plays are listed in order, each with its value" {
   with_game(scorer => {
@@ -612,37 +381,6 @@ test "each split adds up to the player's total, and links to its plays" {
 
 // ## Leaderboards
 
-fn leaderboard(client: TestClient, query: Str = "", season: Int = 2026) -> Reply {
-  client.get("/seasons/{season}/leaderboard?{query}")
-}
-
-// Returns a leaderboard's lines. "1: Bo, 1.5000 in 5, team 1, 8 of 6 for 2" says that Bo is ranked
-// first, with 1.5 runs in 5 appearances, and has 8 in the season where 6 are required for 2 games.
-fn lines(page: Reply) -> List<Text> {
-  json.parse(page.body).at("items").items().map(line => {
-    [
-      "{line.at("rank").json()}: {line.at("name").text()}",
-      "{line.at("runs_above_expectation").json()} in {line.at("appearances").int()}",
-      "team {line.at("team_id").int()}",
-      "{line.at("season_appearances").int()} of {line.at("required_appearances").int()}"
-        + " for {line.at("team_games").int()}",
-    ].join(", ")
-  })
-}
-
-// Afterward, the bases empty with nobody out is worth 1 run. Ada and Bo each have a home run and
-// three outs, Cy has two home runs, and Dee has three home runs and three outs.
-fn submit_slugfest(scorer: TestClient) {
-  submit(scorer, "/games/1/innings/1/top", [home_run(ada, :left)] + three_outs(ada))
-  submit(scorer, "/games/1/innings/2/top", turn(bo, 1))
-  submit(
-    scorer,
-    "/games/1/innings/1/bottom",
-    List.filled(3, home_run(dee)) + three_outs(dee, :left),
-  )
-  submit(scorer, "/games/1/innings/2/bottom", [home_run(cy, :left), home_run(cy, :left)])
-}
-
 test "the leaderboard ranks those who qualify, and lists the rest after them" {
   with_game(scorer => {
     expect leaderboard(scorer).json_at("items") == "[]"
@@ -717,19 +455,6 @@ test "a traded player keeps their appearances, and is listed under their latest 
     expect column(leaderboard(scorer, "team_id=3"), "season_appearances") == "4"
     expect column(leaderboard(scorer, "team_id=3"), "team_games") == "2"
     expect column(leaderboard(scorer, "team_id=3"), "rank") == "null"
-  })
-}
-
-// Bo bats once in the Owls' two games, and then twice in the Stars' only one.
-fn with_all_star_game(scene: fn(TestClient)) {
-  with_league(scorer => {
-    enter_game(scorer, game("2026-04-01"))
-    enter_game(scorer, game("2026-04-02"))
-    enter_game(scorer, game("2026-04-03", south, home: comets, away: stars))
-    submit(scorer, "/games/1/innings/1/top", [home_run(bo)] + three_outs(ada))
-    submit(scorer, "/games/2/innings/1/top", turn(ada, 1))
-    submit(scorer, "/games/3/innings/1/top", [home_run(bo), home_run(bo)] + three_outs(cy))
-    scene(scorer)
   })
 }
 
@@ -841,11 +566,6 @@ test "a minimum of appearances is one whole number from 0 to 9999" {
 }
 
 // ## Queries
-
-fn expect_refused(reply: Reply, name: Str) {
-  expect reply.status() == 400 and reply.text_at("field") == name
-  expect reply.text_at("error").starts_with("{name}: ")
-}
 
 test "a filter that a route doesn't take is refused, and not ignored" {
   with_all_star_game(scorer => {
@@ -1081,25 +801,10 @@ test "any other word for a stage is refused" {
 
 test "a game that was saved before there were stages is regular" {
   inserts = database.one_game + [database.first_inning]
-  test_db.run(main, database.Migrations.steps[..13], inserts: inserts, () => {
+  with_database(database.Migrations.steps[..13], inserts, () => {
     expect admin().get("/games/1").text_at("stage") == "regular"
     expect table_of(admin()).json_at("situations.0.expected_runs") == "1.0000"
     expect column(leaderboard(admin()), "rank") == "1 2"
-  })
-}
-
-fn regular_reports(client: TestClient) -> List<Text> {
-  paths: List<Text> = [
-    "/seasons/2026/expectation",
-    "/seasons/2026/leaderboard",
-    "/seasons/2026/players/1/splits/ballpark",
-    "/seasons/2026/players/1/plays",
-    "/games/1/plays",
-  ]
-  paths.map(path => {
-    reply = client.get(path)
-    expect reply.status() == 200
-    copy reply.body
   })
 }
 
@@ -1210,10 +915,6 @@ test "a season is valued by its own table, and its replies say so" {
     submit_first_inning(scorer)
     expect tables_named(scorer) == Set.of([2026])
   })
-}
-
-fn choose(client: TestClient, season: Int, valued_by: Int) -> Reply {
-  client.put("/seasons/{season}", json.object().int("valued_by", valued_by).finish())
 }
 
 // With nobody out, the bases empty is worth 0.5 in 2026, by game 1, and 1 in 2025, by game 2.
@@ -1735,15 +1436,6 @@ test "a play with no kind is batting, unless it's a third out that replaces a ru
 
 // ## A leaderboard's next
 
-// Ada and Dee have four appearances in 2026, and Bo and Cy have eight.
-fn with_two_sluggers(scene: fn(TestClient)) {
-  with_league(scorer => {
-    turns = [turn(ada, 1), turn(bo, 5), turn(cy, 5), turn(dee, 1)]
-    enter_game(scorer, game("2026-04-01"), turns)
-    scene(scorer)
-  })
-}
-
 test "a later page can't rank batters under the first page's minimum, or be another board's" {
   with_two_sluggers(scorer => {
     expect lines(leaderboard(scorer, "min_appearances=8&limit=2"))
@@ -2264,94 +1956,4 @@ test "pages that are read as plays arrive have each batter once, or say to start
     for _ in 0..4 { send_half_inning(scorer, edit rng, edit record) }
     for _ in 0..6 { read_while_scoring(scorer, edit rng, edit record) }
   })
-}
-
-// ## Who may do what
-
-test "a club reads everything but the accounts and changes nothing, and a stranger does neither" {
-  with_game(scorer => {
-    submit_first_inning(scorer)
-    club = add_account("club", :club)
-    for path in [
-      "/games",
-      "/games/1",
-      "/games/1/plays",
-      "/games/1/innings/1/top",
-      "/games/1/innings/1/top/plays/1",
-      "/players/1",
-      "/seasons/2026/expectation",
-      "/seasons/2026/leaderboard",
-      "/seasons/2026/players/1/plays",
-      "/seasons/2026/players/1/splits/month",
-    ] {
-      expect club.get(path).status() == 200 and anonymous().get(path).status() == 401
-    }
-
-    for (client, status) in [(club, 403), (anonymous(), 401)] {
-      expect client.post("/games", game("2026-04-02")).status() == status
-      expect client.put("/games/1", game("2026-04-02")).status() == status
-      expect client.delete("/games/1").status() == status
-      expect client.put("/games/1/innings/1/top", sheet([])).status() == status
-      expect submit_play(client, 1, home_run(ada)).status() == status
-    }
-  })
-}
-
-test "no write is saved if its token ends while it's on the way" {
-  with_game(_ => {
-    submit(admin(), "/games/1/innings/1/top", [home_run(ada)])
-    enter_game(admin(), game("2026-04-02"))
-    _ = add_account("ann", :staff)
-
-    var writes: List<(Text, Text, Text)> = [
-      ("POST", "/accounts", `{"name":"Bo","role":"staff"}`),
-      ("POST", "/accounts/2/token", "\{}"),
-      ("PUT", "/seasons/2026", `{"valued_by":2026}`),
-      ("POST", "/games", game("2026-04-03")),
-      ("PUT", "/games/1", game("2026-04-03")),
-      ("DELETE", "/games/2", "\{}"),
-      ("PUT", "/games/1/innings/1/top", sheet([])),
-      ("PUT", "/games/1/innings/1/top/plays/1", json.encode(home_run(bo))),
-    ]
-    for list in ["/teams", "/ballparks", "/players"] {
-      writes += [("POST", list, named("New")), ("PUT", "{list}/1", named("Renamed"))]
-    }
-
-    for (method, path, body) in writes {
-      ann = with_token("ann", admin().post("/accounts/3/token", "").text_at("token"))
-      expect status_if_token_ends(3, () => ann.with_slow_body(500ms).call(method, path, body))
-        == 401
-    }
-  })
-}
-
-fn set_up_club(name: Str) -> Customer {
-  (club, scorer) = (add_account("{name} club", :club), add_account("{name} scorer", :scorer))
-
-  // The test can't make up a working `after` for this route, so it copies this one.
-  next = admin().get("/accounts?limit=1").text_at("next")
-  expect admin().get("/accounts?after={next}").status() == 200
-
-  Customer {
-    people: [admin(), scorer, club],
-    refused: [
-      (club, "POST PUT PATCH DELETE /*"),
-      (scorer, "POST PUT PATCH DELETE /* except /games/*"),
-      (club, "/accounts/*"),
-      (scorer, "/accounts/*"),
-    ],
-  }
-}
-
-// This finds the routes by itself, so it covers any that are added later.
-test "each route refuses the roles that may not use it" {
-  set_time_limit(5m)
-  access_test.run(
-    scene => with_game(scorer => {
-      submit_first_inning(scorer)
-      scene()
-    }),
-    set_up_club,
-    [:shared("/*")],
-  )
 }

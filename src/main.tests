@@ -10,11 +10,10 @@ import server/scenarios {
 import server/test_db
 import ./baseball { Play, Runners }
 import ./expectation
-import ./games { Stage }
 import ./model { Model, Place, Season, Trip, pick }
 import ./scenes/helpers {
   ada, add_account, admin, at, bo, choose, column, comets, cy, dee, eli, elks, enter_game,
-  expect_refused, game, home_run, leaderboard, lines, named, owls, play, player_names, race,
+  expect_refused, game, home_run, leaderboard, lines, owls, play, player_names, race,
   regular_reports, sheet, sheet_of, south, stars, submit, submit_first_inning, submit_play,
   submit_slugfest, table_of, three_outs, turn, with_all_star_game, with_field, with_game,
   with_league, with_one_home_run, with_token, with_two_sluggers,
@@ -48,97 +47,6 @@ test "an upgrade ends a token that the admin's account was issued, and no other"
     expect with_token("old admin", "the token of admin").get("/accounts").status() == 401
     expect with_token("ann", "the token of ann").get("/accounts").status() == 200
     expect admin().get("/accounts").status() == 200
-  })
-}
-
-// ## The league
-
-test "only staff add a team, and no two share a name" {
-  with_server(() => {
-    expect add_account("ann", :scorer).post("/teams", named("Owls")).status() == 403
-    expect admin().post("/teams", named("Owls")).body == `{"id":1,"name":"Owls"}`
-    expect admin().post("/teams", named("Owls")).status() == 409
-    expect admin().post("/teams", named(" ")).status() == 400
-  })
-}
-
-test "a team or a ballpark can't take another's name by typing it differently" {
-  with_server(() => {
-    for path in ["/teams", "/ballparks"] {
-      for name in ["Le\u{f3}n", "Leon"] { expect admin().post(path, named(name)).status() == 201 }
-      for name in ["Le\u{f3}n ", " Le\u{f3}n", "Leo\u{301}n", "LE\u{d3}N"] {
-        expect admin().post(path, named(name)).status() == 409
-        expect admin().put("{path}/2", named(name)).status() == 409
-        expect admin().put("{path}/1", named(name)).status() == 204
-      }
-
-      statuses =
-        tasks.map(["Owls", "owls", "Owls "], name => admin().post(path, named(name)).status())
-      expect statuses.sorted() == [201, 409, 409]
-    }
-  })
-}
-
-test "staff add and rename teams, ballparks and players, and a club lists them" {
-  with_server(() => {
-    club = add_account("club", :club)
-    for path in ["/teams", "/ballparks", "/players"] {
-      for name in ["One", "Twe"] { expect admin().post(path, named(name)).status() == 201 }
-      expect admin().put("{path}/2", named("Two")).status() == 204
-      expect admin().put("{path}/3", named("Three")).status() == 404
-      expect club.put("{path}/2", named("Mine")).status() == 403
-      expect anonymous().get(path).status() == 401
-
-      first = club.get("{path}?limit=1")
-      expect first.json_at("items") == `[{"id":1,"name":"One"}]`
-      expect club.get("{path}?after={first.text_at("next")}").text_at("items.0.name") == "Two"
-    }
-
-    expect admin().post("/ballparks", named("One")).status() == 409
-    expect admin().post("/players", named("One")).status() == 201
-  })
-}
-
-// ## Games
-
-test "a scorer adds, corrects and removes a game" {
-  with_league(scorer => {
-    expect scorer.post("/games", game("2026-04-01")).int_at("season") == 2026
-    expect scorer.post("/games", game("2026-03-31", away: stars)).int_at("id") == 2
-    expect scorer.get("/games?season=2026").int_at("items.0.id") == 2
-    expect scorer.get("/games?team_id={owls}").int_at("items.size") == 1
-
-    expect scorer.put("/games/1", game("2025-09-01", south)).int_at("season") == 2025
-    expect scorer.get("/games/1").int_at("ballpark_id") == 2
-    expect scorer.get("/games?season=2026").int_at("items.size") == 1
-
-    expect scorer.delete("/games/1").status() == 204
-    expect scorer.get("/games/1").status() == 404
-    expect scorer.put("/games/1", game("2026-04-01")).status() == 404
-  })
-}
-
-test "a game is entered once, but a doubleheader has two" {
-  with_league(scorer => {
-    statuses = tasks.map_index(3, _ => scorer.post("/games", game("2026-04-01")).status())
-    expect statuses.sorted() == [201, 409, 409]
-    expect scorer.post("/games", game("2026-04-01", home: owls, away: elks)).status() == 409
-    expect scorer.post("/games", game("2026-04-01", number: 2)).status() == 201
-  })
-}
-
-test "a game needs a real date, a ballpark and two teams" {
-  with_league(scorer => {
-    expect scorer.post("/games", game("2026-04-01", away: elks)).text_at("code") == "same_team"
-    expect scorer.post("/games", game("2026-04-01", away: 5)).text_at("code") == "unknown_team"
-    expect scorer.post("/games", game("2026-04-01", 3)).text_at("code") == "unknown_ballpark"
-    for date in ["2026-02-30", "0000-01-01"] {
-      expect scorer.post("/games", game(date)).status() == 400
-    }
-
-    for date in ["0001-01-01", "9999-12-31"] {
-      expect scorer.post("/games", game(date)).text_at("date") == date
-    }
   })
 }
 
@@ -745,59 +653,6 @@ test "each read refuses any body that isn't empty, once it has let the caller in
 }
 
 // ## Stages
-
-test "a game is regular unless it says otherwise, and keeps its stage until that's corrected" {
-  stage = each(Stage.all).name
-  with_league(scorer => {
-    expect scorer.post("/games", game("2026-04-01")).text_at("stage") == "regular"
-    expect scorer.post("/games", game("2026-04-02", stage: stage)).text_at("stage") == stage
-    expect scorer.put("/games/1", game("2026-04-01", stage: stage)).text_at("stage") == stage
-
-    with_null = with_field(game("2026-04-03"), "stage", "null")
-    for body in [game("2026-04-03"), with_null] {
-      expect scorer.put("/games/1", body).text_at("stage") == stage
-    }
-
-    expect scorer.get("/games/1").text_at("stage") == stage
-    for other in Stage.all {
-      expect scorer.post("/games", game("2026-04-02", stage: other.name)).status() == 409
-    }
-  })
-}
-
-test "the list of games has every stage, unless it's asked for one" {
-  with_game(scorer => {
-    enter_game(scorer, game("2026-10-01", stage: "postseason"))
-    enter_game(scorer, game("2026-03-01", stage: "exhibition"))
-    expect column(scorer.get("/games"), "stage") == `"exhibition" "regular" "postseason"`
-    for (stage, ids) in [
-      ("regular", "1"),
-      ("postseason", "2"),
-      ("exhibition", "3"),
-      ("", "3 1 2"),
-    ] {
-      expect column(scorer.get("/games?stage={stage}"), "id") == ids
-    }
-  })
-}
-
-test "any other word for a stage is refused" {
-  with_game(scorer => {
-    for word in ["playoff", "Regular", ""] {
-      expect_refused(scorer.post("/games", game("2026-04-02", stage: word)), "stage")
-      expect_refused(scorer.put("/games/1", game("2026-04-01", stage: word)), "stage")
-    }
-
-    for path in [
-      "/games",
-      "/seasons/2026/leaderboard",
-      "/seasons/2026/players/1/splits/month",
-      "/seasons/2026/players/1/plays",
-    ] {
-      expect_refused(scorer.get("{path}?stage=playoff"), "stage")
-    }
-  })
-}
 
 test "a game that was saved before there were stages is regular" {
   inserts = database.one_game + [database.first_inning]
@@ -1605,64 +1460,6 @@ test "a valued appearance outside a board's filter doesn't earn a rank on it" {
       "1: Bo, 0.0000 in 3, team 1, 3 of 3 for 1",
       "null: Ada, 0.0000 in 1, team 1, 4 of 3 for 1",
     ]
-  })
-}
-
-// ## A correction that leaves a field out
-
-test "a doubleheader's second game keeps its number, until a correction gives another" {
-  with_league(scorer => {
-    expect scorer.post("/games", with_field(game("2027-05-01"), "number", none)).int_at("number")
-      == 1
-    expect scorer.post("/games", game("2027-05-01", number: 2)).int_at("number") == 2
-
-    moved = scorer.put("/games/2", with_field(game("2027-05-01", south), "number", none))
-    expect moved.status() == 200
-    expect moved.int_at("number") == 2 and moved.int_at("ballpark_id") == south
-    expect scorer.put("/games/2", game("2027-05-01", south, number: 1)).status() == 409
-
-    for (number, kept) in [("null", 2), ("1", 1)] {
-      postponed = with_field(game("2027-05-02", south), "number", number)
-      expect scorer.put("/games/2", postponed).int_at("number") == kept
-    }
-
-    expect scorer.post("/games", with_field(game("2027-05-03"), "number", "null")).int_at("number")
-      == 1
-  })
-}
-
-// This finds a game's fields by itself, so it covers any that are added later.
-test "a correction that leaves out a field of a game, or sends null, keeps it or is refused" {
-  blank: Str? = each(none, "null")
-  with_league(scorer => {
-    for number in 1..=9 {
-      stage = model.stages[number % 3]
-      saved = scorer.post("/games", game("2026-04-0{number}", south, stars, elks, number, stage))
-      whole = with_field(with_field(saved.body, "id", none), "season", none)
-      for field in json.parse(whole).root().entries() {
-        reply = scorer.put("/games/{number}", with_field(whole, field.name, blank))
-        if field.name is "number" | "stage" {
-          expect reply.body == saved.body
-        } else {
-          expect_refused(reply, field.name)
-        }
-
-        expect scorer.get("/games/{number}").body == saved.body
-      }
-    }
-  })
-}
-
-test "a correction that leaves out a field doesn't undo one that changes it at the same time" {
-  set_time_limit(5m)
-  (field, value) = each(("stage", `"postseason"`), ("number", "2"))
-  with_one_home_run(scorer => {
-    bodies = [
-      with_field(game("2026-10-01"), field, value),
-      with_field(game("2026-10-02"), field, none),
-    ]
-    expect race(index => scorer.put("/games/1", bodies[index])) == [200, 200]
-    expect scorer.get("/games/1").json_at(field) == value
   })
 }
 

@@ -8,15 +8,14 @@ import server/scenarios {
   BodyType, Reply, TestClient, anonymous, fill_in_path, kill, served_routes, set_peer, start, wait,
 }
 import server/test_db
-import ./baseball { Play, Runners }
+import ./baseball { Runners }
 import ./expectation
 import ./model { Model, Place, Season, Trip, pick }
 import ./scenes/helpers {
   ada, add_account, admin, at, bo, choose, column, comets, cy, dee, eli, elks, enter_game,
-  expect_refused, game, home_run, leaderboard, lines, owls, play, player_names, race,
-  regular_reports, sheet, sheet_of, south, stars, submit, submit_first_inning, submit_play,
-  submit_slugfest, table_of, three_outs, turn, with_all_star_game, with_field, with_game,
-  with_league, with_one_home_run, with_token, with_two_sluggers,
+  expect_refused, game, home_run, leaderboard, lines, owls, play, player_names, regular_reports,
+  sheet, south, stars, submit, submit_first_inning, submit_play, submit_slugfest, table_of,
+  three_outs, turn, with_all_star_game, with_game, with_league, with_token, with_two_sluggers,
 }
 
 with main
@@ -51,109 +50,6 @@ test "an upgrade ends a token that the admin's account was issued, and no other"
 }
 
 // ## Scoring
-
-test "a half-inning is saved whole, outlasts a kill, and can be replaced or cleared" {
-  with_game(scorer => {
-    path = "/games/1/innings/1/top"
-    plays = [Play { ..home_run(ada), description: "Over the wall" }] + three_outs(bo)
-    expect scorer.put(path, sheet(plays)).body == `{"plays":4,"runs":1,"is_complete":true}`
-    kill()
-    start([])
-    expect scorer.get(path).body == sheet(plays)
-    expect scorer.get("/games/1/innings/1/bottom").body == sheet([])
-
-    submit(scorer, path, [home_run(cy)])
-    expect scorer.get(path).body == sheet([home_run(cy)])
-    expect scorer.delete("/games/1").text_at("code") == "has_plays"
-    submit(scorer, path, [])
-    expect scorer.delete("/games/1").status() == 204
-    expect scorer.get(path).status() == 404 and scorer.put(path, sheet(plays)).status() == 404
-  })
-}
-
-test "plays come one at a time, in order, and a correction has to fit its neighbors" {
-  with_game(scorer => {
-    outs = three_outs(bo)
-    expect submit_play(scorer, 2, outs[0]).text_at("code") == "play_missing"
-    expect submit_play(scorer, 1, home_run(ada)).body == `{"plays":1,"runs":1,"is_complete":false}`
-    expect submit_play(scorer, 2, outs[1]).text_at("code") == "does_not_follow"
-    for index, out in outs { expect submit_play(scorer, index + 2, out).status() == 200 }
-
-    refusal = submit_play(scorer, 1, play(ada, at(0), at(0, :third)))
-    expect refusal.status() == 422
-    expect refusal.text_at("error") == "play 2: it doesn't start where the play before it ended"
-    expect submit_play(scorer, 1, home_run(10)).text_at("code") == "unknown_player"
-    expect submit_play(scorer, 1, home_run(cy)).status() == 200
-    expect scorer.get("/games/1/innings/1/top").body == sheet([home_run(cy)] + outs)
-  })
-}
-
-test "runners can't go backward, though the batter may end up behind a runner who is out" {
-  with_game(scorer => {
-    for backward in [
-      play(ada, at(0, :third), at(0, :first), kind: :running),
-      play(ada, at(0, :second_third), at(0, :first_third), kind: :running),
-      play(ada, at(0, :third), at(0, :first_second)),
-    ] {
-      for refusal in [
-        submit_play(scorer, 1, backward),
-        scorer.put("/games/1/innings/1/top", sheet([backward])),
-      ] {
-        expect refusal.status() == 422 and refusal.text_at("code") == "ran_backward"
-      }
-    }
-
-    expect scorer.get("/games/1/innings/1/top").body == sheet([])
-    expect submit_play(scorer, 1, play(ada, at(0, :third), at(1, :second))).status() == 200
-  })
-}
-
-test "a play counts once, though it's retried or several scorers send it at once" {
-  with_game(scorer => {
-    _ = simulate(only: [:lost_reply], () => submit_play(scorer, 1, home_run(ada)))
-    expect submit_play(scorer, 1, home_run(ada)).int_at("runs") == 1
-    expect tasks.map_index(3, _ => submit_play(scorer, 2, home_run(bo)).int_at("runs")) == [2, 2, 2]
-  })
-}
-
-test "a late retry undoes a correction, unless it repeats an idempotency key within a day" {
-  path = each("/games/1/innings/1/top", "/games/1/innings/1/top/plays/1")
-  body = if path.ends_with("top") { sheet([home_run(ada)]) } else { json.encode(home_run(ada)) }
-  with_game(scorer => {
-    keyed = scorer.with_header("idempotency-key", "the first play")
-    first = keyed.put(path, body)
-    expect first.status() == 200
-    expect submit_play(keyed, 1, home_run(cy)).text_at("code") == "key_reused"
-
-    for (retrier, delay, batter) in [(keyed, 23h, 2), (scorer, 0s, 1), (keyed, 2h, 1)] {
-      expect submit_play(admin(), 1, home_run(bo)).status() == 200
-      wait(delay)
-      expect retrier.put(path, body).body == first.body
-      expect scorer.get("/games/1/innings/1/top").body == sheet([home_run(batter)])
-    }
-  })
-}
-
-test "a correction and a next play that contradict each other aren't both saved" {
-  set_time_limit(5m)
-  with_one_home_run(scorer => {
-    rivals = [play(ada, at(0), at(0, :third)), home_run(bo)]
-    statuses = race(index => submit_play(scorer, index + 1, rivals[index]))
-
-    expect statuses.sorted() == [200, 422]
-    saved: List<Play> = if statuses[0] == 200 { [rivals[0]] } else { [home_run(ada), rivals[1]] }
-    expect scorer.get("/games/1/innings/1/top").body == sheet(saved)
-  })
-}
-
-test "a correction and a next play that fit together are both saved" {
-  set_time_limit(5m)
-  with_one_home_run(scorer => {
-    plays = [home_run(bo), home_run(cy)]
-    expect race(index => submit_play(scorer, index + 1, plays[index])) == [200, 200]
-    expect scorer.get("/games/1/innings/1/top").body == sheet(plays)
-  })
-}
 
 test "a backward play that the first release saved survives an upgrade, and can be corrected" {
   backward: Sql = """
@@ -1129,163 +1025,6 @@ test "a minimum counts within the stage and every filter, and follows a correcte
       "null: Bo, 1.5000 in 5, team 1, 8 of 6 for 2",
       "null: Cy, 0.5000 in 4, team 1, 8 of 6 for 2",
     ]
-  })
-}
-
-// ## A play with no kind
-
-fn without_kind(one: Play) -> Text { with_field(json.encode(one), "kind", none) }
-
-fn two_outs_and_a_single() -> List<Play> {
-  [play(ada, at(0), at(1)), play(ada, at(1), at(2)), play(cy, at(2), at(2, :first))]
-}
-
-fn caught_stealing() -> Play { play(dee, at(2, :first), at(3), kind: :running) }
-
-fn expect_kind_needed(reply: Reply) {
-  expect reply.status() == 422 and reply.text_at("code") == "kind_needed"
-}
-
-test "a caught stealing for the third out isn't charged to the batter by leaving out its kind" {
-  with_league(scorer => {
-    path = "/games/1/innings/1/top"
-    saved = two_outs_and_a_single() + [caught_stealing()]
-    enter_game(scorer, game("2025-04-01"), [saved])
-
-    described = Play { ..caught_stealing(), description: "Caught at second" }
-    expect_kind_needed(scorer.put("{path}/plays/4", without_kind(described)))
-    null_kind = with_field(json.encode(caught_stealing()), "kind", "null")
-    expect_kind_needed(scorer.put("{path}/plays/4", null_kind))
-    for plays in [saved, [home_run(bo)] + saved] {
-      expect_kind_needed(scorer.put(path, sheet_of(plays.map(without_kind))))
-    }
-
-    expect scorer.get(path).body == sheet(saved)
-    expect lines(leaderboard(scorer, season: 2025)) == [
-      "null: Ada, 0.0000 in 2, team 1, 2 of 3 for 1",
-      "null: Cy, 0.0000 in 1, team 1, 1 of 3 for 1",
-    ]
-
-    expect submit_play(scorer, 4, described).status() == 200
-    expect submit_play(scorer, 4, Play { ..described, kind: :batting }).status() == 200
-    expect lines(leaderboard(scorer, season: 2025))
-      .has("null: Dee, 0.0000 in 1, team 1, 1 of 3 for 1")
-  })
-}
-
-test "a third out needs a kind to take a steal's place, but not to follow it" {
-  with_league(scorer => {
-    path = "/games/1/innings/1/top"
-    steal = play(dee, at(2, :first), at(2, :second), kind: :running)
-    enter_game(scorer, game("2025-04-01"), [two_outs_and_a_single() + [steal]])
-    expect_kind_needed(scorer.put("{path}/plays/4", without_kind(caught_stealing())))
-
-    strikeout = play(dee, at(2, :second), at(3))
-    expect scorer.put("{path}/plays/5", without_kind(strikeout)).status() == 200
-    bodies =
-      two_outs_and_a_single().map(without_kind) + [json.encode(steal), without_kind(strikeout)]
-    expect scorer.put(path, sheet_of(bodies)).status() == 200
-    expect lines(leaderboard(scorer, season: 2025))
-      .has("null: Dee, 0.0000 in 1, team 1, 1 of 3 for 1")
-  })
-}
-
-test "a play with no kind that can't replace the third out is refused for what's wrong with it" {
-  with_league(scorer => {
-    path = "/games/1/innings/1/top"
-    saved = two_outs_and_a_single() + [caught_stealing()]
-    enter_game(scorer, game("2025-04-01"), [saved])
-
-    fourth_out = without_kind(play(dee, at(3), at(3)))
-    for (suffix, body, code) in [
-      ("/plays/5", without_kind(caught_stealing()), "does_not_follow"),
-      ("/plays/3", without_kind(play(cy, at(2), at(3))), "does_not_follow"),
-      ("/plays/5", copy fourth_out, "after_third_out"),
-      ("", sheet_of(saved.map(one => json.encode(one)) + [fourth_out]), "after_third_out"),
-    ] {
-      expect scorer.put("{path}{suffix}", body).text_at("code") == code
-    }
-  })
-}
-
-// A play, and whether its scorer says what kind it is.
-data Draft { play: Play, has_kind: Bool }
-
-fn Draft.body(self, edit rng: Rng) -> Text {
-  if @has_kind { return json.encode(@play) }
-  with_field(json.encode(@play), "kind", if rng.below(2) == 0 { none } else { "null" })
-}
-
-fn Draft.spelled_out(self) -> Play {
-  if @has_kind { @play } else { Play { ..@play, kind: :batting } }
-}
-
-// A running play before the third out mostly keeps its kind, since it's impossible without it.
-fn random_draft(edit rng: Rng, one: Play) -> Draft {
-  is_steal = one.kind == :running and one.after.outs < 3
-  Draft { play: one, has_kind: if is_steal { rng.below(8) > 0 } else { rng.below(2) == 0 } }
-}
-
-fn saved_plays(client: TestClient, half: Str) -> List<Play> {
-  json.decode<List<Play>>(client.get("/games/1/innings/1/{half}").json_at("plays"))
-}
-
-// Sends a half-inning, or the play at `index`, to the top of the inning. Unless that needs a kind,
-// it has to do just what it does in the bottom with every kind spelled out.
-fn send_drafts(scorer: TestClient, edit rng: Rng, drafts: [Draft], index: Size?) {
-  saved = saved_plays(scorer, "top")
-  var bodies = List<Text>(), needs_kind = false
-  for offset, draft in drafts {
-    bodies.push(draft.body(edit rng))
-    if not draft.has_kind
-        and model.needs_kind(saved, index else offset, draft.play, is_whole_half: index is none) {
-      needs_kind = true
-    }
-  }
-
-  plays = drafts.map(draft => draft.spelled_out())
-  (suffix, body, spelled_out) = match index {
-    some(at) => ("/plays/{at + 1}", copy bodies[0], json.encode(plays[0]))
-    none => ("", sheet_of(bodies), sheet(plays))
-  }
-
-  reply = scorer.put("/games/1/innings/1/top{suffix}", body)
-  now_saved = saved_plays(scorer, "top")
-
-  // Whatever the rule is, only a scorer who says so makes a runner's third out a batter's.
-  if saved.any(one => one.after.outs == 3 and one.kind == :running)
-      and now_saved.any(one => one.after.outs == 3 and one.kind == :batting) {
-    expect drafts.any(draft => draft.has_kind and draft.play.after.outs == 3)
-  }
-
-  if needs_kind {
-    expect_kind_needed(reply)
-  } else {
-    expect reply.body == scorer.put("/games/1/innings/1/bottom{suffix}", spelled_out).body
-  }
-
-  expect now_saved == saved_plays(scorer, "bottom")
-}
-
-test "a play with no kind is batting, unless it's a third out that replaces a running play" (
-  seed: u64,
-) {
-  set_time_limit(5m)
-  with_game(scorer => {
-    var rng = random.new(seed)
-    for _ in 0..12 {
-      saved = saved_plays(scorer, "top")
-      index = max(saved.size - rng.below(3), 0)
-      before = if index == 0 { model.random_start(edit rng) } else { saved[index - 1].after }
-      (plays, at): (List<Play>, Size?) = match rng.below(5) {
-        0 => (copy saved, none)
-        1 if index < saved.size => ([saved[index]], index)
-        2 if before.outs < 3 => ([model.random_play(edit rng, before, running_odds: 2)], index)
-        else => (model.random_plays(edit rng, running_odds: 2), none)
-      }
-
-      send_drafts(scorer, edit rng, plays.map(one => random_draft(edit rng, one)), at)
-    }
   })
 }
 

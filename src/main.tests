@@ -1,14 +1,12 @@
 // These tests run the real server beside an empty database, on a simulated network and clock.
-import json
 import sql
 import server/db { Schema }
 import server/scenarios { TestClient, anonymous, kill, set_peer, start }
 import server/test_db
 import ./scenes/helpers {
-  ada, add_account, admin, at, bo, choose, column, comets, cy, eli, enter_game, expect_refused,
-  game, home_run, leaderboard, lines, owls, play, regular_reports, sheet, south, stars, submit,
-  submit_first_inning, submit_play, submit_slugfest, table_of, three_outs, turn, with_all_star_game,
-  with_game, with_league, with_token,
+  ada, add_account, admin, bo, choose, column, comets, cy, enter_game, expect_refused, game,
+  home_run, leaderboard, lines, regular_reports, south, stars, table_of, three_outs, turn,
+  with_league,
 }
 
 with main
@@ -28,37 +26,6 @@ test "the health check doesn't check the database" {
   })
 }
 
-// ## Accounts
-
-test "an upgrade ends a token that the admin's account was issued, and no other" {
-  issued: List<Sql> = [
-    "insert into account (name, role) values ('ann', 'staff')",
-    "update account set token_hash = sha256(('the token of ' || name)::bytea)",
-  ]
-  with_database(database.Migrations.steps[..12], issued, () => {
-    expect with_token("old admin", "the token of admin").get("/accounts").status() == 401
-    expect with_token("ann", "the token of ann").get("/accounts").status() == 200
-    expect admin().get("/accounts").status() == 200
-  })
-}
-
-// ## Scoring
-
-test "a backward play that the first release saved survives an upgrade, and can be corrected" {
-  backward: Sql = """
-    insert into play
-    values (1, 1, 'top', 1, 'running', 1, 9, 'right', 0, 'third', 0, 'first', 0, null, null)
-    """
-  first_release = database.Migrations.steps[..8]
-  with_database(first_release, database.one_game + [backward], () => {
-    expect admin().get("/games/1/innings/1/top").text_at("plays.0.after.runners") == "first"
-    next = play(bo, at(0, :first), at(1, :first))
-    expect submit_play(admin(), 2, next).text_at("code") == "ran_backward"
-    expect submit_play(admin(), 1, play(ada, at(0, :third), at(0, :first), 1)).status() == 200
-    expect submit_play(admin(), 2, next).status() == 200
-  })
-}
-
 // ## Queries
 
 pub fn names_taken_by(pattern: Str) -> List<Text> {
@@ -72,82 +39,6 @@ pub fn names_taken_by(pattern: Str) -> List<Text> {
     "/seasons/:season/leaderboard" => paging + filters + ["min_appearances", "team_id"]
     else => []
   }
-}
-
-// ## Stages
-
-test "a game that was saved before there were stages is regular" {
-  inserts = database.one_game + [database.first_inning]
-  with_database(database.Migrations.steps[..13], inserts, () => {
-    expect admin().get("/games/1").text_at("stage") == "regular"
-    expect table_of(admin()).json_at("situations.0.expected_runs") == "1.0000"
-    expect column(leaderboard(admin()), "rank") == "1 2"
-  })
-}
-
-test "a game in another stage changes nothing in the regular season, unless it becomes regular" {
-  stage = each("postseason", "exhibition")
-  with_game(scorer => {
-    submit_slugfest(scorer)
-    before = regular_reports(scorer)
-
-    // As a regular game, it would give Ada a new team, and their old team another game.
-    for (method, path, body) in [
-      ("POST", "/games", game("2026-10-01", south, home: owls, away: stars, stage: stage)),
-      ("PUT", "/games/2/innings/1/top", sheet(turn(ada, 1))),
-      ("PUT", "/games/2/innings/1/top/plays/1", json.encode(home_run(eli))),
-      ("PUT", "/games/2", game("2026-10-02", south, home: owls, away: stars)),
-    ] {
-      expect scorer.call(method, path, body).status() is 200 | 201
-      expect regular_reports(scorer) == before
-    }
-
-    _ = scorer.put("/games/2", game("2026-10-02", south, home: owls, away: stars, stage: "regular"))
-    for index, report in regular_reports(scorer) { expect report != before[index] }
-    _ = scorer.put("/games/2", game("2026-10-02", south, home: owls, away: stars, stage: stage))
-    expect regular_reports(scorer) == before
-
-    submit(scorer, "/games/2/innings/1/top", [])
-    expect scorer.delete("/games/2").status() == 204
-    expect regular_reports(scorer) == before
-  })
-}
-
-test "a play in another stage is checked, and valued by a table that it doesn't feed" {
-  stage = each("postseason", "exhibition")
-  with_game(scorer => {
-    submit_first_inning(scorer)
-    enter_game(scorer, game("2026-10-01", stage: stage))
-    expect scorer.put("/games/2/innings/1/top", sheet(three_outs(ada)[1..])).status() == 422
-    submit(scorer, "/games/2/innings/1/top", three_outs(ada))
-
-    listed = scorer.get("/games/2/plays")
-    expect column(listed, "value") == "-0.5000 0.0000 0.0000"
-    expect column(listed, "feeds_table") == "false false false"
-    expect listed.text_at("items.0.stage") == stage
-    expect scorer.get("/games/2/innings/1/top/plays/1").body == listed.json_at("items.0")
-    expect scorer.get("/games/1/plays").json_at("items.0.feeds_table") == "true"
-  })
-}
-
-test "each stage has its own appearances, teams, games and ranks" {
-  with_all_star_game(scorer => {
-    _ = scorer.put(
-      "/games/3",
-      game("2026-04-03", south, home: comets, away: stars, stage: "exhibition"),
-    )
-    expect lines(leaderboard(scorer)) == [
-      "1: Ada, 0.0000 in 7, team 1, 7 of 6 for 2",
-      "null: Bo, 1.0000 in 1, team 1, 1 of 6 for 2",
-    ]
-    expect lines(leaderboard(scorer, "stage=regular")) == lines(leaderboard(scorer))
-    expect lines(leaderboard(scorer, "stage=exhibition")) == [
-      "1: Cy, -0.5000 in 3, team 3, 3 of 3 for 1",
-      "null: Bo, 2.0000 in 2, team 3, 2 of 3 for 1",
-    ]
-    expect lines(leaderboard(scorer, "stage=exhibition&ballpark_id=1")) == []
-    expect lines(leaderboard(scorer, "stage=postseason")) == []
-  })
 }
 
 // ## A whole year

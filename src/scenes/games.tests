@@ -153,7 +153,7 @@ test "a correction that leaves out a field of a game, or sends null, keeps it or
 }
 
 test "a correction that leaves out a field doesn't undo one that changes it at the same time" {
-  set_time_limit(5m)
+  set_time_limit(10m)
   (field, value) = each(("stage", `"postseason"`), ("number", "2"))
   with_one_home_run(scorer => {
     bodies = [

@@ -3,12 +3,13 @@ import json
 import random { Rng }
 import server/scenarios { TestClient }
 import /src/model { Model, pick }
-import /src/main { names_taken_by }
+import /src/main
 import ./helpers {
   ada, bo, column, enter_game, expect_refused, game, home_run, leaderboard, lines, submit,
   submit_slugfest, turn, with_game, with_league, with_two_sluggers,
 }
 import ./random_seasons { enter_schedule, send_half_inning }
+import ./reads { names_taken_by }
 
 with main
 

@@ -1,6 +1,6 @@
 // Every read refuses what it would otherwise ignore: an unknown name in its query, or a body.
 import server/scenarios { BodyType, Reply, anonymous, fill_in_path, served_routes }
-import /src/main { admin_token, names_taken_by, with_server }
+import /src/main { admin_token, with_server }
 import ./helpers { admin, expect_refused, game, leaderboard, lines, with_all_star_game }
 
 with main
@@ -45,6 +45,19 @@ test "a route's own filters and links still work, and the health check and write
     expect anonymous().get("/healthz?x=1").status() == 200
     expect scorer.post("/games?x=1", game("2026-04-04")).status() == 201
   })
+}
+
+pub fn names_taken_by(pattern: Str) -> List<Text> {
+  paging: List<Text> = ["after", "limit"]
+  filters: List<Text> = ["ballpark_id", "month", "pitcher_hand", "stage"]
+  match pattern {
+    "/accounts" | "/teams" | "/ballparks" | "/players" | "/games/:game_id/plays" => paging
+    "/games" => paging + ["season", "stage", "team_id"]
+    "/seasons/:season/players/:player_id/plays" => paging + filters
+    "/seasons/:season/players/:player_id/splits/:by" => ["stage"]
+    "/seasons/:season/leaderboard" => paging + filters + ["min_appearances", "team_id"]
+    else => []
+  }
 }
 
 fn example_path(pattern: Str) -> Text {

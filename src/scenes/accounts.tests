@@ -6,7 +6,7 @@ import server/scenarios { Reply, anonymous, checkpoint, wait }
 import /src/main { admin_token, with_server }
 import ./helpers {
   ada, add_account, admin, bo, enter_game, game, home_run, named, sheet, submit,
-  submit_first_inning, submit_play, with_game, with_token,
+  submit_first_inning, submit_play, with_game, with_league, with_token,
 }
 
 with main
@@ -22,6 +22,17 @@ test "only staff hand out tokens, and a new token ends the last one" {
     expect ann.post("/accounts/2/token", "").status() == 403
     expect admin().post("/accounts/2/token", "").status() == 201
     expect ann.post("/accounts/2/token", "").status() == 401
+    expect admin().post("/accounts/99/token", "").status() == 404
+  })
+}
+
+test "ending a member of staff's token leaves working those that they issued" {
+  with_league(_ => {
+    ann = add_account("ann", :staff)
+    scorer = with_token("scorer", ann.post("/accounts/2/token", "").text_at("token"))
+    expect admin().post("/accounts/3/token", "").status() == 201
+    expect ann.get("/games").status() == 401
+    expect scorer.post("/games", game("2026-04-01")).status() == 201
   })
 }
 

@@ -52,6 +52,19 @@ test "a game needs a real date, a ballpark and two teams" {
   })
 }
 
+test "a game's number is at most 9" {
+  with_league(scorer => {
+    expect_refused(scorer.post("/games", game("2026-04-01", number: 10)), "number")
+  })
+}
+
+test "a correction's mistake is reported ahead of a game that doesn't exist" {
+  with_league(scorer => {
+    refusal = scorer.put("/games/99", game("2026-04-01", home: owls, away: owls))
+    expect refusal.status() == 422 and refusal.text_at("code") == "same_team"
+  })
+}
+
 // ## A game's stage
 
 test "a game is regular unless it says otherwise, and keeps its stage until that's corrected" {
@@ -86,6 +99,12 @@ test "the list of games has every stage, unless it's asked for one" {
     ] {
       expect column(scorer.get("/games?stage={stage}"), "id") == ids
     }
+  })
+}
+
+test "a postseason game in January belongs to the new year's season" {
+  with_league(scorer => {
+    expect scorer.post("/games", game("2027-01-05", stage: "postseason")).int_at("season") == 2027
   })
 }
 

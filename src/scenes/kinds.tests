@@ -1,13 +1,16 @@
 // Plays that are sent without a kind.
 import json
 import random { Rng }
+import sql
+import server/db { Schema }
 import server/scenarios { Reply, TestClient }
 import /src/baseball { Play }
+import /src/database
 import /src/model
-import /src/main
+import /src/main { with_database }
 import ./helpers {
-  ada, at, bo, cy, dee, enter_game, game, home_run, leaderboard, lines, play, sheet, sheet_of,
-  submit_play, with_field, with_game, with_league,
+  ada, admin, at, bo, cy, dee, enter_game, game, home_run, leaderboard, lines, play, sheet,
+  sheet_of, submit, submit_play, three_outs, turn, with_field, with_game, with_league,
 }
 
 with main
@@ -83,6 +86,33 @@ test "a play with no kind that can't replace the third out is refused for what's
     ] {
       expect scorer.put("{path}{suffix}", body).text_at("code") == code
     }
+  })
+}
+
+test "a third out with no kind is batting once its half-inning has been cleared" {
+  with_league(scorer => {
+    path = "/games/1/innings/2/top"
+    plays = three_outs(bo)[..2]
+      + [play(bo, at(2), at(2, :first)), play(ada, at(2, :first), at(3), kind: :running)]
+    enter_game(scorer, game("2025-04-01"), [turn(bo, 2), copy plays])
+
+    submit(scorer, path, [])
+    expect scorer.put(path, sheet_of(plays.map(without_kind))).status() == 200
+    expect scorer.get("{path}/plays/4").text_at("kind") == "batting"
+    expect scorer.get("/seasons/2025/players/{ada}/splits/month").int_at("total.appearances") == 1
+  })
+}
+
+test "a half-inning with a misspelled word can be cleared, or replaced if every kind is given" {
+  plays = each(List<Play>(), turn(ada, 1))
+  misspelled: Sql = "update play set pitcher_hand = 'Left'"
+  inserts = database.one_game + [database.first_inning, misspelled]
+  with_database(database.Migrations.steps, inserts, () => {
+    path = "/games/1/innings/1/top"
+    no_kinds = sheet_of(turn(bo, 1).map(without_kind))
+    expect admin().put(path, no_kinds).status() == 500
+    submit(admin(), path, plays)
+    expect admin().put(path, no_kinds).status() == 200
   })
 }
 

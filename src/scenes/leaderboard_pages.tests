@@ -5,8 +5,8 @@ import server/scenarios { TestClient }
 import /src/model { Model, pick }
 import /src/main
 import ./helpers {
-  ada, bo, column, enter_game, expect_refused, game, home_run, leaderboard, lines, submit,
-  submit_slugfest, turn, with_game, with_league, with_two_sluggers,
+  ada, admin, bo, choose, column, enter_game, expect_refused, game, home_run, leaderboard, lines,
+  north, south, submit, submit_slugfest, turn, with_game, with_league, with_two_sluggers,
 }
 import ./random_seasons { enter_schedule, send_half_inning }
 import ./reads { names_taken_by }
@@ -45,6 +45,22 @@ test "a play that moves a batter onto a page that has been read doesn't hide the
     expect column(leaderboard(scorer), "player_id") == "4 2 1 3"
     second = leaderboard(scorer, "limit=2&after={first.text_at("next")}")
     expect second.status() == 409 and second.text_at("code") == "leaderboard_changed"
+  })
+}
+
+test "a next is still good after staff choose another table, and its page names that one" {
+  with_league(scorer => {
+    enter_game(scorer, game("2026-04-01", south), [turn(ada, 1), turn(bo, 0)])
+    enter_game(scorer, game("2026-04-02", north), [turn(ada, 0)])
+    enter_game(scorer, game("2025-04-01", south), [turn(bo, 2)])
+    first = leaderboard(scorer, "limit=1")
+    expect lines(first) == ["1: Ada, 0.5000 in 7, team 1, 7 of 6 for 2"]
+
+    expect choose(admin(), 2026, 2025).status() == 200
+    second = leaderboard(scorer, "limit=1&after={first.text_at("next")}")
+    expect second.status() == 200 and second.int_at("valued_by") == 2025
+    expect lines(second) == ["null: Bo, -1.0000 in 3, team 1, 3 of 6 for 2"]
+    expect json.parse(second.body).at("next").opt_text() is none
   })
 }
 

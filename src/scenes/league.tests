@@ -2,7 +2,7 @@
 import tasks
 import server/scenarios { anonymous }
 import /src/main { with_server }
-import ./helpers { add_account, admin, named }
+import ./helpers { add_account, admin, expect_refused, named, with_league }
 
 with main
 
@@ -49,5 +49,30 @@ test "staff add and rename teams, ballparks and players, and a club lists them" 
 
     expect admin().post("/ballparks", named("One")).status() == 409
     expect admin().post("/players", named("One")).status() == 201
+  })
+}
+
+test "a name has at most 100 characters, however many bytes they take" {
+  with_server(() => {
+    for path in ["/teams", "/ballparks", "/players"] {
+      expect admin().post(path, named("\u{e9}".repeat(100))).status() == 201
+      expect_refused(admin().post(path, named("\u{e9}".repeat(101))), "name")
+    }
+  })
+}
+
+test "a ballpark can have a team's name" {
+  with_league(_ => {
+    expect admin().post("/ballparks", named("Owls")).status() == 201
+  })
+}
+
+test "a name that's taken is reported ahead of a team or a ballpark that doesn't exist" {
+  with_league(_ => {
+    for (path, taken) in [("/teams/99", "Owls"), ("/ballparks/99", "North")] {
+      refusal = admin().put(path, named(taken))
+      expect refusal.status() == 409 and refusal.text_at("code") == "name_taken"
+      expect admin().put(path, named("Rams")).status() == 404
+    }
   })
 }

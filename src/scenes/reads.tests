@@ -1,4 +1,5 @@
 // Every read refuses what it would otherwise ignore: an unknown name in its query, or a body.
+import json
 import server/scenarios { BodyType, Reply, anonymous, fill_in_path, served_routes }
 import /src/main { admin_token, with_server }
 import ./helpers { admin, expect_refused, game, leaderboard, lines, with_all_star_game }
@@ -119,6 +120,31 @@ test "an unknown name is the one that's reported, though a filter is bad or the 
   with_server(() => {
     for path in ["/seasons/2026/leaderboard?month=April&x=1", "/games/9?x=1", "/games/nine?x=1"] {
       expect_refused(admin().get(path), "x")
+    }
+  })
+}
+
+test "an empty name is refused, with no field" {
+  with_server(() => {
+    refusal = admin().get("/teams?=1")
+    expect refusal.status() == 400 and json.parse(refusal.body).at("field").opt_text() is none
+  })
+}
+
+test "a limit is from 1 to 200" {
+  with_server(() => {
+    for path in ["/teams", "/seasons/2026/leaderboard"] {
+      expect admin().get("{path}?limit=200").status() == 200
+      for limit in [0, 201] { expect_refused(admin().get("{path}?limit={limit}"), "limit") }
+    }
+  })
+}
+
+test "HEAD gets the status that GET does, with no body" {
+  with_server(() => {
+    for (path, status) in [("/teams", 200), ("/teams?x=1", 400)] {
+      reply = admin().call("HEAD", path, "")
+      expect reply.status() == status and reply.body == ""
     }
   })
 }

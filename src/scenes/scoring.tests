@@ -5,8 +5,8 @@ import server/scenarios { kill, start, wait }
 import /src/baseball { Play }
 import /src/main
 import ./helpers {
-  ada, admin, at, bo, cy, home_run, play, race, sheet, submit, submit_play, three_outs, with_game,
-  with_one_home_run,
+  ada, admin, at, bo, cy, expect_refused, home_run, play, race, sheet, submit, submit_play,
+  three_outs, turn, with_field, with_game, with_one_home_run,
 }
 
 with main
@@ -64,6 +64,30 @@ test "runners can't go backward, though the batter may end up behind a runner wh
 
     expect scorer.get("/games/1/innings/1/top").body == sheet([])
     expect submit_play(scorer, 1, play(ada, at(0, :third), at(1, :second))).status() == 200
+  })
+}
+
+test "a description has at most 200 characters, and a correction that has none clears it" {
+  with_game(scorer => {
+    path = "/games/1/innings/1/top/plays/1"
+    submit(scorer, "/games/1/innings/1/top", turn(ada, 1))
+    described = json.encode(Play { ..home_run(ada), description: "Over the wall" })
+    expect scorer.put(path, described).status() == 200
+
+    too_long = with_field(described, "description", json.quote("x".repeat(201)))
+    expect_refused(scorer.put(path, too_long), "description")
+    expect scorer.get(path).text_at("description") == "Over the wall"
+
+    expect scorer.put(path, with_field(described, "description", none)).status() == 200
+    cleared = scorer.get(path)
+    expect cleared.status() == 200 and not cleared.contains("description")
+  })
+}
+
+test "a game has no 100th inning" {
+  with_game(scorer => {
+    expect scorer.put("/games/1/innings/99/top", sheet([])).status() == 200
+    expect scorer.put("/games/1/innings/100/top", sheet([])).status() == 404
   })
 }
 

@@ -1,7 +1,8 @@
 // A player's splits.
 import /src/main
 import ./helpers {
-  ada, at, column, enter_game, game, home_run, play, south, submit, submit_first_inning, with_game,
+  ada, admin, at, bo, column, enter_game, game, home_run, named, north, play, south, submit,
+  submit_first_inning, turn, with_game, with_league,
 }
 
 with main
@@ -55,6 +56,24 @@ test "a split links to the plays of its own stage" {
       expect link == "/seasons/2026/players/1/plays?month=2026-04{suffix}"
       expect column(scorer.get(link), "game_id") == game_ids
       expect split.int_at("total.appearances") == game_ids.words().count()
+    }
+  })
+}
+
+test "a split lists ballparks in the order of the names that they now have" {
+  with_league(scorer => {
+    enter_game(scorer, game("2026-04-01", south), [turn(ada, 1), turn(bo, 0)])
+    enter_game(scorer, game("2026-04-02", north), [turn(ada, 0)])
+
+    for (name, names, runs, appearances) in [
+      ("North", `"North" "South"`, "-0.2500 0.7500", "3 4"),
+      ("West", `"South" "West"`, "0.7500 -0.2500", "4 3"),
+    ] {
+      expect admin().put("/ballparks/{north}", named(name)).status() == 204
+      split = scorer.get("/seasons/2026/players/{ada}/splits/ballpark")
+      expect column(split, "name", "categories") == names
+      expect column(split, "runs_above_expectation", "categories") == runs
+      expect column(split, "appearances", "categories") == appearances
     }
   })
 }

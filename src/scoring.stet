@@ -8,6 +8,7 @@ import server/http { SignedIn }
 import server/verbs { Verbs }
 import ./access { Bearer, Scorer }
 import ./baseball { HalfInning, Hand, Kind, Outs, Play, Runners, RunsOnPlay, Situation }
+import ./kinds { SentPlay }
 import ./reads
 
 pub fn add_routes(edit router: http.Router<Bearer>) {
@@ -60,7 +61,7 @@ fn submit_half_inning(
 
   // If every play has its kind, the saved ones aren't read, so even a damaged row can be replaced.
   replaced = if sheet.plays.any(sent => sent.kind is none) { load(edit tx, place) } else { [] }
-  save(scorer, edit tx, place, with_kinds(sheet.plays, replaced))
+  save(scorer, edit tx, place, kinds.fill_in_all(sheet.plays, replaced))
 }
 
 // Adds the next play, or corrects an earlier one.
@@ -80,89 +81,13 @@ fn submit_play(
     fail error.conflict("play {plays.size + 1} has to come first", code: "play_missing")
   }
 
-  play = with_kinds([sent], replaced: plays[number - 1..].first_items(1))[0]
+  play = kinds.fill_in_one(sent, replaced: plays.get(number - 1))
   if number <= plays.size { plays[number - 1] = play } else { plays.push(play) }
   save(scorer, edit tx, place, plays)
 }
 
 fn check_game_exists(edit tx: Tx, id: Int) {
   _ = error.found(tx.one<Int>("select id from {access.games()} where id = {id}"))
-}
-
-// ## Kinds
-
-// A play as a scorer sends it, which needn't say what kind it is.
-data SentPlay is Json {
-  kind: Kind? = none,
-  batter_id: Int,
-  pitcher_id: Int,
-  pitcher_hand: Hand,
-  before: Situation,
-  after: Situation,
-  runs: RunsOnPlay,
-  description: baseball.Description? = none,
-}
-
-// A play with no kind is batting. Before the third out, a running play that's taken for a batter's
-// is refused, since its runners don't add up. On the third out they needn't, so it would pass.
-// `sent` and `replaced` start at the same place in their half-inning.
-fn with_kinds(sent: [SentPlay], replaced: [Play]) -> List<Play> {
-  claim fails == any at in 0..sent.size { needs_kind(sent[at], at, replaced) }
-  claim if succeeds {
-    result.size == sent.size and every at, play in result { is_as_sent(play, sent[at]) }
-  }
-
-  // A runner's third out only becomes a batter's if the scorer says so.
-  claim if succeeds and replaced.any(play => play.kind == :running and play.after.outs == 3) {
-    every at, play in result {
-      if play.kind == :batting and play.before.outs < 3 and play.after.outs == 3 {
-        sent[at].kind == Kind.batting
-      }
-    }
-  }
-
-  for at, one in sent {
-    if one.kind is not none or one.before.ends_inning() or not one.after.ends_inning() { continue }
-    if replaced.get(at)?.kind == Kind.running
-        or replaced.any(play => play.kind == :running and play.after.ends_inning()) {
-      fail error.new(
-        422,
-        "a third out that replaces a running play has to give its kind",
-        code: "kind_needed",
-      )
-    }
-  }
-
-  sent.map(one => Play {
-    kind: one.kind else :batting,
-    batter_id: one.batter_id,
-    pitcher_id: one.pitcher_id,
-    pitcher_hand: one.pitcher_hand,
-    before: one.before,
-    after: one.after,
-    runs: one.runs,
-    description: one.description,
-  })
-}
-
-spec fn needs_kind(sent: SentPlay, at: Int, replaced: [Play]) -> Bool {
-  sent.kind is none
-    and sent.before.outs < 3
-    and sent.after.outs == 3
-    and any index, play in replaced {
-      play.kind == :running and (index == at or play.after.outs == 3)
-    }
-}
-
-spec fn is_as_sent(play: Play, sent: SentPlay) -> Bool {
-  (play.kind == :running) == (sent.kind == Kind.running)
-    and play.batter_id == sent.batter_id
-    and play.pitcher_id == sent.pitcher_id
-    and play.pitcher_hand == sent.pitcher_hand
-    and play.before == sent.before
-    and play.after == sent.after
-    and play.runs == sent.runs
-    and play.description == sent.description
 }
 
 // ## Storage

@@ -8,7 +8,8 @@ import server/http { Created }
 import server/row
 import server/verbs { Verbs }
 import ./access { Bearer, Role, Staff }
-import ./league { Name, Paging }
+import ./names { Name }
+import ./paging { Paging }
 import ./reads
 
 pub fn add_routes(edit router: http.Router<Bearer>) {

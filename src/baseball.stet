@@ -1,6 +1,28 @@
-// Situations, plays and half-innings, and the rules that make a half-inning hang together.
+// The terms of the game, and the rules that make a half-inning hang together.
 import json { Json }
 import sql { Row }
+
+// ## When a play was made
+
+// A calendar year.
+pub type Season = Int where 1 <= it <= 9999
+
+// Each stage of a season is a competition of its own. Only regular games feed a table.
+pub type Stage = regular | postseason | exhibition
+pub Stage is Json
+pub Stage is Row
+
+pub const max_plays = 100
+
+pub type Inning = Int where 1 <= it <= 99
+pub type PlayNumber = Int where 1 <= it <= max_plays
+
+// The away team bats in the top half.
+pub type Half = top | bottom
+pub Half is Json
+pub Half is Row
+
+// ## Plays
 
 // The bases that are occupied.
 pub table Runners | on_first: Bool | on_second: Bool | on_third: Bool {
@@ -49,6 +71,8 @@ pub data Play is Json {
   runs: RunsOnPlay,
   description: Description? = none,
 }
+
+// ## Half-innings
 
 pub table Flaw       | explanation: Literal {
   starts_with_outs   | "a half-inning starts with nobody out"

@@ -8,7 +8,8 @@ import server/http { Created, SignedIn }
 import server/row
 import server/verbs { Verbs }
 import ./access { Bearer, Scorer }
-import ./league { Paging }
+import ./baseball { Season, Stage }
+import ./paging { Paging }
 import ./reads
 
 pub fn add_routes(edit router: http.Router<Bearer>) {
@@ -18,14 +19,6 @@ pub fn add_routes(edit router: http.Router<Bearer>) {
   router.change("PUT /games/:id", correct_game)
   router.change("DELETE /games/:id", remove_game)
 }
-
-// A calendar year.
-pub type Season = Int where 1 <= it <= 9999
-
-// Each stage of a season is a competition of its own. Only regular games feed a table.
-pub type Stage = regular | postseason | exhibition
-pub Stage is Json
-pub Stage is Row
 
 // Postgres has no year 0.
 type GameDate = Date where it.year >= 1, "can't be in the year 0"
@@ -55,9 +48,9 @@ data Game is Json, Row {
   away_team_id: Int,
 }
 
-data Filter is http.Query { season: Season? = none, stage: Stage? = none, team_id: Int? = none }
+data GameFilter is http.Query { season: Season? = none, stage: Stage? = none, team_id: Int? = none }
 
-fn list_games(_: SignedIn<Bearer>, filter: Filter, paging: Paging) -> Page<Game> {
+fn list_games(_: SignedIn<Bearer>, filter: GameFilter, paging: Paging) -> Page<Game> {
   var rows = access.games()
   if filter.season is some(season) { rows = rows.where("season = {season}") }
   if filter.stage is some(stage) { rows = rows.where("stage = {stage}") }

@@ -6,27 +6,27 @@ import sql { Row }
 import server/db { Page, Tx }
 import server/http { SignedIn }
 import ./access { Bearer }
-import ./baseball { Outs, Runners, RunsOnPlay, Situation }
+import ./baseball { Outs, Runners, RunsOnPlay, Season, Situation, Stage }
 import ./expectation { Table }
-import ./games { Season, Stage }
-import ./plays { Filter, InStage }
+import ./filters { Filter, InStage }
+import ./paging { PageSize }
+import ./plays
+import ./reads
 import ./seasons
 import ./standings { Batter, Board, Bookmark, Line, Matchup }
 import ./tally { Batch }
-import ./reads
 
 pub fn add_routes(edit router: http.Router<Bearer>) {
   reads.query(edit router, "GET /seasons/:season/leaderboard", show_leaderboard)
 }
 
-type PageSize = Int where 1 <= it <= 200
 type MinAppearances = Int where 0 <= it <= 9999
 
 data Wanted is http.Query {
   min_appearances: MinAppearances? = none,
   team_id: Int? = none,
   after: Bookmark? = none,
-  limit: PageSize = 200,
+  limit: PageSize = paging.max_items,
 }
 
 data Leaderboard is Json { valued_by: Int, page: Flat<Page<Line>> }

@@ -5,11 +5,12 @@ import sql { Row }
 import unicode
 import server/db { Page, Tx }
 import server/http { Created, SignedIn }
-import server/owned
 import server/row
 import server/row_ids { Id }
 import server/verbs { Verbs }
 import ./access { Ballparks, Bearer, Players, Staff, Teams }
+import ./names { Name }
+import ./paging { Paging }
 import ./reads
 
 pub fn add_routes(edit router: http.Router<Bearer>) {
@@ -26,12 +27,6 @@ pub fn add_routes(edit router: http.Router<Bearer>) {
   router.change("POST /players", add_player)
   router.change("PUT /players/:id", rename_player)
 }
-
-// Reads a list's `after` and `limit` from the query string.
-pub type Paging = owned.Wanted<200>
-
-pub type Name = Text
-  where it.char_count() <= 100 and not unicode.trim(it).is_empty(), "must have 1 to 100 characters"
 
 data Named is Json { name: Name }
 

@@ -7,13 +7,14 @@ import time { Date, YearMonth }
 import server/db { Page, Tx }
 import server/http { SignedIn }
 import ./access { Bearer }
-import ./baseball { Hand, Play }
+import ./baseball { Half, Inning, Play, PlayNumber, Season, Stage }
 import ./expectation { Runs, Table }
-import ./games { Season, Stage }
-import ./league { Paging }
-import ./scoring { Half, Inning, PlayColumns, PlayNumber }
-import ./seasons
+import ./filters { Filter, InStage }
+import ./league
+import ./paging { Paging }
 import ./reads
+import ./scoring { PlayColumns }
+import ./seasons
 
 pub fn add_routes(edit router: http.Router<Bearer>) {
   reads.query(edit router, "GET /games/:game_id/plays", list_game_plays)
@@ -45,18 +46,6 @@ fn all_plays() -> sql.Rows<PlayRow> {
       half = 'bottom' as is_bottom
     from {access.plays()} join {access.games()} on game.id = play.game_id
     """
-}
-
-// Says which of a season's competitions a report is about.
-pub data InStage is http.Query { stage: Stage? = none }
-
-pub fn InStage.or_regular(self) -> Stage { @stage else :regular }
-
-// Narrows appearances to one category of any of the splits.
-pub data Filter is http.Query {
-  ballpark_id: Int? = none,
-  month: YearMonth? = none,
-  pitcher_hand: Hand? = none,
 }
 
 // Leaderboards, splits and drill-downs all count these rows, so they agree on what an appearance

@@ -7,7 +7,10 @@ import server/db { Tx }
 import server/http { SignedIn }
 import server/verbs { Verbs }
 import ./access { Bearer, Scorer }
-import ./baseball { HalfInning, Hand, Kind, Outs, Play, Runners, RunsOnPlay, Situation }
+import ./baseball {
+  Description, Half, HalfInning, Hand, Inning, Kind, Outs, Play, PlayNumber, Runners, RunsOnPlay,
+  Situation,
+}
 import ./kinds { SentPlay }
 import ./reads
 
@@ -19,19 +22,9 @@ pub fn add_routes(edit router: http.Router<Bearer>) {
   })
 }
 
-const max_plays = 100
-
-pub type Inning = Int where 1 <= it <= 99
-pub type PlayNumber = Int where 1 <= it <= max_plays
-
-// The away team bats in the top half.
-pub type Half = top | bottom
-pub Half is Json
-pub Half is Row
-
 data Place { game_id: Int, inning: Inning, half: Half }
 
-type SentPlays = List<SentPlay> where it.size <= max_plays
+type SentPlays = List<SentPlay> where it.size <= baseball.max_plays
 data SentSheet is Json { plays: SentPlays }
 data Scoresheet is Json { plays: List<Play> }
 data Receipt is Json { plays: Int, runs: Int, is_complete: Bool }
@@ -103,7 +96,7 @@ pub data PlayColumns is Row {
   outs_after: Outs,
   runners_after: Runners,
   runs: RunsOnPlay,
-  description: baseball.Description?,
+  description: Description?,
 }
 
 fn PlayColumns.of(play: Play) -> PlayColumns {

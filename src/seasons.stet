@@ -7,9 +7,8 @@ import server/db { Tx }
 import server/http { SignedIn }
 import server/verbs { Verbs }
 import ./access { Bearer, Staff }
-import ./baseball { Outs, Runners, Situation }
+import ./baseball { Outs, Runners, Season, Situation }
 import ./expectation { Runs, Sample, Table }
-import ./games { Season }
 import ./reads
 
 pub fn add_routes(edit router: http.Router<Bearer>) {

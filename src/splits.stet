@@ -5,19 +5,20 @@ import sql { Row }
 import server/db { Tx }
 import server/http { SignedIn }
 import ./access { Bearer }
+import ./baseball { Season }
 import ./expectation { Table }
-import ./games { Season }
+import ./filters { InStage }
 import ./league { Player }
-import ./plays { InStage, PlayRow }
+import ./plays { PlayRow }
+import ./reads
 import ./seasons
 import ./tally { Batch, Split, Tally }
-import ./reads
 
 pub fn add_routes(edit router: http.Router<Bearer>) {
   reads.query(edit router, "GET /seasons/:season/players/:player_id/splits/:by", show_split)
 }
 
-// `filter` is the field of a `plays.Filter` that picks out one category.
+// `filter` is the field of a `Filter` that picks out one category.
 table Dimension | filter: Str {
   ballpark      | "ballpark_id"
   month         | "month"

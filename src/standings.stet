@@ -5,8 +5,8 @@ import json { Json }
 import sha256
 import sql { Row }
 import server/db { Page }
-import ./games { Season, Stage }
-import ./plays { Filter }
+import ./baseball { Season, Stage }
+import ./filters { Filter }
 import ./ranking { Contender }
 import ./tally { Batch, Split, Tally }
 

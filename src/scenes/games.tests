@@ -1,7 +1,7 @@
 // Entering, listing, correcting and removing games.
 import json
 import tasks
-import /src/games { Stage }
+import /src/baseball { Stage }
 import /src/model
 import /src/main
 import ./helpers {

@@ -7,7 +7,8 @@ limits src/main.stet
 
   // One file says which rows a statement can reach. Plain SQL can reach any.
   only src/access may use server/tables
-  only src/scoring may use src/access.plays_for_scorer
+  only src/half_innings may use src/access.plays_for_scorer
+  only src/scoring may use src/half_innings.save
   nobody may use db.unchecked
 
   // One file adds the routes that read, so that none of them ignores a filter.

@@ -139,7 +139,7 @@ Plays is tables.Shared { name = "play" }
 
 pub fn plays() -> sql.Rows<Plays> { Plays.rows().read_only() }
 
-// package.stet lets only scoring.stet call this.
+// package.stet lets only half_innings.stet call this.
 pub fn plays_for_scorer(_: Scorer) -> sql.Writable<Plays, sql.Everyone> { Plays.rows() }
 
 pub type TableChoices {}

@@ -10,7 +10,7 @@ import ./baseball { Outs, Runners, RunsOnPlay, Season, Situation, Stage }
 import ./expectation { Table }
 import ./filters { Filter, InStage }
 import ./paging { PageSize }
-import ./plays
+import ./play_rows
 import ./reads
 import ./seasons
 import ./standings { Batter, Board, Bookmark, Line, Matchup }
@@ -111,7 +111,7 @@ fn load_outcomes(edit tx: Tx, season: Season, stage: Stage, filter: Filter) -> L
   tx.all<Outcome>("""
     select batter_id, outs_before, runners_before, outs_after, runners_after, runs,
       count(*) as times
-    from {plays.appearances(season, stage, filter)}
+    from {play_rows.appearances(season, stage, filter)}
     group by batter_id, outs_before, runners_before, outs_after, runners_after, runs
     """)
 }
@@ -124,7 +124,7 @@ fn load_batters(edit tx: Tx, season: Season, stage: Stage) -> List<Batter> {
       select batter_id, count(*) as season_appearances, array_agg(distinct team_id) as team_ids,
         (array_agg(team_id order by
           date desc, game_number desc, game_id desc, inning desc, is_bottom desc))[1] as team_id
-      from {plays.appearances(season, stage)}
+      from {play_rows.appearances(season, stage)}
       group by batter_id
     ) batter
     join {access.players()} on player.id = batter.batter_id

@@ -2,8 +2,8 @@
 import error
 import format { Flat }
 import json { Json }
-import sql { Row }
-import time { Date, YearMonth }
+import sql
+import time { Date }
 import server/db { Page, Tx }
 import server/http { SignedIn }
 import ./access { Bearer }
@@ -12,50 +12,14 @@ import ./expectation { Runs, Table }
 import ./filters { Filter, InStage }
 import ./league
 import ./paging { Paging }
+import ./play_rows { PlayRow }
 import ./reads
-import ./scoring { PlayColumns }
 import ./seasons
 
 pub fn add_routes(edit router: http.Router<Bearer>) {
   reads.query(edit router, "GET /games/:game_id/plays", list_game_plays)
   reads.query(edit router, "GET /games/:game_id/innings/:inning/:half/plays/:number", show_play)
   reads.query(edit router, "GET /seasons/:season/players/:player_id/plays", list_appearances)
-}
-
-// A play, with when and where it was made. The team is the batter's.
-pub data PlayRow is Row {
-  season: Int,
-  stage: Stage,
-  date: Date,
-  game_number: Int,
-  game_id: Int,
-  ballpark_id: Int,
-  team_id: Int,
-  inning: Int,
-  half: Half,
-  is_bottom: Bool,  // For sorting, since "bottom" comes before "top" in the alphabet.
-  number: Int,
-  runs_to_end: Int?,
-  columns: PlayColumns,
-}
-
-fn all_plays() -> sql.Rows<PlayRow> {
-  """
-    select play.*, game.season, game.stage, game.date, game.number as game_number,
-      game.ballpark_id, case when half = 'top' then away_team_id else home_team_id end as team_id,
-      half = 'bottom' as is_bottom
-    from {access.plays()} join {access.games()} on game.id = play.game_id
-    """
-}
-
-// Leaderboards, splits and drill-downs all count these rows, so they agree on what an appearance
-// is.
-pub fn appearances(season: Season, stage: Stage, filter: Filter = Filter {}) -> sql.Rows<PlayRow> {
-  var rows = all_plays().where("season = {season} and stage = {stage} and kind = 'batting'")
-  if filter.ballpark_id is some(id) { rows = rows.where("ballpark_id = {id}") }
-  if filter.month is some(month) { rows = rows.where("to_char(date, 'YYYY-MM') = {month}") }
-  if filter.pitcher_hand is some(hand) { rows = rows.where("pitcher_hand = {hand}") }
-  rows
 }
 
 data ValuedPlay {
@@ -77,27 +41,27 @@ data ValuedPlay {
 
 ValuedPlay is Json { writes_null = true }
 
-fn PlayRow.valued(self, learned: Table) -> ValuedPlay {
+fn valued(row: PlayRow, learned: Table) -> ValuedPlay {
   claim result.is_valued_by(learned)
-  claim result.stage == @stage
-  claim if @stage != :regular or @runs_to_end is none { not result.feeds_table }
+  claim result.stage == row.stage
+  claim if row.stage != :regular or row.runs_to_end is none { not result.feeds_table }
 
-  play = @columns.play()
+  play = row.columns.play()
   ValuedPlay {
-    game_id: @game_id,
-    stage: @stage,
-    date: @date,
-    ballpark_id: @ballpark_id,
-    team_id: @team_id,
-    inning: @inning,
-    half: @half,
-    number: @number,
+    game_id: row.game_id,
+    stage: row.stage,
+    date: row.date,
+    ballpark_id: row.ballpark_id,
+    team_id: row.team_id,
+    inning: row.inning,
+    half: row.half,
+    number: row.number,
     play: Flat(play),
     expected_before: learned.expected(play.before),
     expected_after: learned.expected(play.after),
     value: learned.value(play.before, play.after, play.runs),
     valued_by: learned.season,
-    feeds_table: @stage == :regular and @runs_to_end is not none,
+    feeds_table: row.stage == :regular and row.runs_to_end is not none,
   }
 }
 
@@ -116,7 +80,7 @@ fn list_game_plays(
   paging: Paging,
 ) -> Page<ValuedPlay> {
   season = error.found(tx.one<Int>("select season from {access.games()} where id = {game_id}"))
-  valued_page(edit tx, season, all_plays().where("game_id = {game_id}"), paging)
+  valued_page(edit tx, season, play_rows.all_plays().where("game_id = {game_id}"), paging)
 }
 
 fn show_play(
@@ -132,11 +96,11 @@ fn show_play(
   }
 
   found = tx.one<PlayRow>("""
-    select * from {all_plays()}
+    select * from {play_rows.all_plays()}
     where game_id = {game_id} and inning = {inning} and half = {half} and number = {number}
     """)
   row = error.found(found)
-  row.valued(seasons.valuing_table(edit tx, row.season))
+  valued(row, seasons.valuing_table(edit tx, row.season))
 }
 
 fn list_appearances(
@@ -149,7 +113,7 @@ fn list_appearances(
   paging: Paging,
 ) -> Page<ValuedPlay> {
   _ = league.find_player(edit tx, player_id)
-  rows = appearances(season, asked.or_regular(), filter).where("batter_id = {player_id}")
+  rows = play_rows.appearances(season, asked.or_regular(), filter).where("batter_id = {player_id}")
   valued_page(edit tx, season, rows, paging)
 }
 
@@ -168,5 +132,5 @@ fn valued_page(
   learned = seasons.valuing_table(edit tx, season)
   page =
     tx.page<PlayRow>(rows, "date, game_number, game_id, inning, is_bottom, number", paging.page())
-  Page { items: page.items.map(row => row.valued(learned)), next: page.next }
+  Page { items: page.items.map(row => valued(row, learned)), next: page.next }
 }

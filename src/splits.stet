@@ -9,7 +9,7 @@ import ./baseball { Season }
 import ./expectation { Table }
 import ./filters { InStage }
 import ./league { Player }
-import ./plays { PlayRow }
+import ./play_rows { PlayRow }
 import ./reads
 import ./seasons
 import ./tally { Batch, Split, Tally }
@@ -61,7 +61,7 @@ fn show_split(
   learned = seasons.valuing_table(edit tx, season)
   stage = asked.or_regular()
   rows = tx.all<PlayRow>(
-    "select * from {plays.appearances(season, stage)} where batter_id = {player_id}"
+    "select * from {play_rows.appearances(season, stage)} where batter_id = {player_id}"
   )
   split = Split.of(rows.map(row => {
     play = row.columns.play()

@@ -6,8 +6,9 @@ import sha256
 import sql { Row }
 import server/db { Page }
 import ./baseball { Season, Stage }
+import ./expectation { Runs }
 import ./filters { Filter }
-import ./ranking { Contender }
+import ./ranking
 import ./tally { Batch, Split, Tally }
 
 pub data Batter is Row {
@@ -21,8 +22,12 @@ pub data Batter is Row {
 // A game that has been played.
 pub data Matchup is Row { home_team_id: Int, away_team_id: Int }
 
-// `team_games` is the most that any of the batter's teams has played.
+// `tally` has the appearances that pass a leaderboard's filter, such as one month's. The rest is
+// for the whole stage, and `team_games` is the most that any of the batter's teams has played in
+// it.
 pub data Standing { batter: Batter, tally: Tally, team_games: Size }
+
+pub fn Standing.runs(self) -> Runs { @tally.runs_above_expectation }
 
 // Returns a standing for each batter who has an appearance among the batches.
 pub fn gather(batters: [Batter], batches: [Batch<Int>], games: [Matchup]) -> List<Standing> {
@@ -78,16 +83,6 @@ fn count_games(games: [Matchup]) -> Map<Int, Size> {
   }
 
   counts
-}
-
-fn Standing.contender(self) -> Contender {
-  Contender {
-    season_appearances: @batter.season_appearances,
-    team_games: @team_games,
-    appearances: @tally.appearances,
-    unvalued: @tally.unvalued,
-    runs: @tally.runs_above_expectation,
-  }
 }
 
 // ## Lines
@@ -195,10 +190,9 @@ pub fn page(league: [Standing], board: Board, after: Bookmark?, limit: Size) -> 
     if mark != current { fail BadBookmark.reordered }
   }
 
-  field = league.map(standing => standing.contender())
   end = min(start + limit, shown.size)
   Page {
-    items: shown[start..end].map(standing => standing.line(field, board.min_appearances)),
+    items: shown[start..end].map(standing => standing.line(league, board.min_appearances)),
     next: if end < shown.size { Bookmark.below(shown[..end], board).text() } else { none },
   }
 }
@@ -212,14 +206,13 @@ fn listed(league: [Standing], min_appearances: Int, team_id: Int?) -> List<Stand
 
   league
     .filter(standing => team_id is none or team_id == standing.batter.team_id)
-    .sorted_by(standing => {
-      contender = standing.contender()
-      (
-        not contender.is_qualified(min_appearances),
-        -contender.runs.units,
+    .sorted_by(
+      standing => (
+        not ranking.is_qualified(standing, min_appearances),
+        -standing.runs().units,
         standing.batter.player_id,
       )
-    })
+    )
 }
 
 // A minimum never changes who is listed, or anybody's appearances or runs.
@@ -227,14 +220,14 @@ pub proof fn minimum_only_reorders(league: [Standing], team_id: Int?, one: Int, 
   claim is_permutation(listed(league, one, team_id), listed(league, other, team_id))
 }
 
-fn Standing.line(self, field: [Contender], min_appearances: Int) -> Line {
+fn Standing.line(self, league: [Standing], min_appearances: Int) -> Line {
   claim (result.rank is not none)
     == (result.season_appearances >= result.required_appearances
       and result.tally.value.appearances >= min_appearances
       and result.tally.value.unvalued < result.tally.value.appearances)
 
   Line {
-    rank: @contender().rank_among(field, min_appearances),
+    rank: ranking.rank_among(self, league, min_appearances),
     player_id: @batter.player_id,
     name: @batter.name,
     team_id: @batter.team_id,
@@ -251,22 +244,8 @@ spec fn is_on(team_id: Int?, standing: Standing) -> Bool {
   if team_id is some(id) { standing.batter.team_id == id } else { true }
 }
 
-spec fn has_enough_for_games(standing: Standing) -> Bool {
+pub spec fn has_enough_for_games(standing: Standing) -> Bool {
   10 * standing.batter.season_appearances + 5 > 31 * standing.team_games
-}
-
-spec fn qualifies(standing: Standing, min_appearances: Int) -> Bool {
-  has_enough_for_games(standing)
-    and standing.tally.appearances >= min_appearances
-    and standing.tally.appearances - standing.tally.unvalued >= 1
-}
-
-spec fn units_of(standing: Standing) -> Int { standing.tally.runs_above_expectation.units }
-
-spec fn rank_in(league: [Standing], standing: Standing, min_appearances: Int) -> Int {
-  1 + league.count(
-    other => qualifies(other, min_appearances) and units_of(other) > units_of(standing)
-  )
 }
 
 spec fn shows(line: Line, standing: Standing, league: [Standing], min_appearances: Int) -> Bool {
@@ -277,18 +256,22 @@ spec fn shows(line: Line, standing: Standing, league: [Standing], min_appearance
     and line.season_appearances == standing.batter.season_appearances
     and line.team_games == standing.team_games
     and if line.rank is some(rank) {
-      qualifies(standing, min_appearances) and rank == rank_in(league, standing, min_appearances)
+      ranking.qualifies(standing, min_appearances)
+        and rank == ranking.rank_in(league, standing, min_appearances)
     } else {
-      not qualifies(standing, min_appearances)
+      not ranking.qualifies(standing, min_appearances)
     }
 }
 
 spec fn may_precede(above: Standing, below: Standing, min_appearances: Int) -> Bool {
-  if qualifies(above, min_appearances) != qualifies(below, min_appearances) {
-    return qualifies(above, min_appearances)
+  if ranking.qualifies(above, min_appearances) != ranking.qualifies(below, min_appearances) {
+    return ranking.qualifies(above, min_appearances)
   }
 
-  if units_of(above) != units_of(below) { return units_of(above) > units_of(below) }
+  if ranking.units_of(above) != ranking.units_of(below) {
+    return ranking.units_of(above) > ranking.units_of(below)
+  }
+
   above.batter.player_id <= below.batter.player_id
 }
 

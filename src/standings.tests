@@ -1,5 +1,3 @@
-import ./expectation { Runs }
-
 fn batter(player_id: Int, team_id: Int, season_appearances: Size) -> Batter {
   Batter { player_id, name: "Player {player_id}", team_id, team_ids: [team_id], season_appearances }
 }

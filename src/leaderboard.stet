@@ -7,13 +7,16 @@ import server/db { Page, Tx }
 import server/http { SignedIn }
 import ./access { Bearer }
 import ./baseball { Outs, Runners, RunsOnPlay, Season, Situation, Stage }
+import ./board_pages { Line }
+import ./boards { Board }
+import ./bookmarks { Bookmark }
 import ./expectation { Table }
 import ./filters { Filter, InStage }
 import ./paging { PageSize }
 import ./play_rows
 import ./reads
 import ./seasons
-import ./standings { Batter, Board, Bookmark, Line, Matchup }
+import ./standings { Batter, Matchup }
 import ./tally { Batch }
 
 pub fn add_routes(edit router: http.Router<Bearer>) {
@@ -78,7 +81,7 @@ fn show_leaderboard(
     load_outcomes(edit tx, season, stage, filter).map(outcome => outcome.valued(learned)),
     load_games_played(edit tx, season, stage),
   )
-  page = standings.page(league, board, wanted.after, wanted.limit) catch e {
+  page = board_pages.page(league, board, wanted.after, wanted.limit) catch e {
     fail match e {
       :from_another_board =>
         error.with_field(error.bad_request("is for another leaderboard's pages"), "after")

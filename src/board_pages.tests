@@ -1,3 +1,8 @@
+import ./expectation { Runs }
+import ./filters { Filter }
+import ./standings { Batter, Matchup }
+import ./tally { Batch }
+
 fn batter(player_id: Int, team_id: Int, season_appearances: Size) -> Batter {
   Batter { player_id, name: "Player {player_id}", team_id, team_ids: [team_id], season_appearances }
 }
@@ -7,7 +12,7 @@ fn worth(player_id: Int, runs: Runs) -> Batch<Int> { Batch { category: player_id
 // Team 1 has played twice, so its players need six appearances, and team 2's need three. Player 6
 // has none in the category that's being shown, player 3 has two, and the others have one.
 fn league() -> List<Standing> {
-  gather(
+  standings.gather(
     [
       batter(5, 2, 3),
       batter(4, 1, 5),
@@ -24,7 +29,7 @@ fn league() -> List<Standing> {
 // Returns each line's rank and player, as in "1:5", and then the lines before the next page.
 fn summary(min_appearances: Int, team_id: Int?, skipped: Size, limit: Size) -> Text {
   board = Board { season: 2026, stage: :regular, filter: Filter {}, team_id, min_appearances }
-  after = Bookmark.below(listed(league(), min_appearances, team_id)[..skipped], board)
+  after = Bookmark.below(boards.listed(league(), min_appearances, team_id)[..skipped], board)
   shown = page(league(), board, after, limit)
   lines = shown.items.map(line => "{line.rank.map(rank => "{rank}") else "-"}:{line.player_id}")
   next = shown.next.map(text => Bookmark.read(text) else panic("`next` is a bookmark"))

@@ -6,7 +6,7 @@ import sql { Row }
 import server/db { Page, Tx }
 import server/http { SignedIn }
 import ./access { Bearer }
-import ./baseball { Outs, Runners, RunsOnPlay, Season, Situation, Stage }
+import ./baseball { Outs, Runners, RunsOnPlay, Season, Situation }
 import ./board_pages { Line }
 import ./boards { Board }
 import ./bookmarks { Bookmark }
@@ -66,10 +66,9 @@ fn show_leaderboard(
     }
   }
 
-  stage = asked.or_regular()
   board = Board {
     season,
-    stage,
+    stage: asked.or_regular(),
     filter,
     team_id: wanted.team_id,
     min_appearances: wanted.min_appearances else 0,
@@ -77,9 +76,9 @@ fn show_leaderboard(
 
   learned = seasons.valuing_table(edit tx, season)
   league = standings.gather(
-    load_batters(edit tx, season, stage),
-    load_outcomes(edit tx, season, stage, filter).map(outcome => outcome.valued(learned)),
-    load_games_played(edit tx, season, stage),
+    load_batters(edit tx, board),
+    load_outcomes(edit tx, board).map(outcome => outcome.valued(learned)),
+    load_games_played(edit tx, board),
   )
   page = board_pages.page(league, board, wanted.after, wanted.limit) catch e {
     fail match e {
@@ -110,16 +109,17 @@ fn Outcome.valued(self, learned: Table) -> Batch<Int> {
   Batch { category: @batter_id, value: learned.value(before, after, @runs), size: @times }
 }
 
-fn load_outcomes(edit tx: Tx, season: Season, stage: Stage, filter: Filter) -> List<Outcome> {
+fn load_outcomes(edit tx: Tx, board: Board) -> List<Outcome> {
   tx.all<Outcome>("""
     select batter_id, outs_before, runners_before, outs_after, runners_after, runs,
       count(*) as times
-    from {play_rows.appearances(season, stage, filter)}
+    from {play_rows.appearances(board.season, board.stage, board.filter)}
     group by batter_id, outs_before, runners_before, outs_after, runners_after, runs
     """)
 }
 
-fn load_batters(edit tx: Tx, season: Season, stage: Stage) -> List<Batter> {
+// This leaves out the board's filter, since the whole stage decides who has enough appearances.
+fn load_batters(edit tx: Tx, board: Board) -> List<Batter> {
   tx.all<Batter>("""
     select player.id as player_id, player.name, batter.team_id, batter.team_ids,
       batter.season_appearances
@@ -127,7 +127,7 @@ fn load_batters(edit tx: Tx, season: Season, stage: Stage) -> List<Batter> {
       select batter_id, count(*) as season_appearances, array_agg(distinct team_id) as team_ids,
         (array_agg(team_id order by
           date desc, game_number desc, game_id desc, inning desc, is_bottom desc))[1] as team_id
-      from {play_rows.appearances(season, stage)}
+      from {play_rows.appearances(board.season, board.stage)}
       group by batter_id
     ) batter
     join {access.players()} on player.id = batter.batter_id
@@ -135,10 +135,10 @@ fn load_batters(edit tx: Tx, season: Season, stage: Stage) -> List<Batter> {
 }
 
 // A game counts for both of its teams as soon as it has a play.
-fn load_games_played(edit tx: Tx, season: Season, stage: Stage) -> List<Matchup> {
+fn load_games_played(edit tx: Tx, board: Board) -> List<Matchup> {
   tx.all<Matchup>("""
     select home_team_id, away_team_id from {access.games()}
-    where season = {season} and stage = {stage}
+    where season = {board.season} and stage = {board.stage}
       and exists (select 1 from {access.plays()} where play.game_id = game.id)
     """)
 }

@@ -1,15 +1,15 @@
 // The names that games and plays refer to. Staff keep them.
 import error
 import json { Json }
-import sql { Row }
+import sql
 import unicode
 import server/db { Page, Tx }
 import server/http { Created, SignedIn }
 import server/row
-import server/row_ids { Id }
+import server/row_ids
 import server/verbs { Verbs }
 import ./access { Ballparks, Bearer, Players, Staff, Teams }
-import ./names { Name }
+import ./names { Entry, Name }
 import ./paging { Paging }
 import ./reads
 
@@ -30,6 +30,55 @@ pub fn add_routes(edit router: http.Router<Bearer>) {
 
 data Named is Json { name: Name }
 
+// ## Teams and ballparks, whose names are unique
+
+// Each table has a type of its own, and only src/access.stet can say which rows a caller reaches.
+// So a handler is needed for each, though all that it does is to name those rows.
+
+fn list_teams(_: SignedIn<Bearer>, paging: Paging) -> Page<Entry<Teams>> {
+  db.page<Entry<Teams>>(access.teams(), "id", paging.page())
+}
+
+fn add_team(staff: Staff, edit tx: Tx, new: Named) -> Created<Entry<Teams>> {
+  add_unique(edit tx, access.teams_for_staff(staff), new.name)
+}
+
+fn rename_team(staff: Staff, edit tx: Tx, id: Int, new: Named) {
+  rename_unique(edit tx, access.teams_for_staff(staff), id, new.name)
+}
+
+fn list_ballparks(_: SignedIn<Bearer>, paging: Paging) -> Page<Entry<Ballparks>> {
+  db.page<Entry<Ballparks>>(access.ballparks(), "id", paging.page())
+}
+
+fn add_ballpark(staff: Staff, edit tx: Tx, new: Named) -> Created<Entry<Ballparks>> {
+  add_unique(edit tx, access.ballparks_for_staff(staff), new.name)
+}
+
+fn rename_ballpark(staff: Staff, edit tx: Tx, id: Int, new: Named) {
+  rename_unique(edit tx, access.ballparks_for_staff(staff), id, new.name)
+}
+
+fn add_unique<T: sql.Named + row_ids.Table of Int>(
+  edit tx: Tx,
+  rows: sql.Writable<T, sql.Everyone>,
+  name: Name,
+) -> Created<Entry<T>> {
+  check_name_is_free(name, tx.all<Text>("select name from {rows}"))
+  added = tx.execute_one<Entry<T>>("insert into {rows} (name) values ({name}) returning *")
+  Created(row.required(added))
+}
+
+fn rename_unique<T: sql.Named>(
+  edit tx: Tx,
+  rows: sql.Writable<T, sql.Everyone>,
+  id: Int,
+  name: Name,
+) {
+  check_name_is_free(name, tx.all<Text>("select name from {rows} where id <> {id}"))
+  tx.must_change("update {rows} set name = {name} where id = {id}")
+}
+
 // The unique indexes only refuse a name that's typed in just the same way.
 fn check_name_is_free(name: Name, others: [Text]) {
   key = unicode.name_key(name)
@@ -38,65 +87,24 @@ fn check_name_is_free(name: Name, others: [Text]) {
   }
 }
 
-// ## Teams
+// ## Players, who may share a name
 
-data Team is Json, Row { id: Id<Teams>, name: Text }
-
-fn list_teams(_: SignedIn<Bearer>, paging: Paging) -> Page<Team> {
-  db.page<Team>(access.teams(), "id", paging.page())
+fn list_players(_: SignedIn<Bearer>, paging: Paging) -> Page<Entry<Players>> {
+  db.page<Entry<Players>>(access.players(), "id", paging.page())
 }
 
-fn add_team(staff: Staff, edit tx: Tx, new: Named) -> Created<Team> {
-  teams = access.teams_for_staff(staff)
-  check_name_is_free(new.name, tx.all<Text>("select name from {teams}"))
-  added = tx.execute_one<Team>("insert into {teams} (name) values ({new.name}) returning *")
-  Created(row.required(added))
+fn show_player(_: SignedIn<Bearer>, edit tx: Tx, id: Int) -> Entry<Players> {
+  find_player(edit tx, id)
 }
 
-fn rename_team(staff: Staff, edit tx: Tx, id: Int, new: Named) {
-  teams = access.teams_for_staff(staff)
-  check_name_is_free(new.name, tx.all<Text>("select name from {teams} where id <> {id}"))
-  tx.must_change("update {teams} set name = {new.name} where id = {id}")
+pub fn find_player(edit tx: Tx, id: Int) -> Entry<Players> {
+  error.found(tx.find<Entry<Players>>(access.players(), id))
 }
 
-// ## Ballparks
-
-data Ballpark is Json, Row { id: Id<Ballparks>, name: Text }
-
-fn list_ballparks(_: SignedIn<Bearer>, paging: Paging) -> Page<Ballpark> {
-  db.page<Ballpark>(access.ballparks(), "id", paging.page())
-}
-
-fn add_ballpark(staff: Staff, edit tx: Tx, new: Named) -> Created<Ballpark> {
-  ballparks = access.ballparks_for_staff(staff)
-  check_name_is_free(new.name, tx.all<Text>("select name from {ballparks}"))
-  added = tx.execute_one<Ballpark>("insert into {ballparks} (name) values ({new.name}) returning *")
-  Created(row.required(added))
-}
-
-fn rename_ballpark(staff: Staff, edit tx: Tx, id: Int, new: Named) {
-  ballparks = access.ballparks_for_staff(staff)
-  check_name_is_free(new.name, tx.all<Text>("select name from {ballparks} where id <> {id}"))
-  tx.must_change("update {ballparks} set name = {new.name} where id = {id}")
-}
-
-// ## Players
-
-pub data Player is Json, Row { id: Id<Players>, name: Text }
-
-fn list_players(_: SignedIn<Bearer>, paging: Paging) -> Page<Player> {
-  db.page<Player>(access.players(), "id", paging.page())
-}
-
-fn show_player(_: SignedIn<Bearer>, edit tx: Tx, id: Int) -> Player { find_player(edit tx, id) }
-
-pub fn find_player(edit tx: Tx, id: Int) -> Player {
-  error.found(tx.find<Player>(access.players(), id))
-}
-
-fn add_player(staff: Staff, edit tx: Tx, new: Named) -> Created<Player> {
+fn add_player(staff: Staff, edit tx: Tx, new: Named) -> Created<Entry<Players>> {
   players = access.players_for_staff(staff)
-  added = tx.execute_one<Player>("insert into {players} (name) values ({new.name}) returning *")
+  added =
+    tx.execute_one<Entry<Players>>("insert into {players} (name) values ({new.name}) returning *")
   Created(row.required(added))
 }
 

@@ -1,14 +1,14 @@
 // One stage of a player's season, split by ballpark, by month or by the pitcher's hand.
 import format { Flat }
 import json { Json }
-import sql { Row }
 import server/db { Tx }
 import server/http { SignedIn }
-import ./access { Bearer }
+import ./access { Ballparks, Bearer, Players }
 import ./baseball { Season }
 import ./expectation { Table }
 import ./filters { InStage }
-import ./league { Player }
+import ./league
+import ./names { Entry }
 import ./play_rows { PlayRow }
 import ./reads
 import ./seasons
@@ -37,7 +37,13 @@ fn Dimension.category_of(self, row: PlayRow) -> Text {
 
 // `plays` is the path that lists the category's plays.
 data Category is Json { name: Text, tally: Flat<Tally>, plays: Text }
-data SplitView is Json { player: Player, valued_by: Int, total: Tally, categories: List<Category> }
+
+data SplitView is Json {
+  player: Entry<Players>,
+  valued_by: Int,
+  total: Tally,
+  categories: List<Category>,
+}
 
 fn show_split(
   _: SignedIn<Bearer>,
@@ -87,10 +93,8 @@ fn show_split(
   }
 }
 
-data BallparkName is Row { id: Int, name: Text }
-
 fn ballpark_names(edit tx: Tx, rows: [PlayRow]) -> Map<Text, Text> {
   ids = Set.of(rows.map(row => row.ballpark_id)).keys()
-  found = tx.all<BallparkName>("select * from {access.ballparks()} where id = any({ids})")
-  Map.of(found, ballpark => ("{ballpark.id}", ballpark.name))
+  found = tx.all<Entry<Ballparks>>("select * from {access.ballparks()} where id = any({ids})")
+  Map.of(found, ballpark => ("{ballpark.id.value}", ballpark.name))
 }

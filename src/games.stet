@@ -9,6 +9,7 @@ import server/row
 import server/verbs { Verbs }
 import ./access { Bearer, Scorer }
 import ./baseball { Season, Stage }
+import ./lookups
 import ./paging { Paging }
 import ./reads
 
@@ -103,13 +104,6 @@ fn check_game(edit tx: Tx, new: NewGame) {
     fail error.new(422, "a team can't play itself", code: "same_team")
   }
 
-  for id in [new.home_team_id, new.away_team_id] {
-    if tx.one<Int>("select id from {access.teams()} where id = {id}") is none {
-      fail error.new(422, "there's no team {id}", code: "unknown_team")
-    }
-  }
-
-  if tx.one<Int>("select id from {access.ballparks()} where id = {new.ballpark_id}") is none {
-    fail error.new(422, "there's no ballpark {new.ballpark_id}", code: "unknown_ballpark")
-  }
+  for id in [new.home_team_id, new.away_team_id] { _ = lookups.find_team(edit tx, id) }
+  _ = lookups.find_ballpark(edit tx, new.ballpark_id)
 }

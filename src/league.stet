@@ -9,6 +9,7 @@ import server/row
 import server/row_ids
 import server/verbs { Verbs }
 import ./access { Ballparks, Bearer, Players, Staff, Teams }
+import ./lookups
 import ./names { Entry, Name }
 import ./paging { Paging }
 import ./reads
@@ -94,11 +95,7 @@ fn list_players(_: SignedIn<Bearer>, paging: Paging) -> Page<Entry<Players>> {
 }
 
 fn show_player(_: SignedIn<Bearer>, edit tx: Tx, id: Int) -> Entry<Players> {
-  find_player(edit tx, id)
-}
-
-pub fn find_player(edit tx: Tx, id: Int) -> Entry<Players> {
-  error.found(tx.find<Entry<Players>>(access.players(), id))
+  lookups.find_player(edit tx, id)
 }
 
 fn add_player(staff: Staff, edit tx: Tx, new: Named) -> Created<Entry<Players>> {

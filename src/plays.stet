@@ -10,7 +10,7 @@ import ./access { Bearer }
 import ./baseball { Half, Inning, Play, PlayNumber, Season, Stage }
 import ./expectation { Runs, Table }
 import ./filters { Filter, InStage }
-import ./league
+import ./lookups
 import ./paging { Paging }
 import ./play_rows { PlayRow }
 import ./reads
@@ -79,7 +79,7 @@ fn list_game_plays(
   game_id: Int,
   paging: Paging,
 ) -> Page<ValuedPlay> {
-  season = error.found(tx.one<Int>("select season from {access.games()} where id = {game_id}"))
+  season = lookups.find_game(edit tx, game_id).season
   valued_page(edit tx, season, play_rows.all_plays().where("game_id = {game_id}"), paging)
 }
 
@@ -112,7 +112,7 @@ fn list_appearances(
   filter: Filter,
   paging: Paging,
 ) -> Page<ValuedPlay> {
-  _ = league.find_player(edit tx, player_id)
+  _ = lookups.find_player(edit tx, player_id)
   rows = play_rows.appearances(season, asked.or_regular(), filter).where("batter_id = {player_id}")
   valued_page(edit tx, season, rows, paging)
 }

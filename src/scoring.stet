@@ -9,6 +9,7 @@ import ./access { Bearer, Scorer }
 import ./baseball { Half, HalfInning, Inning, Play, PlayNumber }
 import ./half_innings { Place }
 import ./kinds { SentPlay }
+import ./lookups
 import ./reads
 
 pub fn add_routes(edit router: http.Router<Bearer>) {
@@ -31,7 +32,7 @@ fn show_half_inning(
   inning: Inning,
   half: Half,
 ) -> Scoresheet {
-  check_game_exists(edit tx, game_id)
+  _ = lookups.find_game(edit tx, game_id)
   Scoresheet { plays: half_innings.load(edit tx, Place { game_id, inning, half }) }
 }
 
@@ -44,7 +45,7 @@ fn submit_half_inning(
   half: Half,
   sheet: SentSheet,
 ) -> Receipt {
-  check_game_exists(edit tx, game_id)
+  _ = lookups.find_game(edit tx, game_id)
   place = Place { game_id, inning, half }
 
   // If every play has its kind, the saved ones aren't read, so even a damaged row can be replaced.
@@ -63,7 +64,7 @@ fn submit_play(
   number: PlayNumber,
   sent: SentPlay,
 ) -> Receipt {
-  check_game_exists(edit tx, game_id)
+  _ = lookups.find_game(edit tx, game_id)
   place = Place { game_id, inning, half }
   var plays = half_innings.load(edit tx, place)
   if number > plays.size + 1 {
@@ -75,28 +76,19 @@ fn submit_play(
   check_and_save(scorer, edit tx, place, plays)
 }
 
-fn check_game_exists(edit tx: Tx, id: Int) {
-  _ = error.found(tx.one<Int>("select id from {access.games()} where id = {id}"))
-}
-
 fn check_and_save(scorer: Scorer, edit tx: Tx, place: Place, take plays: List<Play>) -> Receipt {
   half_inning = HalfInning(plays) catch e {
     fail error.new(422, "play {e.number}: {e.flaw.explanation}", code: "{e.flaw}")
   }
 
-  check_players_exist(edit tx, half_inning.plays)
+  batters = half_inning.plays.map(play => play.batter_id)
+  pitchers = half_inning.plays.map(play => play.pitcher_id)
+  lookups.check_players_exist(edit tx, batters + pitchers)
+
   half_innings.save(scorer, edit tx, place, half_inning)
   Receipt {
     plays: half_inning.plays.size,
     runs: half_inning.plays.sum(play => play.runs),
     is_complete: half_inning.is_complete(),
-  }
-}
-
-fn check_players_exist(edit tx: Tx, plays: [Play]) {
-  ids = plays.map(play => play.batter_id) + plays.map(play => play.pitcher_id)
-  known = tx.all<Int>("select id from {access.players()} where id = any({ids})")
-  if ids.first_where(id => not known.has(id)) is some(id) {
-    fail error.new(422, "there's no player {id}", code: "unknown_player")
   }
 }

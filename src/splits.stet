@@ -7,7 +7,7 @@ import ./access { Ballparks, Bearer, Players }
 import ./baseball { Season }
 import ./expectation { Table }
 import ./filters { InStage }
-import ./league
+import ./lookups
 import ./names { Entry }
 import ./play_rows { PlayRow }
 import ./reads
@@ -63,7 +63,7 @@ fn show_split(
     any seasons.valuing_table returned used { result.valued_by == used.season }
   }
 
-  player = league.find_player(edit tx, player_id)
+  player = lookups.find_player(edit tx, player_id)
   learned = seasons.valuing_table(edit tx, season)
   stage = asked.or_regular()
   rows = tx.all<PlayRow>(
